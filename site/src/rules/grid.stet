@@ -21,3 +21,27 @@ pub fn Grid.distance_squared(self, a: Point, b: Point) -> Int {
 
 expect Grid.square.distance_squared(Point { x: 1, y: 1 }, Point { x: 4, y: 5 }) == 25
 expect Grid.triangular.distance_squared(Point { x: 0, y: 0 }, Point { x: 1, y: 1 }) == 4
+
+// This is positive if the point is to the left of the line from `from` to `to`, and 0 if it's on
+// it.
+pub fn leftness(from: Point, to: Point, point: Point) -> Int {
+  (to.x - from.x) * (point.y - from.y) - (to.y - from.y) * (point.x - from.x)
+}
+
+// Slides and turns an outline so that one of its sides runs from `from` to `to`.
+pub fn Grid.lay(self, outline: [Point], side: Size, from: Point, to: Point) -> List<Point> {
+  start = outline[side]
+  end = outline[(side + 1) % outline.size]
+
+  // These are the cosine and the sine of the turn, each multiplied by `scale`.
+  scale = @distance_squared(start, end)
+  cos = (end.x - start.x) * (to.x - from.x) + @stretch * (end.y - start.y) * (to.y - from.y)
+  sin = (end.x - start.x) * (to.y - from.y) - (end.y - start.y) * (to.x - from.x)
+  outline.map(corner => {
+    (x, y) = (corner.x - start.x, corner.y - start.y)
+    Point {
+      x: from.x + (cos * x - @stretch * sin * y) / scale,
+      y: from.y + (sin * x + cos * y) / scale,
+    }
+  })
+}

@@ -47,3 +47,10 @@ fn sides_of(grid: Grid, faces: [Face]) -> List<Side> {
 fn Face.run(self, number: Int) -> (Size, Size) {
   (@corners[number], @corners[(number + 1) % @corners.size])
 }
+
+// The side that's glued to the one with this number on this face.
+pub fn Solid.side_across(self, face: Size, number: Size) -> Side {
+  side = @sides.first_where(side => side.face == face and side.number == number)
+    else panic("the face has no such side")
+  @sides[side.twin]
+}

@@ -1,0 +1,74 @@
+import ./grid { steps_per_unit }
+import ./shapes { Shape }
+
+// The floor of the cube, with a wall on each side, and the lid beyond the first wall.
+fn cross() -> Net {
+  var net = Net(Shape.cube.solid(), 0)
+  for side in 0..4 { expect net.open_out(0, side) }
+  expect not net.is_complete()
+  expect net.open_out(1, 2)
+  net
+}
+
+test "a cube opens out into a cross" {
+  net = cross()
+  expect net.is_complete()
+  middles = net.panels.map(
+    panel => (
+      panel.corners.sum(corner => corner.x) / 4 / steps_per_unit,
+      panel.corners.sum(corner => corner.y) / 4 / steps_per_unit,
+    )
+  )
+
+  expect middles == [(1, 1), (1, -1), (3, 1), (1, 3), (-1, 1), (1, -3)]
+}
+
+test "a face can't be opened out twice" {
+  var net = cross()
+  expect not net.open_out(2, 2)
+  expect net.panels.size == 6
+}
+
+// Every complete net that can grow from this one, given the sides that haven't been tried yet.
+fn completions(net: Net, untried: [(Size, Size)]) -> List<Net> {
+  if net.is_complete() { return [net] }
+  (parent, side) = untried.first() else return []
+  var found = completions(net, untried[1..])
+  var grown = copy net
+  if grown.open_out(parent, side) {
+    found.append(completions(grown, untried[1..].list() + sides_of_panel(grown, net.panels.size)))
+  }
+
+  found
+}
+
+fn sides_of_panel(net: Net, panel: Size) -> List<(Size, Size)> {
+  List.filled_by(net.panels[panel].corners.size, side => (panel, Size(side)))
+}
+
+fn every_net(shape: Shape) -> List<Net> {
+  first = Net(shape.solid(), 0)
+  completions(first, sides_of_panel(first, 0))
+}
+
+// This is the same for two nets that can be laid on each other, either way up.
+fn fingerprint(net: Net) -> List<List<Int>> {
+  corners = net.panels.flat_map(panel => panel.corners)
+  corners.map(a => corners.map(b => net.solid.grid.distance_squared(a, b)).sorted()).sorted()
+}
+
+fn count_outlines(shape: Shape) -> Int { Set.of(every_net(shape).map(fingerprint)).size }
+
+// These are the well-known numbers of nets.
+test count_outlines {
+  :cube          => 11
+  :juice_box     => 54
+  :sweets_packet => 11
+}
+
+// Kirchhoff's theorem gives the number of ways to cut each solid open.
+test "every way of cutting the wedge and the tube lands on the grid" {
+  set_time_limit(120s)
+  expect every_net(:wedge).size == 75
+  expect every_net(:sweets_tube).size == 8100
+}
