@@ -1,21 +1,9 @@
-import ./pictures { Picture }
+import ./samples { lunch, upright, with_turn }
 import ./shapes { Shape }
-
-// A prism's faces are its floor, its walls and its lid. With no turn, a wall's picture is upright.
-fn upright(pictures: [Picture]) -> List<Print> {
-  pictures.map(picture => Print { picture, turn: 0 })
-}
 
 fn is_same(shape: Shape, first: [Print], second: [Print]) -> Bool {
   find_match(shape.solid(), first, second) is not none
 }
-
-fn with_turn(take prints: List<Print>, face: Size, hours: Int) -> List<Print> {
-  prints[face] = prints[face].turned_by(hours)
-  prints
-}
-
-const lunch = upright([:pizza, :pear, :carrot, :fish, :cupcake, :mushroom])
 
 test "a cube that's spun on the table is the same cube" {
   walls_moved = upright([:pizza, :cupcake, :pear, :carrot, :fish, :mushroom])

@@ -1,17 +1,9 @@
 import ./grid { steps_per_unit }
+import ./samples { cross, lunch }
 import ./shapes { Shape }
 
-// The floor of the cube, with a wall on each side, and the lid beyond the first wall.
-fn cross() -> Net {
-  var net = Net(Shape.cube.solid(), 0)
-  for side in 0..4 { expect net.open_out(0, side) }
-  expect not net.is_complete()
-  expect net.open_out(1, 2)
-  net
-}
-
 test "a cube opens out into a cross" {
-  net = cross()
+  net = cross(lunch).net
   expect net.is_complete()
   middles = net.panels.map(
     panel => (
@@ -24,7 +16,7 @@ test "a cube opens out into a cross" {
 }
 
 test "a face can't be opened out twice" {
-  var net = cross()
+  var net = cross(lunch).net
   expect not net.open_out(2, 2)
   expect net.panels.size == 6
 }

@@ -54,3 +54,5 @@ pub fn Solid.side_across(self, face: Size, number: Size) -> Side {
     else panic("the face has no such side")
   @sides[side.twin]
 }
+
+pub fn Solid.corner_count(self) -> Size { Set.of(@sides.map(side => side.corner)).size }

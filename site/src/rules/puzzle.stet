@@ -1,0 +1,72 @@
+// A carton and the patterns to choose from. The claims on Puzzle are the rules of the game.
+import ./carton { find_match, is_same_carton }
+import ./giveaway { find_giveaway, gives_away }
+import ./net { Net }
+import ./pictures { Print }
+import ./rotations { Rotation }
+import ./solid { Solid }
+
+// Folding a net puts each panel on its own face, so a pattern's prints are listed by face, as a
+// carton's are.
+pub data Pattern { net: Net, prints: List<Print> }
+
+// The rotation lines the folded pattern up with the carton, as well as that can be done.
+pub data Choice { pattern: Pattern, rotation: Rotation, giveaway: Size? }
+
+pub type Puzzle {
+  pub readonly solid: Solid,
+  pub readonly prints: List<Print>,
+  pub readonly choices: List<Choice>,
+  pub readonly answer: Size,
+}
+  // Exactly one choice folds into the carton.
+  claim @answer < @choices.size
+  claim every at, choice in @choices {
+    is_same_carton(@solid, choice.pattern.prints, @prints) == (at == @answer)
+  }
+  // Each choice is a net of this solid, with no face left out.
+  claim every choice in @choices { is_whole(@solid, choice.pattern.net) }
+  // The right choice is never faulted, and each wrong one has a corner that gives it away.
+  claim every at, choice in @choices { (choice.giveaway is none) == (at == @answer) }
+  claim every choice in @choices { has_fair_giveaway(@solid, @prints, choice) }
+
+spec fn is_whole(solid: Solid, net: Net) -> Bool { net.solid == solid and net.has_every_face() }
+
+spec fn has_fair_giveaway(solid: Solid, prints: [Print], choice: Choice) -> Bool {
+  if choice.giveaway is some(corner) { gives_away(solid, choice.pattern.prints, prints, corner) }
+}
+
+// Returns none unless the patterns make a fair puzzle. It finds the answer for itself.
+pub fn Puzzle.of(take solid: Solid, take prints: List<Print>, patterns: [Pattern]) -> Puzzle? {
+  var choices = List<Choice>()
+  for pattern in patterns {
+    invariant every choice in choices {
+      is_whole(solid, choice.pattern.net)
+        and has_fair_giveaway(solid, prints, choice)
+        and (choice.giveaway is none) == is_same_carton(solid, choice.pattern.prints, prints)
+    }
+
+    if pattern.net.solid != solid or not pattern.net.is_complete() { return none }
+    choices.push(try judge(solid, prints, pattern))
+  }
+
+  answer = try choices.find_where(choice => choice.giveaway is none)
+  if choices.find_last_where(choice => choice.giveaway is none) != answer { return none }
+  Puzzle { solid, prints, choices, answer }
+}
+
+// Returns none for a pattern that's wrong in a way that no single corner shows.
+fn judge(solid: Solid, prints: [Print], pattern: Pattern) -> Choice? {
+  claim if result is some(choice) {
+    choice.pattern == pattern
+      and has_fair_giveaway(solid, prints, choice)
+      and (choice.giveaway is none) == is_same_carton(solid, pattern.prints, prints)
+  }
+
+  if find_match(solid, pattern.prints, prints) is some(rotation) {
+    return Choice { pattern, rotation, giveaway: none }
+  }
+
+  found = try find_giveaway(solid, pattern.prints, prints)
+  Choice { pattern, rotation: found.rotation, giveaway: found.corner }
+}

@@ -1,0 +1,28 @@
+import ./samples { cross, lunch, upright, with_turn }
+import ./shapes { Shape }
+
+fn answer_among(patterns: [Pattern]) -> Int? {
+  Puzzle.of(Shape.cube.solid(), lunch, patterns).map(puzzle => puzzle.answer)
+}
+
+const wrong = with_turn(lunch, 2, 3)
+
+// This is the same carton as `lunch`, spun by a quarter turn.
+const spun =
+  with_turn(with_turn(upright([:pizza, :cupcake, :pear, :carrot, :fish, :mushroom]), 5, 3), 0, -3)
+
+test "a puzzle's answer is the one pattern that folds into its carton" {
+  expect answer_among([cross(lunch), cross(wrong)]) == 0
+  expect answer_among([cross(wrong), cross(wrong), cross(spun)]) == 2
+}
+
+test "there's no puzzle with no right pattern, or with two" {
+  expect answer_among([]) is none
+  expect answer_among([cross(wrong)]) is none
+  expect answer_among([cross(lunch), cross(wrong), cross(spun)]) is none
+}
+
+test "there's no puzzle with a pattern that's missing a face" {
+  scrap = Pattern { net: Net(Shape.cube.solid(), 0), prints: wrong }
+  expect answer_among([cross(lunch), scrap]) is none
+}
