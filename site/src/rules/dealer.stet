@@ -1,0 +1,106 @@
+// Makes up puzzles at random. Nothing here is trusted, since Net and Puzzle check what it proposes.
+import random { Rng }
+import ./carton { find_match }
+import ./levels { Decor, Level, Trick }
+import ./net { Net }
+import ./pictures { Picture, Print, full_turn }
+import ./puzzle { Pattern, Puzzle }
+import ./solid { Solid }
+
+// A seed always gives the same puzzle.
+pub fn deal(level: Level, seed: Int) -> Puzzle {
+  var rng = random.new(seed)
+  solid = level.day.shape.solid()
+  loop {
+    if propose(edit rng, solid, level) is some(puzzle) { return puzzle }
+  }
+}
+
+// A trick can come to nothing, as when it turns an orange slice, and then this returns none.
+fn propose(edit rng: Rng, solid: Solid, level: Level) -> Puzzle? {
+  prints = decorate(edit rng, solid, level.decor)
+  var versions: List<List<Print>> = [prints]
+  for trick in level.tricks {
+    forgery = forge(edit rng, solid, prints, trick)
+    if versions.any(other => find_match(solid, forgery, other) is not none) { return none }
+    versions.push(forgery)
+  }
+
+  rng.shuffle(edit versions)
+  patterns = versions.map(version => Pattern { net: tidy_net(edit rng, solid), prints: version })
+  Puzzle.of(solid, prints, patterns)
+}
+
+fn decorate(edit rng: Rng, solid: Solid, decor: Decor) -> List<Print> {
+  var pictures = rng.sample(lopsided_pictures(), solid.faces.size)
+  faces = rng.sample(List.filled_by(pictures.size, face => Size(face)), 3)
+  if decor != :plain {
+    pictures[faces[0]] = pick(edit rng, symmetric_pictures(turn_step(solid, faces[0])))
+  }
+
+  if decor == :twins { pictures[faces[1]] = pictures[faces[2]] }
+  List.filled_by(pictures.size, face => {
+    Print { picture: pictures[face], turn: 0 }.turned_by(
+      rng.below(full_turn) * turn_step(solid, face)
+    )
+  })
+}
+
+fn lopsided_pictures() -> List<Picture> {
+  Picture.all.filter(picture => picture.period == full_turn)
+}
+
+// These are the ones that a face's turns leave either unchanged or plainly turned. A waffle on a
+// triangle would seem to move by only 30 degrees, which is a test of eyesight.
+fn symmetric_pictures(step: Int) -> List<Picture> {
+  Picture.all.filter(picture => {
+    picture.period < full_turn and (step % picture.period == 0 or step.gcd(picture.period) > 1)
+  })
+}
+
+// A picture always stands on one of its face's sides.
+fn turn_step(solid: Solid, face: Int) -> Int { full_turn / solid.faces[face].corners.size }
+
+fn forge(edit rng: Rng, solid: Solid, prints: [Print], trick: Trick) -> List<Print> {
+  var forgery = prints.list()
+  face = rng.below(prints.size)
+  step = turn_step(solid, face)
+  match trick {
+    :stranger => {
+      unused = lopsided_pictures().filter(picture => prints.all(print => print.picture != picture))
+      forgery[face].picture = pick(edit rng, unused)
+    }
+    :swap => {
+      others = List
+        .filled_by(prints.size, other => other)
+        .filter(other => other != face and turn_step(solid, other) == step)
+      forgery.swap(face, pick(edit rng, others))
+    }
+    :turn => forgery[face] = prints[face].turned_by(rng.between(1, full_turn / step - 1) * step)
+  }
+
+  forgery
+}
+
+// A straggling net would have to be drawn small, so this takes the shortest of a few.
+fn tidy_net(edit rng: Rng, solid: Solid) -> Net {
+  nets = List.filled_by(if solid.faces.size > 6 { 5 } else { 2 }, _ => random_net(edit rng, solid))
+  nets.min_by(span_squared) else panic("no net was made")
+}
+
+fn span_squared(net: Net) -> Int {
+  corners = net.panels.flat_map(panel => panel.corners)
+  corners.flat_map(a => corners.map(b => net.solid.grid.distance_squared(a, b))).max() else 0
+}
+
+fn random_net(edit rng: Rng, solid: Solid) -> Net {
+  var net = Net(solid, rng.below(solid.faces.size))
+  while not net.is_complete() {
+    parent = rng.below(net.panels.size)
+    _ = net.open_out(parent, rng.below(net.panels[parent].corners.size))
+  }
+
+  net
+}
+
+fn pick<T: Copy>(edit rng: Rng, items: [T]) -> T { items[rng.below(items.size)] }

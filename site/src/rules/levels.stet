@@ -1,0 +1,47 @@
+// A school week of lunches, three to a day.
+import ./shapes { Shape }
+
+// How a wrong pattern is made from the right one.
+pub type Trick = stranger | swap | turn
+
+// Which pictures a carton has. `plain` ones are all different, and each has a clear top.
+// `symmetric` brings in one that looks the same when it's turned, and `twins` also prints one
+// picture twice.
+pub type Decor = plain | symmetric | twins
+
+pub table Day | title: Str  | shape: Shape {
+  monday      | "Monday"    | :cube
+  tuesday     | "Tuesday"   | :wedge
+  wednesday   | "Wednesday" | :juice_box
+  thursday    | "Thursday"  | :sweets_packet
+  friday      | "Friday"    | :sweets_tube
+}
+
+// There's one wrong pattern for each trick.
+pub data Level { day: Day, decor: Decor, tricks: List<Trick> }
+
+pub const level_count = 15
+
+pub type LevelNumber = Int where 1 <= it <= level_count
+
+const week: List<Level> = [
+  Level { day: :monday, decor: :plain, tricks: [:stranger, :stranger] },
+  Level { day: :monday, decor: :plain, tricks: [:stranger, :swap] },
+  Level { day: :monday, decor: :plain, tricks: [:swap, :swap, :turn] },
+  Level { day: :tuesday, decor: :plain, tricks: [:stranger, :swap, :swap] },
+  Level { day: :tuesday, decor: :plain, tricks: [:swap, :swap, :turn] },
+  Level { day: :tuesday, decor: :plain, tricks: [:turn, :turn, :turn] },
+  Level { day: :wednesday, decor: :plain, tricks: [:swap, :swap, :swap] },
+  Level { day: :wednesday, decor: :symmetric, tricks: [:swap, :turn, :turn] },
+  Level { day: :wednesday, decor: :symmetric, tricks: [:turn, :turn, :turn] },
+  Level { day: :thursday, decor: :plain, tricks: [:swap, :swap, :turn] },
+  Level { day: :thursday, decor: :symmetric, tricks: [:swap, :turn, :turn] },
+  Level { day: :thursday, decor: :twins, tricks: [:turn, :turn, :turn] },
+  Level { day: :friday, decor: :symmetric, tricks: [:swap, :turn, :turn] },
+  Level { day: :friday, decor: :symmetric, tricks: [:turn, :turn, :turn] },
+  Level { day: :friday, decor: :twins, tricks: [:turn, :turn, :turn] },
+]
+
+expect week.size == level_count
+
+pub fn level(number: LevelNumber) -> Level { week[number - 1] }
