@@ -1,0 +1,3 @@
+.card { stroke: #fffaf0; stroke-width: 2.5; stroke-linejoin: round }
+.bare .card { fill: #c99f6b; stroke: #e0bf92 }
+.shade { fill: #1d1430; stroke: #1d1430; stroke-width: 2.5; stroke-linejoin: round }
