@@ -1,6 +1,28 @@
 @import "stet/look";
 
-@palette { color: #d23c2e; gray: warm }
+@palette { color: #cf3526; gray: warm }
 
-:root { --ink: #33262a; --asphalt: #3b3d46 }
-main { background: var(--asphalt) }
+:root {
+  --font-sans: ui-rounded, "SF Pro Rounded", Nunito, "Trebuchet MS", system-ui, sans-serif;
+  --font-heading: var(--font-sans);
+  --font-size: 1rem;
+  --radius: 0.7rem;
+  --ink: #33262a;
+  --chalk: #fffaf0;
+  --paint: #ffd23f;
+  --line: #e0b63a99;
+  --hedge: #1f5c43;
+  --sidewalk: #f4ecdc;
+}
+
+/* The buttons on the sidewalk are as chunky as the drawings. */
+.actions button {
+  min-height: 3rem;
+  padding-inline: 1.1rem;
+  border: 2px solid var(--ink);
+  box-shadow: 0 3px 0 var(--ink);
+  font-weight: 800;
+  white-space: nowrap;
+}
+
+.actions button:active:enabled { translate: 0 2px; box-shadow: 0 1px 0 var(--ink) }

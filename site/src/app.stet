@@ -1,27 +1,27 @@
-import vectors { vec3 }
-import ./rules/dealer
-import ./rules/levels
-import ./scene/model { Model, spin_about }
-import ./scene/tiles { project }
+import icons { Icon }
+import ./state/game
+import ./state/tumbling
+import ./views/arrival { Arrival }
 import ./views/art { Gallery }
-import ./views/cardboard { Face }
 
 view Page() {
-  <main>
-    <h1>"Lunch Under the Steamroller"</h1>
+  <main class="street light">
     <Gallery/>
-    for number in 3..=15 by 3 { <Carton number={number}/> }
+    <header>
+      <h1>"Lunch " <small>"under the"</small> " Steamroller"</h1>
+    </header>
+    <div class="road"><Arrival/></div>
+    <footer>
+      <div role="status">
+        <h2>"Take a good look"</h2>
+        <p>"Which pictures are neighbors, and which way does each one point? Drag to turn it."</p>
+      </div>
+      <div class="actions">
+        <button on.click={tumbling.tumble(game.carton, false)}>
+          <Icon name={icons.rotate_3d}/>
+          "Tumble again"
+        </button>
+      </div>
+    </footer>
   </main>
-}
-
-view Carton(number: levels.LevelNumber) {
-  level = levels.level(number)
-  spin = spin_about(vec3(-1.0, -0.5, -0.4), 1.1)
-  facets = Model(level.day.shape).facets.map(facet => facet.spun(spin))
-
-  <svg viewBox="-110 -110 220 220" width="240" role="img" aria-label={level.day.shape.title}>
-    for tile in project(facets, dealer.deal(level, 1).prints, 100.0) if tile.is_face_up {
-      <Face tile={tile}/>
-    }
-  </svg>
 }

@@ -1,7 +1,41 @@
-import test_tabs { css, open_tab }
+import test_tabs { BrowserTab, css, open_blank_tab, open_tab, role, wait }
+import ./reading { pictures_in }
 
-test "each kind of carton is drawn" with test_tabs {
+with test_tabs
+
+fn pictures_seen_in(tab: BrowserTab, seconds: Int) -> Set<Text> {
+  var seen = Set<Text>()
+  for _ in 0..seconds * 2 {
+    wait(500ms)
+    if pictures_in(tab, ".carton").last() is some(nearest) { seen.add(nearest) }
+  }
+
+  seen
+}
+
+test "the carton tumbles until it has shown all six sides, and can tumble again" {
   tab = open_tab("/")
-  expect tab.count(css("svg[role=img]")) == 5
-  expect tab.count(css("[aria-label='Snack cube'] .face")) == 3
+  expect pictures_seen_in(tab, 10).size == 6
+  expect pictures_seen_in(tab, 3).size == 1
+  tab.click("Tumble again")
+  expect pictures_seen_in(tab, 9).size == 6
+}
+
+test "someone who wants less motion is still shown every side" {
+  tab = open_blank_tab()
+  tab.set_reduced_motion(true)
+  tab.visit("/")
+  expect pictures_seen_in(tab, 6).size == 6
+}
+
+test "dragging the carton turns it and ends the tumble" {
+  tab = open_tab("/")
+  wait(1500ms)
+  before = pictures_in(tab, ".carton")
+  tab.point_at(role(:img, "The carton"), 20.0, 100.0)
+  tab.pointer_down()
+  tab.point_at(role(:img, "The carton"), 170.0, 100.0)
+  tab.pointer_up()
+  expect pictures_in(tab, ".carton").last() != before.last()
+  expect pictures_seen_in(tab, 3).size == 1
 }

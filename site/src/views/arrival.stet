@@ -1,0 +1,47 @@
+// The carton, as it tumbles from the lunch box into the road.
+import ../state/game
+import ../state/tumbling
+import ./cardboard { Carton, Shadow }
+import ./turntable { Turntable }
+
+pub view Arrival() {
+  away = 1.0 - tumbling.arrival
+
+  <Turntable class="arrival" on.turn={tumbling.turn(value)}>
+    <LunchBox/>
+    <svg
+      class="carton"
+      viewBox="-110 -110 220 220"
+      role="img"
+      aria-label="The carton"
+      style.translate="{40.0 * away}cqw {-12.0 * away}cqh"
+      style.scale={1.0 - 0.75 * away}
+    >
+      <Shadow/>
+      <g transform="translate(0 {-200.0 * tumbling.height})">
+        <Carton carton={game.carton} prints={game.puzzle.prints} spin={tumbling.spin}/>
+      </g>
+    </svg>
+    <div class="pips" aria-hidden="true">
+      for face in 0..game.carton.facets.size {
+        <span class.lit={tumbling.face_on_show == face}></span>
+      }
+    </div>
+  </Turntable>
+}
+
+view LunchBox() {
+  <svg class="lunch-box" viewBox="0 0 160 130" aria-hidden="true">
+    <ellipse cx="80" cy="118" rx="74" ry="10" fill="#0d0c14" opacity="0.35" stroke="none"/>
+    <path d="M62 14v-9h42v9" fill="none" stroke-width="6"/>
+    <rect x="20" y="12" width="124" height="56" rx="10" fill="#2b86c9"/>
+    <rect x="29" y="20" width="106" height="44" rx="5" fill="#bfe3f5"/>
+    <path d="M36 74l30-42l30 42z" fill="#fff3dc"/>
+    <path d="M50 70l16-23l16 23" fill="none" stroke="#6cc06f" stroke-width="5"/>
+    <circle cx="112" cy="62" r="17" fill="#e5413a"/>
+    <path d="M112 48q0-8 5-11" fill="none"/>
+    <rect x="14" y="66" width="132" height="52" rx="10" fill="#3aa0e8"/>
+    <path d="M14 84h132" fill="none"/>
+    <rect x="70" y="76" width="20" height="18" rx="4" fill="#ffd84d"/>
+  </svg>
+}

@@ -1,0 +1,2 @@
+.turntable { cursor: grab; touch-action: none; user-select: none }
+.turntable:active { cursor: grabbing }
