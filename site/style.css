@@ -7,10 +7,13 @@
   --font-heading: var(--font-sans);
   --font-size: 1rem;
   --radius: 0.7rem;
+  --margin: max(1rem, 50vw - 36rem);
   --ink: #33262a;
   --chalk: #fffaf0;
   --paint: #ffd23f;
   --line: #e0b63a99;
+  --right: #7be495;
+  --wrong: #ff8a80;
   --hedge: #1f5c43;
   --sidewalk: #f4ecdc;
 }

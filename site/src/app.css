@@ -1,15 +1,11 @@
 /* The page is a street: a verge, the road, and a sidewalk with the instructions on it. */
 .street { display: grid; grid-template: auto minmax(17rem, 1fr) auto / minmax(0, 1fr); min-height: 100dvh }
 
-header, footer {
+header {
   display: flex;
   align-items: center;
   gap: 0.5rem 1.5rem;
-  padding-inline: max(1rem, 50vw - 36rem);
-}
-
-header {
-  padding-block: 0.6rem;
+  padding: 0.6rem var(--margin);
   background: var(--hedge);
   color: var(--chalk);
 }
@@ -29,17 +25,4 @@ h1 small { font-size: 0.68em; font-style: italic; font-weight: 600; color: var(-
     url(/grit.svg),
     radial-gradient(#484a55, #30313a);
   color: var(--chalk);
-}
-
-footer { min-height: 7rem; padding-block: 0.8rem; background: var(--sidewalk) }
-footer [role="status"] { flex: 1 }
-h2 { margin: 0 0 0.15rem; font-size: 1.35rem; font-weight: 800 }
-footer p { margin: 0; max-width: 44rem }
-.actions { display: flex; gap: 0.6rem }
-
-@media (max-width: 46rem) {
-  footer { flex-direction: column; align-items: stretch; min-height: 11.5rem }
-  h2 { font-size: 1.15rem }
-  footer p { font-size: 0.92rem; line-height: 1.35 }
-  .actions > * { flex: 1 }
 }

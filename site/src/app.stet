@@ -1,8 +1,8 @@
-import icons { Icon }
 import ./state/game
-import ./state/tumbling
 import ./views/arrival { Arrival }
 import ./views/art { Gallery }
+import ./views/choices { Choices }
+import ./views/sidewalk { Sidewalk }
 
 view Page() {
   <main class="street light">
@@ -10,18 +10,12 @@ view Page() {
     <header>
       <h1>"Lunch " <small>"under the"</small> " Steamroller"</h1>
     </header>
-    <div class="road"><Arrival/></div>
-    <footer>
-      <div role="status">
-        <h2>"Take a good look"</h2>
-        <p>"Which pictures are neighbors, and which way does each one point? Drag to turn it."</p>
-      </div>
-      <div class="actions">
-        <button on.click={tumbling.tumble(game.carton, false)}>
-          <Icon name={icons.rotate_3d}/>
-          "Tumble again"
-        </button>
-      </div>
-    </footer>
+    <div class="road">
+      match game.stage {
+        :looking => <Arrival/>
+        :choosing => <Choices/>
+      }
+    </div>
+    <Sidewalk/>
   </main>
 }

@@ -39,3 +39,20 @@ test "dragging the carton turns it and ends the tumble" {
   expect pictures_in(tab, ".carton").last() != before.last()
   expect pictures_seen_in(tab, 3).size == 1
 }
+
+test "flattening takes the carton away, and leaves patterns of six faces and five creases" {
+  tab = open_tab("/")
+  expect tab.is_visible(role(:img, "The carton")) and tab.count(css(".pattern")) == 0
+  tab.click("Flatten it!")
+  expect not tab.is_visible(role(:img, "The carton"))
+    and not tab.is_visible(role(:img, "The spare carton"))
+  expect tab.texts(css(".pattern")) == ["A", "B", "C"]
+  for at in 0..3 {
+    expect Set.of(pictures_in(tab, ".pattern-{at}")).size == 6
+    expect tab.count(css(".pattern-{at} .crease")) == 5
+  }
+
+  tab.click("Peek (costs a star)")
+  expect tab.is_visible(role(:img, "The spare carton"))
+    and not tab.is_visible("Peek (costs a star)")
+}

@@ -1,4 +1,5 @@
-// The puzzle that's being played.
+// The puzzle that's being played, and the moves that a player can make.
+import ../rules/attempt { Attempt }
 import ../rules/dealer { deal }
 import ../rules/levels { LevelNumber }
 import ../scene/model { Model }
@@ -6,11 +7,27 @@ import ./tumbling
 
 const seed_limit = 1_000_000
 
+pub type Stage = looking | choosing
+
 pub var level_number: LevelNumber = 1
 var seed = Random.below(seed_limit)
+pub var stage = Stage.looking
+pub var attempt = Attempt()
 
 pub live level = levels.level(@level_number)
 pub live puzzle = deal(@level, @seed)
 pub live carton = Model(@level.day.shape)
 
 task open_lunch_box { tumbling.tumble(@carton, true) }
+
+pub fn flatten() {
+  tumbling.settle()
+  @stage = :choosing
+}
+
+pub fn peek() { @attempt.peek() }
+
+pub fn choose(choice: Size) { @attempt.choose(choice, @puzzle.answer) }
+
+// What the page calls a choice.
+pub fn letter(choice: Size) -> Text { "{Char('A' + choice)}" }

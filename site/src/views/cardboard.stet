@@ -1,4 +1,6 @@
 // Draws faces that have been projected, whether they make a carton or a flat pattern.
+import ../rules/net { Net }
+import ../rules/panel { ends }
 import ../rules/pictures { Print }
 import ../scene/model { Model, Spin }
 import ../scene/tiles { Tile, points, project }
@@ -27,4 +29,18 @@ pub view Carton(carton: Model, prints: [Print], spin: Spin) {
 
 pub view Shadow() {
   <ellipse class="shadow" cy="76" rx="84" ry="22"/>
+}
+
+// A net, whose facets have been folded as far as they should be. The creases fade as it closes.
+pub view Opened(net: Net, tiles: [Tile], crease_opacity: F64 = 1.0) {
+  for tile in tiles {
+    <Face tile={tile}/>
+  }
+
+  for panel in net.panels key panel.face {
+    hinge = panel.hinge else continue
+    tile = tiles.first_where(tile => tile.face == panel.face) else continue
+    (from, to) = ends(tile.corners, hinge.side)
+    <polyline class="crease" points={points([from, to])} opacity={crease_opacity}/>
+  }
 }

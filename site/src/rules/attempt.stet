@@ -1,0 +1,44 @@
+// How a player has got on with one puzzle.
+
+pub type Stars = Int where 0 <= it <= 3
+
+pub type Attempt {
+  pub readonly misses: List<Size> = [],
+  pub readonly has_peeked: Bool = false,
+  pub readonly is_solved: Bool = false,
+}
+  // Once a puzzle is solved, folding the other patterns or looking at the carton costs nothing.
+  claim every method {
+    if old @is_solved { identical(self, old self) }
+  }
+
+pub fn Attempt.new() -> Attempt { Attempt {} }
+
+pub fn Attempt.choose(edit self, choice: Size, answer: Size) {
+  claim @is_solved == (old @is_solved or choice == answer)
+  claim if not @is_solved { @misses.has(choice) }
+  claim if choice == answer { @misses == old @misses }
+  claim @has_peeked == old @has_peeked
+
+  if @is_solved { return }
+  if choice == answer { @is_solved = true } else { @misses.push_unique(choice) }
+}
+
+pub fn Attempt.peek(edit self) {
+  claim @is_solved or @has_peeked
+  claim @misses == old @misses and @is_solved == old @is_solved
+
+  if not @is_solved { @has_peeked = true }
+}
+
+// The stars that solving the puzzle earns, or has earned.
+pub fn Attempt.stars(self) -> Stars {
+  claim result >= 1
+  claim (result == 3) == (@misses.is_empty() and not @has_peeked)
+  claim (result == 1) == not @misses.is_empty()
+
+  if not @misses.is_empty() { 1 } else if @has_peeked { 2 } else { 3 }
+}
+
+// Someone who has missed has seen the carton again beside their mistake, so it stays out for free.
+pub fn Attempt.may_see_carton(self) -> Bool { @has_peeked or @is_solved or not @misses.is_empty() }

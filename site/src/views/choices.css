@@ -1,0 +1,78 @@
+.choices { position: absolute; inset: 1.6rem max(0.5rem, 50cqw - 50rem); display: flex; gap: 0.5rem }
+
+.patterns {
+  flex: 1;
+  display: grid;
+  grid: minmax(0, 1fr) / auto-flow minmax(0, 1fr);
+  align-items: center;
+  gap: 0.4rem;
+  min-width: 0;
+  min-height: 0;
+}
+
+.pattern {
+  position: relative;
+  display: grid;
+  grid-template: minmax(0, 1fr) auto / minmax(0, 1fr);
+  justify-items: center;
+  gap: 0.6rem;
+  max-height: 100%;
+  padding: 0.9rem;
+  border: 2px dashed transparent;
+  border-radius: 1.2rem;
+  background: none;
+  color: var(--chalk);
+  opacity: 1;
+  cursor: pointer;
+  transition: border-color 0.15s, background 0.15s;
+}
+
+.pattern:enabled:hover, .pattern:focus-visible { border-color: var(--chalk); background: #ffffff12; outline: none }
+
+/* No two land quite straight. */
+.sheet { width: 100%; height: 100%; overflow: visible; rotate: -2deg; filter: drop-shadow(0 2px 1px #000a) }
+.pattern-1 .sheet { rotate: 1.5deg }
+.pattern-2 .sheet { rotate: -1deg }
+.pattern-3 .sheet { rotate: 2.5deg }
+.wrong .sheet { opacity: 0.4 }
+
+.tag {
+  display: flex;
+  align-items: center;
+  justify-content: center;
+  min-width: 2.4rem;
+  height: 2.4rem;
+  padding-inline: 0.5rem;
+  border: 3px solid;
+  border-radius: 1.2rem;
+  font-size: 1.2rem;
+  font-weight: 900;
+}
+
+.pattern:enabled:hover .tag { color: var(--paint) }
+.pattern.right .tag { color: var(--right) }
+.pattern.wrong .tag { color: var(--wrong) }
+
+.spare {
+  flex: 0 0 22%;
+  display: flex;
+  flex-direction: column;
+  align-items: center;
+  justify-content: center;
+  min-width: 0;
+  min-height: 0;
+  border-right: 4px dashed #fffaf055;
+  font-size: 0.9rem;
+}
+
+.spare svg { width: 100%; min-height: 0 }
+
+@container (aspect-ratio < 1.3) {
+  .choices { flex-direction: column; gap: 0.2rem }
+  .patterns { grid: repeat(2, minmax(0, 1fr)) / repeat(2, minmax(0, 1fr)); gap: 0 }
+  .pattern { height: 100%; padding: 0.45rem; gap: 0 }
+  .pattern-2:last-child { grid-column: span 2; width: 50%; justify-self: center }
+  .tag { position: absolute; top: 0; left: 0; scale: 0.7; transform-origin: top left; background: #30313a }
+  .spare { flex-basis: 25%; border-right: none; border-bottom: 3px dashed #fffaf055 }
+  .spare span { position: absolute; right: 0.5rem }
+}

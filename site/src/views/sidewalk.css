@@ -1,0 +1,20 @@
+footer {
+  display: flex;
+  align-items: center;
+  gap: 0.5rem 1.5rem;
+  min-height: 7rem;
+  padding: 0.8rem var(--margin);
+  background: var(--sidewalk);
+}
+
+footer [role="status"] { flex: 1 }
+h2 { margin: 0 0 0.15rem; font-size: 1.35rem; font-weight: 800 }
+footer p { margin: 0; max-width: 44rem }
+.actions { display: flex; gap: 0.6rem }
+
+@media (max-width: 46rem) {
+  footer { flex-direction: column; align-items: stretch; min-height: 11.5rem }
+  h2 { font-size: 1.15rem }
+  footer p { font-size: 0.92rem; line-height: 1.35 }
+  .actions > * { flex: 1 }
+}
