@@ -1,7 +1,5 @@
-import ./state/game
-import ./views/arrival { Arrival }
 import ./views/art { Gallery }
-import ./views/choices { Choices }
+import ./views/road { Road }
 import ./views/sidewalk { Sidewalk }
 
 view Page() {
@@ -10,12 +8,7 @@ view Page() {
     <header>
       <h1>"Lunch " <small>"under the"</small> " Steamroller"</h1>
     </header>
-    <div class="road">
-      match game.stage {
-        :looking => <Arrival/>
-        :choosing => <Choices/>
-      }
-    </div>
+    <Road/>
     <Sidewalk/>
   </main>
 }

@@ -44,6 +44,10 @@ test "flattening takes the carton away, and leaves patterns of six faces and fiv
   tab = open_tab("/")
   expect tab.is_visible(role(:img, "The carton")) and tab.count(css(".pattern")) == 0
   tab.click("Flatten it!")
+  wait(1s)
+  expect tab.is_visible(css(".steamroller")) and tab.is_disabled("Pattern A")
+  wait(2500ms)
+  expect not tab.is_visible(css(".steamroller")) and tab.is_enabled("Pattern A")
   expect not tab.is_visible(role(:img, "The carton"))
     and not tab.is_visible(role(:img, "The spare carton"))
   expect tab.texts(css(".pattern")) == ["A", "B", "C"]

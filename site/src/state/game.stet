@@ -3,16 +3,20 @@ import ../rules/attempt { Attempt }
 import ../rules/dealer { deal }
 import ../rules/levels { LevelNumber }
 import ../scene/model { Model }
+import ./motion { animate }
 import ./tumbling
 
 const seed_limit = 1_000_000
 
-pub type Stage = looking | choosing
+pub type Stage = looking | rolling | choosing
 
 pub var level_number: LevelNumber = 1
 var seed = Random.below(seed_limit)
 pub var stage = Stage.looking
 pub var attempt = Attempt()
+
+// How far the steamroller has driven, from 0 to 1.
+pub var rolled = 0.0
 
 pub live level = levels.level(@level_number)
 pub live puzzle = deal(@level, @seed)
@@ -20,8 +24,12 @@ pub live carton = Model(@level.day.shape)
 
 task open_lunch_box { tumbling.tumble(@carton, true) }
 
-pub fn flatten() {
+pub action flatten() {
+  skip if running
+
   tumbling.settle()
+  @stage = :rolling
+  await animate(3s, progress => @rolled = progress.pow(1.25))
   @stage = :choosing
 }
 

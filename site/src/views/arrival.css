@@ -1,6 +1,6 @@
 .arrival { position: absolute; inset: 0; display: grid; place-items: center }
 
-.carton { position: relative; width: min(84cqw, 78cqh); max-width: none; overflow: visible }
+.carton { position: relative; width: var(--carton-width); max-width: none; overflow: visible }
 
 .lunch-box {
   position: absolute;
@@ -8,6 +8,7 @@
   right: 3cqw;
   width: clamp(4.5rem, min(14cqw, 30cqh), 12rem);
   rotate: -9deg;
+  translate: 0 calc(var(--approach) * -45cqh);
   stroke: var(--ink);
   stroke-width: 3;
   stroke-linecap: round;

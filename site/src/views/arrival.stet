@@ -1,11 +1,17 @@
 // The carton, as it tumbles from the lunch box into the road.
+import ../scene/folding { fold }
+import ../scene/model { rightward, spin_about }
+import ../scene/tiles { project }
 import ../state/game
+import ../state/motion { ease }
 import ../state/tumbling
-import ./cardboard { Carton, Shadow }
+import ./cardboard { Carton, Face, Shadow, carton_zoom }
 import ./turntable { Turntable }
 
-pub view Arrival() {
+// `squash` rises from 0 to 1 as the steamroller comes up to it.
+pub view Arrival(squash: F64) {
   away = 1.0 - tumbling.arrival
+  opening = ease((squash - 0.2) / 0.8)
 
   <Turntable class="arrival" on.turn={tumbling.turn(value)}>
     <LunchBox/>
@@ -17,10 +23,14 @@ pub view Arrival() {
       style.translate="{40.0 * away}cqw {-12.0 * away}cqh"
       style.scale={1.0 - 0.75 * away}
     >
-      <Shadow/>
-      <g transform="translate(0 {-200.0 * tumbling.height})">
-        <Carton carton={game.carton} prints={game.puzzle.prints} spin={tumbling.spin}/>
-      </g>
+      if opening > 0.0 {
+        <Bursting amount={opening}/>
+      } else {
+        <Shadow/>
+        <g transform="translate(0 {-200.0 * tumbling.height})">
+          <Carton carton={game.carton} prints={game.puzzle.prints} spin={tumbling.spin}/>
+        </g>
+      }
     </svg>
     <div class="pips" aria-hidden="true">
       for face in 0..game.carton.facets.size {
@@ -28,6 +38,21 @@ pub view Arrival() {
       }
     </div>
   </Turntable>
+}
+
+// The carton splits open and spreads out on the road. It always splits as the first pattern does,
+// whether or not that's the answer, so its outline is no clue.
+view Bursting(amount: F64) {
+  net = game.puzzle.choices[0].pattern.net
+  face_up = game.carton.facets[net.panels[0].face].pose.turn.inverse()
+  spin = tumbling.spin.slerp(spin_about(rightward, -1.1).times(face_up), amount)
+  facets = fold(game.carton, net, 1.0 - amount).map(facet => facet.spun(spin))
+
+  <g transform="translate(0 {30.0 * amount}) scale(1 {1.0 - 0.35 * amount})">
+    for tile in project(facets, game.puzzle.prints, carton_zoom * (1.0 - 0.3 * amount)) {
+      <Face tile={tile}/>
+    }
+  </g>
 }
 
 view LunchBox() {

@@ -16,6 +16,7 @@ view Advice() {
       <h2>"Take a good look"</h2>
       <p>"Which pictures are neighbors, and which way does each one point? Drag to turn it."</p>
     }
+    :rolling => <h2>"Stand well back…"</h2>
     :choosing => {
       <h2>"Which one was your lunch?"</h2>
       <p>"Only one of these folds back into the carton. They all lie printed side up."</p>
@@ -32,6 +33,7 @@ view Buttons() {
       </button>
       <button class="primary" autofocus on.click={game.flatten()}>"Flatten it!"</button>
     }
+    :rolling => {}
     :choosing => if not game.attempt.may_see_carton() {
       <button on.click={game.peek()}><Icon name={icons.eye}/>"Peek (costs a star)"</button>
     }
