@@ -1,0 +1,65 @@
+// Says what's wrong at the corner that gives a pattern away.
+import ./carton { seen_from }
+import ./pictures { Print }
+import ./puzzle { Choice, Puzzle }
+
+// One face at that corner, and the carton's face that it's lined up with.
+pub data Pairing { face: Size, print: Print, original_face: Size, original: Print }
+
+pub fn Pairing.is_fault(self) -> Bool { not @print.looks_like(@original) }
+
+// This is empty for the right choice.
+pub fn pairings(puzzle: Puzzle, choice: Choice) -> List<Pairing> {
+  var found = List<Pairing>()
+  for at, side in puzzle.solid.sides {
+    if side.corner != choice.giveaway { continue }
+    found.push(Pairing {
+      face: side.face,
+      print: seen_from(puzzle.solid, choice.pattern.prints, at),
+      original_face: puzzle.solid.sides[choice.rotation[at]].face,
+      original: seen_from(puzzle.solid, puzzle.prints, choice.rotation[at]),
+    })
+  }
+
+  found
+}
+
+pub fn explain(pairings: [Pairing]) -> Text {
+  landmarks = pairings
+    .filter(pairing => not pairing.is_fault())
+    .map(pairing => "the {pairing.print.picture.noun}")
+  faults = pairings.filter(pairing => pairing.is_fault()).map(describe)
+  place = if landmarks.is_empty() { "" } else { ", next to {in_a_row(landmarks)}" }
+  "Look at the ringed corner{place}. {faults.join(" ")}"
+}
+
+fn describe(fault: Pairing) -> Text {
+  (found, wanted) = (fault.print.picture, fault.original.picture)
+  if found != wanted {
+    return "The {wanted.noun} should be where you see the {found.noun}."
+  }
+
+  hours = fault.print.turn_to(fault.original)
+  direction = if hours.abs() == 6 {
+    ""
+  } else if hours < 0 {
+    " clockwise"
+  } else {
+    " counterclockwise"
+  }
+
+  "The {found.noun} would need {fraction(hours.abs())}{direction} to match."
+}
+
+table fraction(hours: Int) -> Str {
+  2    => "a sixth of a turn"
+  3    => "a quarter turn"
+  4    => "a third of a turn"
+  6    => "a half turn"
+  else => "a slight turn"
+}
+
+fn in_a_row(names: [Text]) -> Text {
+  last = names.size - 1
+  if last == 0 { names[0] } else { "{names[..last].join(", ")} and {names[last]}" }
+}

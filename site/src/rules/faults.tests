@@ -1,0 +1,25 @@
+import ./samples { cross, lunch, upright, with_turn }
+import ./shapes { Shape }
+
+fn explanation(forgery: [Print]) -> Text {
+  puzzle = Puzzle.of(Shape.cube.solid(), lunch, [cross(lunch), cross(forgery)])
+    else panic("that's no puzzle")
+  expect pairings(puzzle, puzzle.choices[0]).is_empty()
+  explain(pairings(puzzle, puzzle.choices[1]))
+}
+
+// The pear is on the first wall, which meets the floor's pizza and the last wall's cupcake.
+const corner = "Look at the ringed corner, next to the pizza and the cupcake. "
+
+test "the explanation says how to turn a picture back" {
+  expect explanation(with_turn(lunch, 1, 3))
+    == corner + "The pear would need a quarter turn clockwise to match."
+  expect explanation(with_turn(lunch, 1, -3))
+    == corner + "The pear would need a quarter turn counterclockwise to match."
+  expect explanation(with_turn(lunch, 1, 6)) == corner + "The pear would need a half turn to match."
+}
+
+test "the explanation names a picture that's out of place" {
+  expect explanation(upright([:pizza, :cherries, :carrot, :fish, :cupcake, :mushroom]))
+    == corner + "The pear should be where you see the cherries."
+}

@@ -1,0 +1,31 @@
+// Holds a folded pattern and the original the same way up, with one corner toward the viewer.
+import math { pi }
+import extra/space
+import ../rules/rotations { Rotation }
+import ./model { Model, Spin, forward, pose_through, spin_about }
+import ./tumble { facing_viewer }
+
+// Turns the original so that each side is where the rotation says that the folded pattern's is.
+pub fn alignment(carton: Model, rotation: Rotation) -> Spin {
+  side_frame(carton, 0).times(side_frame(carton, rotation[0]).inverse())
+}
+
+fn side_frame(carton: Model, at: Size) -> Spin {
+  side = carton.solid.sides[at]
+  var corners = carton.facets[side.face].corners()
+  corners.rotate_left(side.number)
+  pose_through(corners).turn
+}
+
+// Looks straight at a corner, with one of its faces on top.
+pub fn corner_view(carton: Model, corner: Size, top_face: Size) -> Spin {
+  normals = carton.solid.sides
+    .filter(side => side.corner == corner)
+    .map(side => carton.facets[side.face].normal())
+  top = carton.facets[top_face].normal()
+
+  // This direction is at the same angle to each of the faces, so none of them is seen edge on.
+  axis = (normals[1] - normals[0]).cross(normals[2] - normals[0])
+  spin = facing_viewer(axis * axis.dot(top).sign())
+  spin_about(forward, pi / 2.0 - space.angle_of(spin.rotate(top).xy())).times(spin)
+}
