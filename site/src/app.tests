@@ -1,17 +1,7 @@
-import test_tabs { BrowserTab, css, open_blank_tab, open_tab, role, wait }
-import ./reading { pictures_in }
+import test_tabs { css, open_blank_tab, open_tab, role, wait }
+import ./reading { pictures_in, pictures_seen_in }
 
 with test_tabs
-
-fn pictures_seen_in(tab: BrowserTab, seconds: Int) -> Set<Text> {
-  var seen = Set<Text>()
-  for _ in 0..seconds * 2 {
-    wait(500ms)
-    if pictures_in(tab, ".carton").last() is some(nearest) { seen.add(nearest) }
-  }
-
-  seen
-}
 
 test "the carton tumbles until it has shown all six sides, and can tumble again" {
   tab = open_tab("/")

@@ -1,11 +1,59 @@
-// Reads the page's drawings back, for the page tests.
-import test_tabs { BrowserTab, css }
+// Reads the page's drawings back, for the page tests. It uses none of the game's own code.
+import test_tabs { BrowserTab, css, wait }
 
-// The pictures that show inside an element, from the farthest to the nearest.
-pub fn pictures_in(tab: BrowserTab, selector: Str) -> List<Text> {
+// A printed face as it's drawn: its corners as x and y in turn, and its picture's SVG matrix.
+pub data DrawnFace { picture: Text, corners: List<F64>, matrix: List<F64> }
+
+// The printed faces inside an element, from the farthest to the nearest.
+pub fn faces_in(tab: BrowserTab, selector: Str) -> List<DrawnFace> {
   List.filled_by(tab.count(css("{selector} .face use")), index => {
-    link =
-      tab.attribute(css("{selector} .face:nth-child({index + 1} of .face:has(use)) use"), "href")
-    (link else "").replace("#art-", "")
+    face = "{selector} .face:nth-child({index + 1} of .face:not(.bare))"
+    DrawnFace {
+      picture: attribute_of(tab, "{face} use", "href").replace("#art-", "").replace("_", " "),
+      corners: numbers(attribute_of(tab, "{face} .board", "points")),
+      matrix: numbers(attribute_of(tab, "{face} use", "transform")),
+    }
   })
+}
+
+pub fn pictures_in(tab: BrowserTab, selector: Str) -> List<Text> {
+  faces_in(tab, selector).map(face => face.picture)
+}
+
+// The pictures that come to the front of the carton in this time.
+pub fn pictures_seen_in(tab: BrowserTab, seconds: Int) -> Set<Text> {
+  var seen = Set<Text>()
+  for _ in 0..seconds * 2 {
+    wait(500ms)
+    if pictures_in(tab, ".carton").last() is some(nearest) { seen.add(nearest) }
+  }
+
+  seen
+}
+
+pub fn attribute_of(tab: BrowserTab, selector: Str, attribute: Str) -> Text {
+  tab.attribute(css(selector), attribute) else panic("{selector} has no {attribute}")
+}
+
+pub fn numbers(text: Str) -> List<F64> {
+  text
+    .replace("(", " ")
+    .replace(")", " ")
+    .replace(",", " ")
+    .words()
+    .filter_map(word => word.to_float())
+}
+
+pub fn are_near(a: [F64], b: [F64]) -> Bool {
+  a.size == b.size and every i in 0..a.size { a[i].is_near(b[i], 0.02) }
+}
+
+// The pictures inside one element that aren't drawn in just the same way inside another.
+pub fn unmatched(tab: BrowserTab, selector: Str, other: Str) -> List<Text> {
+  others = faces_in(tab, other)
+  faces_in(tab, selector)
+    .filter(
+      face => not others.any(it => it.picture == face.picture and are_near(it.matrix, face.matrix))
+    )
+    .map(face => face.picture)
 }

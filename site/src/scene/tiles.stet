@@ -38,7 +38,7 @@ fn tile(face: Size, facet: Facet, print: Print, zoom: F64) -> Tile {
     picture: print.picture,
     picture_transform: picture_transform(facet, print, zoom),
     is_face_up: normal.z > 0.0,
-    shade: 0.3 * (0.8 - (normal * normal.z.sign()).dot(toward_sun)).clamp(0.0, 1.0),
+    shade: 0.22 * (0.8 - (normal * normal.z.sign()).dot(toward_sun)).clamp(0.0, 1.0),
     depth: facet.place(middle).z,
   }
 }

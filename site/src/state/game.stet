@@ -4,11 +4,12 @@ import ../rules/dealer { deal }
 import ../rules/levels { LevelNumber }
 import ../scene/model { Model }
 import ./motion { animate }
+import ./refolding
 import ./tumbling
 
 const seed_limit = 1_000_000
 
-pub type Stage = looking | rolling | choosing
+pub type Stage = looking | rolling | choosing | comparing(Size)
 
 pub var level_number: LevelNumber = 1
 var seed = Random.below(seed_limit)
@@ -35,7 +36,16 @@ pub action flatten() {
 
 pub fn peek() { @attempt.peek() }
 
-pub fn choose(choice: Size) { @attempt.choose(choice, @puzzle.answer) }
+pub fn choose(choice: Size) {
+  @attempt.choose(choice, @puzzle.answer)
+  @stage = :comparing(choice)
+  refolding.refold()
+}
+
+pub fn return_to_patterns() {
+  refolding.refold.stop()
+  @stage = :choosing
+}
 
 // What the page calls a choice.
 pub fn letter(choice: Size) -> Text { "{Char('A' + choice)}" }

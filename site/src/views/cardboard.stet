@@ -31,16 +31,16 @@ pub view Shadow() {
   <ellipse class="shadow" cy="76" rx="84" ry="22"/>
 }
 
-// A net, whose facets have been folded as far as they should be. The creases fade as it closes.
-pub view Opened(net: Net, tiles: [Tile], crease_opacity: F64 = 1.0) {
+// A net, whose facets have been folded as far as they should be.
+pub view Opened(net: Net, tiles: [Tile], has_creases: Bool = true) {
   for tile in tiles {
     <Face tile={tile}/>
   }
 
-  for panel in net.panels key panel.face {
+  for panel in net.panels if has_creases key panel.face {
     hinge = panel.hinge else continue
     tile = tiles.first_where(tile => tile.face == panel.face) else continue
     (from, to) = ends(tile.corners, hinge.side)
-    <polyline class="crease" points={points([from, to])} opacity={crease_opacity}/>
+    <polyline class="crease" points={points([from, to])}/>
   }
 }

@@ -10,7 +10,7 @@ import ../state/tumbling
 import ./cardboard { Carton, Opened, Shadow }
 import ./turntable { Turntable }
 
-const frame: Flat = vec2(300.0, 390.0)
+pub const frame: Flat = vec2(300.0, 390.0)
 
 pub view Choices() {
   live layouts = game.puzzle.choices.map(choice => lay_out(game.carton, choice.pattern.net, frame))

@@ -24,7 +24,7 @@
   );
 }
 
-.lane > div { position: absolute; inset: 0 }
+.lane, .lane > :global(div) { position: absolute; inset: 0 }
 .ahead-of-drum { clip-path: inset(0 0 0 var(--drum)) }
 
 .behind-drum {

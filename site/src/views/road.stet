@@ -2,6 +2,7 @@
 import ../state/game
 import ./arrival { Arrival }
 import ./choices { Choices }
+import ./comparison { Comparison }
 import ./steamroller { Steamroller }
 
 // The drum reaches the middle of the road this far through its run.
@@ -16,6 +17,7 @@ pub view Road() {
       if game.stage is :rolling | :choosing {
         <div class.behind-drum={game.stage == :rolling}><Choices/></div>
       }
+      if game.stage is :comparing(at) { <Comparison at={at} key={at}/> }
       if game.stage is :looking | :rolling {
         <div class.ahead-of-drum={game.stage == :rolling}><Arrival squash={approach}/></div>
         <div class="machine"><Steamroller progress={game.rolled}/></div>

@@ -1,6 +1,8 @@
 // What the game says at each stage, and the buttons that go with it.
 import icons { Icon }
+import ../rules/faults { explain, pairings }
 import ../state/game
+import ../state/refolding
 import ../state/tumbling
 
 pub view Sidewalk() {
@@ -17,9 +19,22 @@ view Advice() {
       <p>"Which pictures are neighbors, and which way does each one point? Drag to turn it."</p>
     }
     :rolling => <h2>"Stand well back…"</h2>
+    :choosing if game.attempt.is_solved => {
+      <h2>"It was pattern {game.letter(game.puzzle.answer)}"</h2>
+      <p>"Fold any of the others to see which corner gives it away. That costs nothing now."</p>
+    }
     :choosing => {
       <h2>"Which one was your lunch?"</h2>
       <p>"Only one of these folds back into the carton. They all lie printed side up."</p>
+    }
+    :comparing(at) if not refolding.has_closed => <h2>"Folding pattern {game.letter(at)}…"</h2>
+    :comparing(at) if at == game.puzzle.answer => {
+      <h2>"That's your lunch!"</h2>
+      <p>"Every picture matches. Drag to turn the two together."</p>
+    }
+    :comparing(at) => {
+      <h2>"Pattern {game.letter(at)} is someone else's lunch"</h2>
+      <p>{explain(pairings(game.puzzle, game.puzzle.choices[at]))}</p>
     }
   }
 }
@@ -36,6 +51,13 @@ view Buttons() {
     :rolling => {}
     :choosing => if not game.attempt.may_see_carton() {
       <button on.click={game.peek()}><Icon name={icons.eye}/>"Peek (costs a star)"</button>
+    }
+    :comparing(_) if not refolding.has_closed => {}
+    :comparing(_) if game.attempt.is_solved => {
+      <button on.click={game.return_to_patterns()}>"Fold another"</button>
+    }
+    :comparing(_) => {
+      <button class="primary" autofocus on.click={game.return_to_patterns()}>"Try again"</button>
     }
   }
 }

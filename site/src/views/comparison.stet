@@ -1,0 +1,120 @@
+// A chosen pattern, which folds itself up beside the original.
+import math { pi }
+import ../rules/faults { Pairing, pairings }
+import ../rules/puzzle { Choice }
+import ../scene/folding { fold, lay_out }
+import ../scene/lineup { alignment, corner_view }
+import ../scene/model { Spin, no_spin, rightward, spin_about }
+import ../scene/tiles { Tile, points, project }
+import ../state/game
+import ../state/motion { ease }
+import ../state/refolding
+import ./cardboard { Face, Opened, Shadow, carton_zoom }
+import ./choices { frame }
+import ./turntable { Turntable }
+
+pub view Comparison(at: Size) {
+  live choice = game.puzzle.choices[at]
+  live faults = pairings(game.puzzle, @choice).filter(pairing => pairing.is_fault())
+  live viewpoint = corner_view(
+    game.carton,
+    @choice.giveaway else game.carton.solid.sides[0].corner,
+    @faults.first()?.face else 0,
+  )
+
+  <div class="comparison">
+    <Turntable class="pair" on.turn={refolding.turn(value)}>
+      <figure class="original">
+        <Original choice={@choice} faults={@faults} viewpoint={@viewpoint}/>
+        <figcaption>"Your lunch"</figcaption>
+      </figure>
+      <p class="sign" class.same={@choice.giveaway is none} aria-hidden="true">
+        if refolding.has_closed {
+          if @choice.giveaway is none { "=" } else { "≠" }
+        }
+      </p>
+      <figure class="refolded">
+        <Refolded choice={@choice} faults={@faults} viewpoint={@viewpoint}/>
+        <figcaption>"Pattern {game.letter(at)}"</figcaption>
+      </figure>
+    </Turntable>
+    <Controls/>
+  </div>
+}
+
+view Controls() {
+  <div class="controls" class.waiting={not refolding.has_closed}>
+    <span aria-hidden="true">"Flat"</span>
+    <input
+      type="range"
+      aria-label="Fold"
+      min="0"
+      max="100"
+      value={refolding.percent}
+      disabled={not refolding.has_closed}
+      on.input={refolding.fold_by_hand(value)}
+    />
+    <span aria-hidden="true">"Folded"</span>
+    <button class="small" disabled={refolding.spin == no_spin} on.click={refolding.turn_back()}>
+      "Turn back"
+    </button>
+  </div>
+}
+
+view Original(choice: Choice, faults: [Pairing], viewpoint: Spin) {
+  spin = refolding.spin.times(viewpoint).times(alignment(game.carton, choice.rotation))
+  facets = game.carton.facets.map(facet => facet.spun(spin))
+  tiles = project(facets, game.puzzle.prints, carton_zoom).filter(tile => tile.is_face_up)
+
+  // The giveaway is a corner of the pattern, and the rotation says which of these it lies on.
+  sides = game.carton.solid.sides
+  corner = sides
+    .find_where(side => side.corner == choice.giveaway)
+    .map(side => sides[choice.rotation[side]].corner)
+
+  <svg viewBox="-110 -110 220 220" role="img" aria-label="The original carton">
+    <Shadow/>
+    for tile in tiles { <Face tile={tile}/> }
+    <Marks tiles={tiles} corner={corner} faces={faults.map(fault => fault.original_face)}/>
+  </svg>
+}
+
+view Refolded(choice: Choice, faults: [Pairing], viewpoint: Spin) {
+  live flat = lay_out(game.carton, choice.pattern.net, frame).spin
+
+  // It tips back as it folds, to show the flaps moving, and turns to the corner as they close.
+  progress = refolding.percent / 100.0
+  closed = ease(progress / 0.8)
+  tip = spin_about(rightward, -0.7 * (ease(progress) * pi).sin())
+  spin = refolding.spin.times(tip).times(@flat.slerp(viewpoint, ease((progress - 0.4) / 0.6)))
+  facets = fold(game.carton, choice.pattern.net, closed).map(facet => facet.spun(spin))
+  reach = facets.flat_map(facet => facet.corners()).map(corner => corner.length()).max() else 1.0
+  tiles = project(facets, choice.pattern.prints, carton_zoom * min(1.0, 1.2 / reach))
+
+  <svg viewBox="-110 -110 220 220" role="img" aria-label="The chosen pattern">
+    <g opacity={closed * closed}><Shadow/></g>
+    <Opened
+      net={choice.pattern.net}
+      tiles={tiles.filter(tile => tile.is_face_up or closed < 1.0)}
+      has_creases={closed < 0.1}
+    />
+    <Marks tiles={tiles} corner={choice.giveaway} faces={faults.map(fault => fault.face)}/>
+  </svg>
+}
+
+// Outlines the faces that differ, and rings the corner. A cut splits a corner, so an open pattern
+// can have several rings, which come together as it folds.
+view Marks(tiles: [Tile], corner: Size?, faces: [Size]) {
+  if not refolding.has_closed { return }
+  for tile in tiles if tile.is_face_up and faces.has(tile.face) {
+    <polygon class="fault" points={points(tile.corners)}/>
+  }
+
+  for tile in tiles if tile.is_face_up {
+    number = game.carton.solid.faces[tile.face].corners.find_where(it => it == corner) else continue
+    <g class="ring" transform="translate({points([tile.corners[number]])})">
+      <circle r="10"/>
+      <circle r="10"/>
+    </g>
+  }
+}
