@@ -68,7 +68,11 @@ pub fn Facet.inner_circle(self) -> (Flat, F64) {
   }
 
   middle = sum / perimeter
-  (middle, min(middle.x, middle.y))
+  distances = List.filled_by(count, i => {
+    (@outline[(i + 1) % count] - @outline[i]).normalize_or_zero().cross(middle - @outline[i])
+  })
+
+  (middle, distances.min() else 0.0)
 }
 
 // A turn about an axis, which is counterclockwise as seen from its tip.

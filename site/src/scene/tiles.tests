@@ -20,6 +20,22 @@ test "a picture that's turned by three hours has its right side at the top" {
     == "matrix(0.0000,-0.8800 0.8800,0.0000 0.0000,0.0000)"
 }
 
+// The radius of a face's largest circle, in tenths of the units of its mesh.
+fn room_on(shape: Shape, face: Size) -> Int {
+  carton = Model(shape)
+  (_, radius) = carton.facets[face].inner_circle()
+  (10.0 * radius / carton.scale).round().to_int_clamped()
+}
+
+test room_on {
+  :juice_box, 1     => 30
+  :juice_box, 2     => 20
+  :wedge, 0         => 33
+  :sweets_packet, 0 => 6
+  :sweets_tube, 0   => 69
+  :sweets_tube, 1   => 40
+}
+
 test "every picture fits on its face" {
   for facet in Model(each(Shape.all)).facets {
     (middle, radius) = facet.inner_circle()
