@@ -29,3 +29,5 @@
 }
 
 .actions button:active:enabled { translate: 0 2px; box-shadow: 0 1px 0 var(--ink) }
+
+dialog { width: 32rem; border: 2px solid var(--ink); background: var(--sidewalk) }

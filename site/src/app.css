@@ -4,7 +4,7 @@
 header {
   display: flex;
   align-items: center;
-  gap: 0.5rem 1.5rem;
+  gap: 0.4rem;
   padding: 0.6rem var(--margin);
   background: var(--hedge);
   color: var(--chalk);
@@ -12,3 +12,10 @@ header {
 
 h1 { margin: 0 auto 0 0; font-size: clamp(1rem, 3.4vw, 1.7rem); font-weight: 900; line-height: 1.05; color: var(--paint) }
 h1 small { font-size: 0.68em; font-style: italic; font-weight: 600; color: var(--chalk) }
+
+header button { border: 2px solid #fffaf066; box-shadow: none; background: none; color: inherit; font-weight: 700; white-space: nowrap }
+header button:hover { background: #fffaf022 }
+
+@media (max-width: 46rem) {
+  h1 small::after { content: "\a"; white-space: pre }
+}

@@ -57,3 +57,18 @@ pub fn unmatched(tab: BrowserTab, selector: Str, other: Str) -> List<Text> {
     )
     .map(face => face.picture)
 }
+
+pub const letters: List<Text> = ["A", "B", "C", "D"]
+
+// In the first puzzle, each wrong pattern has a picture that the carton lacks. This returns the
+// letters of the right pattern and of a wrong one.
+pub fn watch_and_flatten(tab: BrowserTab) -> (Text, Text) {
+  tab.set_frame_rate(10)
+  seen = pictures_seen_in(tab, 10)
+  tab.click("Flatten it!")
+  wait(4s)
+  right =
+    [0, 1, 2].filter(at => pictures_in(tab, ".pattern-{at}").all(picture => seen.has(picture)))
+  expect right.size == 1
+  (letters[right[0]], letters[(right[0] + 1) % 3])
+}

@@ -45,3 +45,14 @@ const week: List<Level> = [
 expect week.size == level_count
 
 pub fn level(number: LevelNumber) -> Level { week[number - 1] }
+
+pub fn Day.levels(self) -> List<LevelNumber> {
+  List.filled_by(level_count, at => LevelNumber(at + 1)).filter(number => level(number).day == self)
+}
+
+expect Day.tuesday.levels() == [4, 5, 6]
+
+// A level's place in its day, from 1.
+pub fn helping(number: LevelNumber) -> Int { level(number).day.levels().count(it => it <= number) }
+
+expect helping(1) == 1 and helping(6) == 3 and helping(14) == 2

@@ -1,7 +1,9 @@
 // The puzzle that's being played, and the moves that a player can make.
+import storage
 import ../rules/attempt { Attempt }
 import ../rules/dealer { deal }
 import ../rules/levels { LevelNumber }
+import ../rules/progress { Progress }
 import ../scene/model { Model }
 import ./motion { animate }
 import ./refolding
@@ -11,7 +13,10 @@ const seed_limit = 1_000_000
 
 pub type Stage = looking | rolling | choosing | comparing(Size)
 
-pub var level_number: LevelNumber = 1
+live saved = storage.slot("lunch-progress", Progress())
+pub live progress = @saved.value
+
+pub var level_number: LevelNumber = @progress.first_unsolved() else 1
 var seed = Random.below(seed_limit)
 pub var stage = Stage.looking
 pub var attempt = Attempt()
@@ -19,18 +24,36 @@ pub var attempt = Attempt()
 // How far the steamroller has driven, from 0 to 1.
 pub var rolled = 0.0
 
+pub var is_menu_open = false
+
 pub live level = levels.level(@level_number)
 pub live puzzle = deal(@level, @seed)
 pub live carton = Model(@level.day.shape)
 
 task open_lunch_box { tumbling.tumble(@carton, true) }
 
+// Drops whatever was going on, and throws a fresh carton into the road.
+pub fn start(number: LevelNumber) {
+  flatten.stop()
+  refolding.refold.stop()
+  (@level_number, @seed) = (number, Random.below(seed_limit))
+  (@stage, @attempt, @rolled, @is_menu_open) = (Stage.looking, Attempt(), 0.0, false)
+  tumbling.tumble(@carton, true)
+}
+
+// After Friday's last carton, the menu sums up the week.
+pub fn go_on() {
+  if LevelNumber.of(@level_number + 1) is some(next) { start(next) } else { @is_menu_open = true }
+}
+
+pub fn show_menu(is_open: Bool) { @is_menu_open = is_open }
+
 pub action flatten() {
   skip if running
 
   tumbling.settle()
   @stage = :rolling
-  await animate(3s, progress => @rolled = progress.pow(1.25))
+  await animate(3s, elapsed => @rolled = elapsed.pow(1.25))
   @stage = :choosing
 }
 
@@ -38,6 +61,11 @@ pub fn peek() { @attempt.peek() }
 
 pub fn choose(choice: Size) {
   @attempt.choose(choice, @puzzle.answer)
+  if choice == @puzzle.answer {
+    (number, stars) = (@level_number, @attempt.stars())
+    @saved.change(it => it.record(number, stars))
+  }
+
   @stage = :comparing(choice)
   refolding.refold()
 }

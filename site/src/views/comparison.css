@@ -17,7 +17,7 @@ figcaption { margin: 0; color: var(--chalk); font-size: 1.1rem; font-weight: 800
 
 .controls { display: flex; align-items: center; justify-content: center; gap: 0.6rem; font-size: 0.9rem }
 .controls.waiting { visibility: hidden }
-.controls input { flex: 0 1 16rem; min-width: 0; --primary: var(--paint) }
+.controls input { flex: 0 1 16rem; min-width: 0; --primary: var(--paint); --primary-text: var(--paint) }
 .controls button { margin-left: 0.6rem; white-space: nowrap }
 
 @container (aspect-ratio < 0.85) {

@@ -1,20 +1,7 @@
 import test_tabs { BrowserTab, css, open_tab, role, wait }
-import ../reading { are_near, attribute_of, numbers, pictures_in, pictures_seen_in, unmatched }
+import ../reading { are_near, attribute_of, numbers, pictures_in, unmatched, watch_and_flatten }
 
 with test_tabs
-
-// In the first puzzle, each wrong pattern has a picture that the carton lacks. This returns the
-// letters of the right pattern and of a wrong one.
-fn watch_and_flatten(tab: BrowserTab) -> (Text, Text) {
-  tab.set_frame_rate(10)
-  seen = pictures_seen_in(tab, 10)
-  tab.click("Flatten it!")
-  wait(4s)
-  right =
-    [0, 1, 2].filter(at => pictures_in(tab, ".pattern-{at}").all(picture => seen.has(picture)))
-  expect right.size == 1
-  (game.letter(right[0]), game.letter((right[0] + 1) % 3))
-}
 
 fn drag_across(tab: BrowserTab) {
   tab.point_at(role(:img, "The chosen pattern"), 20.0, 50.0)

@@ -1,9 +1,11 @@
 // What the game says at each stage, and the buttons that go with it.
 import icons { Icon }
 import ../rules/faults { explain, pairings }
+import ../rules/levels { Level, level_count }
 import ../state/game
 import ../state/refolding
 import ../state/tumbling
+import ./stars { StarRow }
 
 pub view Sidewalk() {
   <footer>
@@ -15,8 +17,8 @@ pub view Sidewalk() {
 view Advice() {
   match game.stage {
     :looking => {
-      <h2>"Take a good look"</h2>
-      <p>"Which pictures are neighbors, and which way does each one point? Drag to turn it."</p>
+      <h2>"Take a good look at this {game.level.day.shape.title.lower_ascii()}"</h2>
+      <p>"{what_to_notice(game.level)} Drag to turn it."</p>
     }
     :rolling => <h2>"Stand well back…"</h2>
     :choosing if game.attempt.is_solved => {
@@ -29,7 +31,7 @@ view Advice() {
     }
     :comparing(at) if not refolding.has_closed => <h2>"Folding pattern {game.letter(at)}…"</h2>
     :comparing(at) if at == game.puzzle.answer => {
-      <h2>"That's your lunch!"</h2>
+      <h2>"That's your lunch! " <StarRow earned={game.attempt.stars()}/></h2>
       <p>"Every picture matches. Drag to turn the two together."</p>
     }
     :comparing(at) => {
@@ -37,6 +39,26 @@ view Advice() {
       <p>{explain(pairings(game.puzzle, game.puzzle.choices[at]))}</p>
     }
   }
+}
+
+fn what_to_notice(level: Level) -> Str {
+  if level.tricks.all(trick => trick == :stranger) {
+    "You'll have to know it again once it's flat. For now, just remember its pictures."
+  } else if not level.tricks.has(:turn) {
+    "Remember which pictures are neighbors, since a wrong pattern may swap two."
+  } else if level.tricks.any(trick => trick != :turn) {
+    "Remember each picture's neighbors, and which one it points at. It may come back turned."
+  } else if level.decor == :twins {
+    "One picture is here twice, and each wrong pattern has just one picture turned."
+  } else {
+    "Remember which way everything points. Each wrong pattern has just one picture turned."
+  }
+}
+
+view NextButton() {
+  <button class="primary" autofocus on.click={game.go_on()}>
+    if game.level_number == level_count { "See the week" } else { "Next carton" }
+  </button>
 }
 
 view Buttons() {
@@ -49,12 +71,14 @@ view Buttons() {
       <button class="primary" autofocus on.click={game.flatten()}>"Flatten it!"</button>
     }
     :rolling => {}
+    :choosing if game.attempt.is_solved => <NextButton/>
     :choosing => if not game.attempt.may_see_carton() {
       <button on.click={game.peek()}><Icon name={icons.eye}/>"Peek (costs a star)"</button>
     }
     :comparing(_) if not refolding.has_closed => {}
     :comparing(_) if game.attempt.is_solved => {
       <button on.click={game.return_to_patterns()}>"Fold another"</button>
+      <NextButton/>
     }
     :comparing(_) => {
       <button class="primary" autofocus on.click={game.return_to_patterns()}>"Try again"</button>

@@ -1,0 +1,63 @@
+// The week's lunches, with the stars that each has earned.
+import icons { Icon }
+import widgets/dialog
+import ../rules/dealer { deal }
+import ../rules/levels { Day, LevelNumber, helping, level_count }
+import ../scene/model { Model }
+import ../scene/tumble { push, tour }
+import ../state/game
+import ./cardboard { Carton }
+import ./stars { StarRow }
+
+pub view Menu() {
+  is_finished = game.progress.first_unsolved() is none
+
+  <dialog.Dialog class="light" aria-label="This week's lunches" on.close={game.show_menu(false)}>
+    <header>
+      <hgroup>
+        <h2>
+          if is_finished { "A whole week, flattened!" } else { "This week's lunches" }
+        </h2>
+        <p>
+          "{game.progress.total()} of {level_count * 3} stars. Pick any lunch for a fresh carton."
+        </p>
+      </hgroup>
+      <button class="icon ghost" aria-label="Close" on.click={game.show_menu(false)}>
+        <Icon name={icons.x}/>
+      </button>
+    </header>
+    <ol>
+      for day in Day.all {
+        <li>
+          <Sample day={day}/>
+          <p><strong>{day.title}</strong><small>{day.shape.title}</small></p>
+          for number in day.levels() { <Lunch number={number}/> }
+        </li>
+      }
+    </ol>
+  </dialog.Dialog>
+}
+
+view Sample(day: Day) {
+  carton = Model(day.shape)
+  prints = deal(levels.level(day.levels()[0]), Int(day)).prints
+
+  <svg viewBox="-105 -105 210 210" aria-hidden="true">
+    <Carton carton={carton} prints={prints} spin={push(0.25, 0.2).times(tour(carton)[0])}/>
+  </svg>
+}
+
+view Lunch(number: LevelNumber) {
+  stars = game.progress.stars(number)
+  is_current = number == game.level_number
+
+  <button
+    aria-label="{levels.level(number).day.title} {helping(number)}, {stars.with_noun("star", "stars")}"
+    aria-current={if is_current { "true" }}
+    autofocus={is_current}
+    on.click={game.start(number)}
+  >
+    "{helping(number)}"
+    <StarRow earned={stars}/>
+  </button>
+}
