@@ -31,3 +31,5 @@
 .actions button:active:enabled { translate: 0 2px; box-shadow: 0 1px 0 var(--ink) }
 
 dialog { width: 32rem; border: 2px solid var(--ink); background: var(--sidewalk) }
+dialog header { display: flex; align-items: start; justify-content: space-between; gap: 1rem }
+dialog h2 { font-weight: 800 }

@@ -1,13 +1,18 @@
 import icons { Icon }
+import widgets/tooltips { Tooltips }
 import ./rules/levels { helping }
 import ./state/game
+import ./state/keys
 import ./views/art { Gallery }
+import ./views/help { Help }
 import ./views/menu { Menu }
 import ./views/road { Road }
 import ./views/sidewalk { Sidewalk }
 
 view Page() {
-  <main class="street light">
+  var is_help_open = false
+
+  <main class="street light" on.keydown={keys.press(event)}>
     <Gallery/>
     <header>
       <h1>"Lunch " <small>"under the"</small> " Steamroller"</h1>
@@ -15,9 +20,19 @@ view Page() {
         "{game.level.day.title} {helping(game.level_number)}"
         <Icon name={icons.chevron_down}/>
       </button>
+      <button
+        class="icon"
+        aria-label="How to play"
+        data-tip="How to play"
+        on.click={@is_help_open = true}
+      >
+        <Icon name={icons.circle_question_mark}/>
+      </button>
     </header>
     <Road/>
     <Sidewalk/>
     if game.is_menu_open { <Menu/> }
+    if @is_help_open { <Help on.close={@is_help_open = false}/> }
+    <Tooltips/>
   </main>
 }

@@ -7,9 +7,9 @@ pub data DrawnFace { picture: Text, corners: List<F64>, matrix: List<F64> }
 // The printed faces inside an element, from the farthest to the nearest.
 pub fn faces_in(tab: BrowserTab, selector: Str) -> List<DrawnFace> {
   List.filled_by(tab.count(css("{selector} .face use")), index => {
-    face = "{selector} .face:nth-child({index + 1} of .face:not(.bare))"
+    face = nth_face(selector, index)
     DrawnFace {
-      picture: attribute_of(tab, "{face} use", "href").replace("#art-", "").replace("_", " "),
+      picture: picture_on(tab, face),
       corners: numbers(attribute_of(tab, "{face} .board", "points")),
       matrix: numbers(attribute_of(tab, "{face} use", "transform")),
     }
@@ -17,7 +17,18 @@ pub fn faces_in(tab: BrowserTab, selector: Str) -> List<DrawnFace> {
 }
 
 pub fn pictures_in(tab: BrowserTab, selector: Str) -> List<Text> {
-  faces_in(tab, selector).map(face => face.picture)
+  List.filled_by(
+    tab.count(css("{selector} .face use")),
+    index => picture_on(tab, nth_face(selector, index)),
+  )
+}
+
+fn nth_face(selector: Str, index: Int) -> Text {
+  "{selector} .face:nth-child({index + 1} of .face:not(.bare))"
+}
+
+fn picture_on(tab: BrowserTab, face: Str) -> Text {
+  attribute_of(tab, "{face} use", "href").replace("#art-", "").replace("_", " ")
 }
 
 // The pictures that come to the front of the carton in this time.

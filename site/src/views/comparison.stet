@@ -42,6 +42,7 @@ pub view Comparison(at: Size) {
   </div>
 }
 
+// While the slider has the focus, the arrow keys move it and don't turn the cartons.
 view Controls() {
   <div class="controls" class.waiting={not refolding.has_closed}>
     <span aria-hidden="true">"Flat"</span>
@@ -53,6 +54,7 @@ view Controls() {
       value={refolding.percent}
       disabled={not refolding.has_closed}
       on.input={refolding.fold_by_hand(value)}
+      on.keydown={if event.key.starts_with("Arrow") { event.stop_propagation() }}
     />
     <span aria-hidden="true">"Folded"</span>
     <button class="small" disabled={refolding.spin == no_spin} on.click={refolding.turn_back()}>

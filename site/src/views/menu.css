@@ -1,6 +1,3 @@
-header { display: flex; align-items: start; justify-content: space-between; gap: 1rem }
-h2 { font-weight: 800 }
-
 ol { margin: 0.8rem 0 0; padding: 0; list-style: none }
 li { display: flex; align-items: center; gap: 0.4rem; margin: 0; padding-block: 0.5rem; border-top: 2px dashed #d9ceb8 }
 li > svg { flex: none; width: clamp(2.4rem, 11vw, 4rem); padding: 0.15rem; border-radius: 22%; background: #3b3d46 }

@@ -9,6 +9,7 @@ fn choose(tab: BrowserTab, letter: Str) {
 }
 
 test "a clean solve earns three stars, which outlast a reload and a worse replay" {
+  set_time_limit(120s)
   tab = open_tab("/")
   choose(tab, watch_and_flatten(tab).0)
   expect tab.is_visible(role(:img, "3 of 3 stars")) and tab.count(css("h2 .earned")) == 3

@@ -1,0 +1,70 @@
+// Playing by keyboard. Only the keys that make sense at the present stage are listed.
+import math { pi }
+import widgets/shortcuts { Command }
+import ../scene/tumble { push }
+import ./game
+import ./refolding
+import ./tumbling
+
+pub type Move =
+  | turn(across: F64, down: F64)
+  | tumble
+  | flatten
+  | peek
+  | choose(Size)
+  | go_back
+  | go_on
+
+const nudge = pi / 8.0
+
+const turns: List<Command<Move>> = [
+  Command { id: :turn(-nudge, 0.0), label: "Turn left", keys: "left" },
+  Command { id: :turn(nudge, 0.0), label: "Turn right", keys: "right" },
+  Command { id: :turn(0.0, -nudge), label: "Turn up", keys: "up" },
+  Command { id: :turn(0.0, nudge), label: "Turn down", keys: "down" },
+]
+
+const looking: List<Command<Move>> = [
+  Command { id: :tumble, label: "Tumble again", keys: "t" },
+  Command { id: :flatten, label: "Flatten it", keys: "f" },
+]
+
+const peek = Command { id: Move.peek, label: "Peek", keys: "p" }
+const go_back = Command { id: Move.go_back, label: "Back to the patterns", keys: "escape" }
+const go_on = Command { id: Move.go_on, label: "Next carton", keys: "n" }
+
+var listener = shortcuts.Listener()
+
+pub live commands = {
+  var found: List<Command<Move>> = match game.stage {
+    :looking => looking + turns
+    :rolling => []
+    :choosing => choices() + if game.attempt.may_see_carton() { turns } else { [peek] }
+    :comparing(_) => turns + [go_back]
+  }
+
+  if game.attempt.is_solved { found.push(go_on) }
+  found
+}
+
+fn choices() -> List<Command<Move>> {
+  List.filled_by(game.puzzle.choices.size, at => Command {
+    id: Move.choose(at),
+    label: "Fold pattern {game.letter(at)}",
+    keys: game.letter(at).lower_ascii(),
+  })
+}
+
+pub fn press(key: KeyEvent) {
+  move = @listener.press(key, @commands) else return
+  match move {
+    :turn(across, down) if game.stage is :comparing(_) => refolding.turn(push(across, down))
+    :turn(across, down) => tumbling.turn(push(across, down))
+    :tumble => tumbling.tumble(game.carton, false)
+    :flatten => game.flatten()
+    :peek => game.peek()
+    :choose(at) => game.choose(at)
+    :go_back => game.return_to_patterns()
+    :go_on => game.go_on()
+  }
+}

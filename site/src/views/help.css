@@ -1,0 +1,3 @@
+ul { margin-block: 0.8rem; padding: 0; list-style: none }
+li { display: flex; align-items: center; gap: 0.6rem }
+h3 { margin-block: 0.4rem; font-size: 1rem }
