@@ -33,3 +33,6 @@
 dialog { width: 32rem; border: 2px solid var(--ink); background: var(--sidewalk) }
 dialog header { display: flex; align-items: start; justify-content: space-between; gap: 1rem }
 dialog h2 { font-weight: 800 }
+
+/* Notices go at the top, clear of the sidewalk's buttons. */
+.toasts { --toasts-inset: 4.5rem 1rem auto auto }

@@ -5,6 +5,7 @@ import ../rules/dealer { deal }
 import ../rules/levels { LevelNumber }
 import ../rules/progress { Progress }
 import ../scene/model { Model }
+import ./link { Order }
 import ./motion { animate }
 import ./refolding
 import ./tumbling
@@ -16,8 +17,7 @@ pub type Stage = looking | rolling | choosing | comparing(Size)
 live saved = storage.slot("lunch-progress", Progress())
 pub live progress = @saved.value
 
-pub var level_number: LevelNumber = @progress.first_unsolved() else 1
-var seed = Random.below(seed_limit)
+pub var order = link.requested() else fresh_order(@progress.first_unsolved() else 1)
 pub var stage = Stage.looking
 pub var attempt = Attempt()
 
@@ -26,17 +26,21 @@ pub var rolled = 0.0
 
 pub var is_menu_open = false
 
+pub live level_number = @order.number
 pub live level = levels.level(@level_number)
-pub live puzzle = deal(@level, @seed)
+pub live puzzle = deal(@level, @order.seed)
 pub live carton = Model(@level.day.shape)
 
 task open_lunch_box { tumbling.tumble(@carton, true) }
+
+fn fresh_order(number: LevelNumber) -> Order { Order { number, seed: Random.below(seed_limit) } }
 
 // Drops whatever was going on, and throws a fresh carton into the road.
 pub fn start(number: LevelNumber) {
   flatten.stop()
   refolding.refold.stop()
-  (@level_number, @seed) = (number, Random.below(seed_limit))
+  link.forget()
+  @order = fresh_order(number)
   (@stage, @attempt, @rolled, @is_menu_open) = (Stage.looking, Attempt(), 0.0, false)
   tumbling.tumble(@carton, true)
 }
