@@ -8,6 +8,9 @@ import ./model { Facet, Flat, Vector }
 // Every picture is drawn within this distance of its origin.
 const art_radius = 50.0
 
+// Without this margin, rounding would decide whether a face that's exactly edge on is drawn.
+const edge_on = 1e-6
+
 const toward_sun = vec3(-0.3, 0.5, 0.81)
 
 // One face as it appears on the screen, where y points down.
@@ -37,7 +40,7 @@ fn tile(face: Size, facet: Facet, print: Print, zoom: F64) -> Tile {
     corners: facet.corners().map(corner => on_screen(corner, zoom)),
     picture: print.picture,
     picture_transform: picture_transform(facet, print, zoom),
-    is_face_up: normal.z > 0.0,
+    is_face_up: normal.z > edge_on,
     shade: 0.22 * (0.8 - (normal * normal.z.sign()).dot(toward_sun)).clamp(0.0, 1.0),
     depth: facet.place(middle).z,
   }

@@ -1,0 +1,136 @@
+// A player who solves puzzles from the drawings alone, by noting which pictures meet at which
+// edges.
+import math { tau }
+import test_tabs { BrowserTab, css, open_tab, role, wait }
+import vectors { Vec2, vec2 }
+import ../reading { DrawnFace, faces_in, letters, unmatched }
+
+with test_tabs
+
+fn corner(face: DrawnFace, number: Int) -> Vec2<F64> {
+  at = 2 * number % face.corners.size
+  vec2(face.corners[at], face.corners[at + 1])
+}
+
+table period(picture: Str) -> Int {
+  "toffee"       => 6
+  "blueberries"  => 4
+  "waffle"       => 3
+  "orange slice" => 1
+  else           => 12
+}
+
+// The picture, and the hour on its own clock face toward which a side runs.
+fn bearing(face: DrawnFace, side: Int) -> Text {
+  along = corner(face, side + 1) - corner(face, side)
+  (right, down) = (vec2(face.matrix[0], face.matrix[1]), vec2(face.matrix[2], face.matrix[3]))
+  hour = (right.cross(along).atan2(along.cross(down)) * 12.0 / tau).round().to_int_clamped()
+  "{face.picture} {hour.floor_mod(period(face.picture))}"
+}
+
+// Each edge that two faces share, described from both of them.
+fn meetings(faces: [DrawnFace]) -> List<Text> {
+  // A face that's almost edge on can't be measured.
+  clear =
+    faces.filter(face => face.matrix[0] * face.matrix[3] - face.matrix[1] * face.matrix[2] > 0.01)
+  sides = clear.flat_map(face => List.filled_by(face.corners.size / 2, side => (copy face, side)))
+  var found = List<Text>()
+  for (a, i) in sides {
+    for (b, j) in sides {
+      gap = (corner(a, i) - corner(b, j + 1)).length() + (corner(a, i + 1) - corner(b, j)).length()
+      if gap < 0.1 { found.push("{bearing(a, i)} meets {bearing(b, j)}") }
+    }
+  }
+
+  found
+}
+
+// Turns the carton until each of its edges has been seen.
+fn study(tab: BrowserTab, edge_count: Int) -> Set<Text> {
+  var seen = Set<Text>()
+  for step in 0..80 {
+    if seen.size == 2 * edge_count { return seen }
+    for key in ["right", "right", if step % 8 < 5 { "right" } else { "up" }, "up"] {
+      tab.press(key)
+    }
+
+    for meeting in meetings(faces_in(tab, ".carton")) { seen.add(meeting) }
+  }
+
+  panic("only {seen.size / 2} edges were seen")
+}
+
+// The pattern whose creases are all edges of the carton has to be the one that wins.
+fn solve(level: Int, face_count: Int, edge_count: Int) {
+  tab = open_tab("/?lunch={level}&carton=1")
+  tab.set_frame_rate(5)
+  edges = study(tab, edge_count)
+  tab.click("Flatten it!")
+  wait(4s)
+  right = [0, 1, 2, 3].filter(at => {
+    faces = faces_in(tab, ".pattern-{at}")
+    creases = meetings(faces)
+    expect faces.size == face_count and creases.size == 2 * (face_count - 1)
+    creases.all(crease => edges.has(crease))
+  })
+
+  expect right.size == 1
+  tab.click("Pattern {letters[right[0]]}")
+  wait(4s)
+  expect tab.is_visible(role(:img, "3 of 3 stars"))
+  expect unmatched(tab, ".refolded", ".original").is_empty()
+}
+
+test "a cube can be solved from its drawings" {
+  set_time_limit(120s)
+  solve(3, 6, 12)
+}
+
+test "a wedge can be solved from its drawings" {
+  set_time_limit(120s)
+  solve(6, 5, 9)
+}
+
+test "a juice box can be solved from its drawings" {
+  set_time_limit(120s)
+  solve(9, 6, 12)
+}
+
+test "a sweets packet can be solved from its drawings" {
+  set_time_limit(120s)
+  solve(11, 8, 12)
+}
+
+test "a sweets tube can be solved from its drawings" {
+  set_time_limit(120s)
+  solve(14, 8, 18)
+}
+
+test "on the last level each wrong pattern differs by one picture, and then the week ends" {
+  set_time_limit(120s)
+  tab = open_tab("/?lunch=15&carton=3")
+  tab.set_frame_rate(5)
+  tab.click("Flatten it!")
+  wait(4s)
+  differing = letters.map(letter => {
+    tab.press(letter.lower_ascii())
+    wait(4s)
+    turned = unmatched(tab, ".refolded", ".original")
+    expect turned == unmatched(tab, ".original", ".refolded")
+    expect turned.all(picture => tab.has_text(role(:status), "The {picture} would need"))
+    tab.press("escape")
+    turned.size
+  })
+
+  expect differing.sorted() == [0, 1, 1, 1]
+  tab.click("See the week")
+  expect tab.is_visible(role(:dialog, "This week's lunches"))
+}
+
+test "nothing goes wrong when someone presses things at random" {
+  set_time_limit(120s)
+  tab = open_tab("/?lunch={each(2, 12)}&carton=5")
+  tab.set_frame_rate(5)
+  tab.run_random_steps(60)
+  expect tab.count(css(".road")) == 1
+}
