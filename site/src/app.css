@@ -1,5 +1,5 @@
 /* The page is a street: a verge, the road, and a sidewalk with the instructions on it. */
-.street { display: grid; grid-template: auto minmax(17rem, 1fr) auto / minmax(0, 1fr); min-height: 100dvh }
+.street { display: grid; grid-template: auto minmax(15rem, 1fr) auto / minmax(0, 1fr); min-height: 100dvh }
 
 header {
   display: flex;
@@ -17,5 +17,13 @@ header button { border: 2px solid #fffaf066; box-shadow: none; background: none;
 header button:hover { background: #fffaf022 }
 
 @media (max-width: 46rem) {
+  header { gap: 0.3rem; padding-inline: 0.6rem }
+  h1 { font-size: clamp(0.8rem, 4vw, 1.3rem); white-space: nowrap }
   h1 small::after { content: "\a"; white-space: pre }
+  header button[aria-haspopup] { gap: 0.15rem; padding-inline: 0.5rem 0.3rem; font-size: 0.85rem }
+}
+
+@media (max-height: 30rem) {
+  header { padding-block: 0.2rem }
+  h1 { font-size: 1rem }
 }

@@ -25,9 +25,11 @@ pub fn pairings(puzzle: Puzzle, choice: Choice) -> List<Pairing> {
 }
 
 pub fn explain(pairings: [Pairing]) -> Text {
-  landmarks = pairings
-    .filter(pairing => not pairing.is_fault())
-    .map(pairing => "the {pairing.print.picture.noun}")
+  var landmarks = List<Text>()
+  for pairing in pairings {
+    if not pairing.is_fault() { landmarks.push_unique("the {pairing.print.picture.noun}") }
+  }
+
   faults = pairings.filter(pairing => pairing.is_fault()).map(describe)
   place = if landmarks.is_empty() { "" } else { ", next to {in_a_row(landmarks)}" }
   "Look at the ringed corner{place}. {faults.join(" ")}"

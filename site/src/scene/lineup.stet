@@ -17,7 +17,7 @@ fn side_frame(carton: Model, at: Size) -> Spin {
   pose_through(corners).turn
 }
 
-// Looks straight at a corner, with one of its faces on top.
+// Looks at a corner, with one of its faces on top.
 pub fn corner_view(carton: Model, corner: Size, top_face: Size) -> Spin {
   normals = carton.solid.sides
     .filter(side => side.corner == corner)
@@ -26,6 +26,10 @@ pub fn corner_view(carton: Model, corner: Size, top_face: Size) -> Spin {
 
   // This direction is at the same angle to each of the faces, so none of them is seen edge on.
   axis = (normals[1] - normals[0]).cross(normals[2] - normals[0])
-  spin = facing_viewer(axis * axis.dot(top).sign())
-  spin_about(forward, pi / 2.0 - space.angle_of(spin.rotate(top).xy())).times(spin)
+  head_on = axis.normalize_or_zero() * axis.dot(top).sign()
+
+  // Seen head on and level, a corner of four faces looks like a flat envelope, so that one leans.
+  lean = if normals.size == 4 { 0.5 } else { 0.0 }
+  spin = facing_viewer(head_on + top * lean / 3.0)
+  spin_about(forward, pi / 2.0 + lean - space.angle_of(spin.rotate(top).xy())).times(spin)
 }

@@ -70,9 +70,13 @@
 @container (aspect-ratio < 1.3) {
   .choices { flex-direction: column; gap: 0.2rem }
   .patterns { grid: repeat(2, minmax(0, 1fr)) / repeat(2, minmax(0, 1fr)); gap: 0 }
-  .pattern { height: 100%; padding: 0.45rem; gap: 0 }
   .pattern-2:last-child { grid-column: span 2; width: 50%; justify-self: center }
-  .tag { position: absolute; top: 0; left: 0; scale: 0.7; transform-origin: top left; background: #30313a }
-  .spare { flex-basis: 25%; border-right: none; border-bottom: 3px dashed #fffaf055 }
+  .spare { flex-basis: 27%; border-right: none; border-bottom: 3px dashed #fffaf055 }
   .spare span { position: absolute; right: 0.5rem }
+}
+
+/* Where room is short, each letter moves to a corner. */
+@container (aspect-ratio < 1.3) or (height < 22rem) {
+  .pattern { height: 100%; padding: 0.45rem; gap: 0 }
+  .tag { position: absolute; top: 0; left: 0; scale: 0.7; transform-origin: top left; background: #30313a }
 }

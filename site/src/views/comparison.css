@@ -20,9 +20,16 @@ figcaption { margin: 0; color: var(--chalk); font-size: 1.1rem; font-weight: 800
 .controls input { flex: 0 1 16rem; min-width: 0; --primary: var(--paint); --primary-text: var(--paint) }
 .controls button { margin-left: 0.6rem; white-space: nowrap }
 
-@container (aspect-ratio < 0.85) {
-  .pair { flex-direction: column }
-  figure { position: relative; width: min(80cqw, 50cqh - 4.2rem) }
-  figcaption { position: absolute; top: 50%; right: 100%; width: min-content; translate: 0 -50%; font-size: 0.9rem; line-height: 1.15 }
-  .sign { flex: 0 0 1em; margin: 0; line-height: 1 }
+/* On a phone the cartons need all of the width, so the sign goes above them. */
+@container (width < 36rem) {
+  figure { width: min(49cqw, 100cqh - 9.5rem) }
+  .sign { position: absolute; margin: 0; translate: 0 -28cqw; font-size: 3rem }
+}
+
+@container (height < 22rem) {
+  .comparison { gap: 0; padding-block: 1.1rem 1.3rem }
+  figure { position: relative; width: min(30cqw, 100cqh - 4.5rem) }
+  figcaption { position: absolute; top: 42%; right: 100%; white-space: nowrap }
+  .refolded figcaption { right: auto; left: 100% }
+  .sign { position: static; margin: 0; translate: none }
 }

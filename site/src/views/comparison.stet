@@ -91,7 +91,7 @@ view Refolded(choice: Choice, faults: [Pairing], viewpoint: Spin) {
   spin = refolding.spin.times(tip).times(@flat.slerp(viewpoint, ease((progress - 0.4) / 0.6)))
   facets = fold(game.carton, choice.pattern.net, closed).map(facet => facet.spun(spin))
   reach = facets.flat_map(facet => facet.corners()).map(corner => corner.length()).max() else 1.0
-  tiles = project(facets, choice.pattern.prints, carton_zoom * min(1.0, 1.2 / reach))
+  tiles = project(facets, choice.pattern.prints, carton_zoom * min(1.0, 1.12 / reach))
 
   <svg viewBox="-110 -110 220 220" role="img" aria-label="The chosen pattern">
     <g opacity={closed * closed}><Shadow/></g>

@@ -15,3 +15,8 @@ li button {
 }
 
 li button:hover, li button[aria-current] { border-color: var(--ink) }
+
+@media (max-width: 24rem) {
+  li { gap: 0.25rem }
+  li > svg { display: none }
+}

@@ -55,7 +55,7 @@ test "picking another lunch calls off the steamroller, or a fold" {
   tab.click("Monday 1")
   tab.click("Thursday 1, 0 stars")
   wait(4s)
-  expect tab.texts(css("h2")) == ["Take a good look at this sweets packet"]
+  expect tab.texts(css("h2")) == ["Study this sweets packet"]
   tab.click("Flatten it!")
   wait(4s)
   expect pictures_in(tab, ".pattern-3").size == 8
@@ -65,7 +65,7 @@ test "picking another lunch calls off the steamroller, or a fold" {
   tab.click("Thursday 1")
   tab.click("Monday 1, 0 stars")
   wait(4s)
-  expect tab.texts(css("h2")) == ["Take a good look at this snack cube"]
+  expect tab.texts(css("h2")) == ["Study this snack cube"]
 }
 
 test "saved progress that makes no sense is set aside" {

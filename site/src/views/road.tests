@@ -134,3 +134,17 @@ test "nothing goes wrong when someone presses things at random" {
   tab.run_random_steps(60)
   expect tab.count(css(".road")) == 1
 }
+
+test "every stage fits on a phone without scrolling" {
+  set_time_limit(120s)
+  tab = open_tab("/?lunch=9&carton=5")
+  (width, height) = each((360, 700), (800, 380))
+  tab.resize(width, height)
+  tab.set_frame_rate(5)
+  for key in ["t", "f", "p", "a"] {
+    tab.press(key)
+    wait(4s)
+    expect not tab.overflows_horizontally(css("html"))
+    expect tab.bounding_box(css("main")).height <= F64(height)
+  }
+}

@@ -11,10 +11,18 @@ footer [role="status"] { flex: 1 }
 h2 { margin: 0 0 0.15rem; font-size: 1.35rem; font-weight: 800 }
 footer p { margin: 0; max-width: 44rem }
 .actions { display: flex; gap: 0.6rem }
+.actions:not(:has(button)) { display: none }
 
 @media (max-width: 46rem) {
   footer { flex-direction: column; align-items: stretch; min-height: 11.5rem }
+  :global(.street:has(.spare)) footer { min-height: 0 }
   h2 { font-size: 1.15rem }
   footer p { font-size: 0.92rem; line-height: 1.35 }
   .actions > * { flex: 1 }
+}
+
+@media (max-height: 30rem) {
+  footer { flex-direction: row; align-items: center; min-height: 4.6rem; padding-block: 0.3rem }
+  h2 { font-size: 1rem }
+  footer p { font-size: 0.85rem; line-height: 1.25 }
 }

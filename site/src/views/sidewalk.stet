@@ -17,7 +17,7 @@ pub view Sidewalk() {
 view Advice() {
   match game.stage {
     :looking => {
-      <h2>"Take a good look at this {game.level.day.shape.title.lower_ascii()}"</h2>
+      <h2>"Study this {game.level.day.shape.title.lower_ascii()}"</h2>
       <p>"{what_to_notice(game.level)} Drag to turn it."</p>
     }
     :rolling => <h2>"Stand well back…"</h2>
