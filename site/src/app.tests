@@ -1,5 +1,5 @@
 import test_tabs { css, open_blank_tab, open_tab, role, wait }
-import ./reading { pictures_in, pictures_seen_in }
+import ./reading { pictures_in, pictures_seen_in, watch_and_flatten }
 
 with test_tabs
 
@@ -49,4 +49,35 @@ test "flattening takes the carton away, and leaves patterns of six faces and fiv
   tab.click("Peek (costs a star)")
   expect tab.is_visible(role(:img, "The spare carton"))
     and not tab.is_visible("Peek (costs a star)")
+}
+
+test "the carton still lands if it's told to tumble while it's falling" {
+  tab = open_tab("/")
+  wait(200ms)
+  tab.click("Tumble again")
+  wait(2s)
+  carton = tab.bounding_box(role(:img, "The carton"))
+  expect (carton.x + carton.width / 2.0).is_near(tab.bounding_box(css(".road")).width / 2.0, 1.0)
+}
+
+test "a double click on Next carton doesn't flatten it unseen" {
+  tab = open_tab("/")
+  tab.click("Pattern {watch_and_flatten(tab).0}")
+  wait(3s)
+  tab.double_click("Next carton")
+  expect tab.is_visible("Monday 2") and tab.texts(css("h2")) == ["Study this snack cube"]
+}
+
+test "a touch that's interrupted leaves the carton free to be turned again" {
+  tab = open_blank_tab()
+  tab.add_touch_screen()
+  tab.visit("/")
+  wait(1500ms)
+  tab.finger_down(role(:img, "The carton"), 20.0, 100.0)
+  tab.cancel_touch()
+  before = pictures_in(tab, ".carton")
+  tab.finger_down(role(:img, "The carton"), 20.0, 100.0)
+  tab.finger_move(role(:img, "The carton"), 170.0, 100.0)
+  tab.finger_up()
+  expect pictures_in(tab, ".carton").last() != before.last()
 }

@@ -31,7 +31,7 @@ pub live level = levels.level(@level_number)
 pub live puzzle = deal(@level, @order.seed)
 pub live carton = Model(@level.day.shape)
 
-task open_lunch_box { tumbling.tumble(@carton, true) }
+task open_lunch_box { tumbling.tumble(@carton, is_new: true) }
 
 fn fresh_order(number: LevelNumber) -> Order { Order { number, seed: Random.below(seed_limit) } }
 
@@ -42,7 +42,7 @@ pub fn start(number: LevelNumber) {
   link.forget()
   @order = fresh_order(number)
   (@stage, @attempt, @rolled, @is_menu_open) = (Stage.looking, Attempt(), 0.0, false)
-  tumbling.tumble(@carton, true)
+  tumbling.tumble(@carton, is_new: true)
 }
 
 // After Friday's last carton, the menu sums up the week.

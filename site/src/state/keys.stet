@@ -60,7 +60,7 @@ pub fn press(key: KeyEvent) {
   match move {
     :turn(across, down) if game.stage is :comparing(_) => refolding.turn(push(across, down))
     :turn(across, down) => tumbling.turn(push(across, down))
-    :tumble => tumbling.tumble(game.carton, false)
+    :tumble => tumbling.tumble(game.carton)
     :flatten => game.flatten()
     :peek => game.peek()
     :choose(at) => game.choose(at)

@@ -17,13 +17,13 @@ pub var face_on_show: Size? = none
 
 // Throws the carton out of the lunch box, unless it's already in the road, and then shows each
 // face.
-pub action tumble(carton: Model, is_new: Bool) {
+pub action tumble(carton: Model, is_new: Bool = false) {
   restart if running
 
   stops = tour(carton)
   @face_on_show = none
+  @arrival = if is_new { 0.0 } else { 1.0 }
   if is_new {
-    @arrival = 0.0
     await animate(1300ms, progress => fall(stops[0], progress))
   }
 

@@ -64,7 +64,7 @@ view NextButton() {
 view Buttons() {
   match game.stage {
     :looking => {
-      <button on.click={tumbling.tumble(game.carton, false)}>
+      <button on.click={tumbling.tumble(game.carton)}>
         <Icon name={icons.rotate_3d}/>
         "Tumble again"
       </button>
