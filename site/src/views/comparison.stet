@@ -11,6 +11,7 @@ import ../state/motion { ease }
 import ../state/refolding
 import ./cardboard { Face, Opened, Shadow, carton_zoom }
 import ./choices { frame }
+import ./confetti { Confetti }
 import ./turntable { Turntable }
 
 pub view Comparison(at: Size) {
@@ -39,6 +40,7 @@ pub view Comparison(at: Size) {
       </figure>
     </Turntable>
     <Controls/>
+    if refolding.has_closed and at == game.puzzle.answer { <Confetti prints={game.puzzle.prints}/> }
   </div>
 }
 

@@ -18,6 +18,7 @@ test "the right pattern folds into a copy of the original, and the two turn toge
   expect pictures_in(tab, ".refolded").size == 6
   wait(3s)
   expect tab.texts(css("h2")) == ["That's your lunch!"] and tab.count(css(".ring, .fault")) == 0
+  expect tab.count(css(".confetti")) == 1
   before = pictures_in(tab, ".refolded").sorted()
   expect before.size == 3 and unmatched(tab, ".refolded", ".original").is_empty()
 
@@ -33,6 +34,7 @@ test "a wrong pattern is shown at the corner where it differs, and the words agr
   (_, wrong) = watch_and_flatten(tab)
   tab.click("Pattern {wrong}")
   wait(3s)
+  expect tab.count(css(".confetti")) == 0
   [found] = unmatched(tab, ".refolded", ".original") else panic("one picture should differ")
   [wanted] = unmatched(tab, ".original", ".refolded") else panic("one picture should differ")
   expect tab.has_text(role(:status), "The {wanted} should be where you see the {found}.")
