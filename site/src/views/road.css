@@ -37,3 +37,6 @@
   translate: calc(var(--drum) - 680 * var(--unit)) 0;
   pointer-events: none;
 }
+
+/* If the drawings inherited these, the browser would restyle every shape on each frame. */
+.behind-drum > :global(*), .machine > :global(*) { --approach: 0; --departure: 0; --drum: 0 }
