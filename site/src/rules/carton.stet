@@ -1,18 +1,27 @@
 // When two decorated cartons are the same carton. A carton's prints are listed by face.
-import ./pictures { Print, full_turn }
+import ./pictures { Print }
 import ./rotations { Rotation, is_rotation }
 import ./solid { Solid }
 
-// The print on a side's face, as it looks when that side is at the bottom.
-//
-// This takes a face's sides to be evenly spread round the clock. That's untrue of the wedge's
-// triangles, but no rotation takes one of their sides to a side with another number, so it cancels.
-pub fn seen_from(solid: Solid, prints: [Print], side: Size) -> Print {
-  (face, number) = (solid.sides[side].face, solid.sides[side].number)
-  prints[face].turned_by(-number * full_turn / solid.faces[face].corners.size)
+// A side of the first carton looks like the side of the second that a rotation lays it on. Their
+// faces have the same picture, at the same angle to those sides, give or take the picture's
+// symmetry.
+pub spec fn looks_alike(
+  solid: Solid,
+  first: [Print],
+  second: [Print],
+  rotation: [Size],
+  side: Int,
+) -> Bool {
+  here = solid.sides.get(side) else return false
+  partner = rotation.get(side) else return false
+  there = solid.sides.get(partner) else return false
+  a = first.get(here.face) else return false
+  b = second.get(there.face) else return false
+  a.picture == b.picture
+    and ((a.turn - here.heading) - (b.turn - there.heading)) % a.picture.period == 0
 }
 
-// Whether a side of the first carton looks like the side of the second that a rotation lays it on.
 pub fn agrees_at(
   solid: Solid,
   first: [Print],
@@ -20,14 +29,21 @@ pub fn agrees_at(
   rotation: [Size],
   side: Size,
 ) -> Bool {
+  claim result == looks_alike(solid, first, second, rotation, side)
+
   seen_from(solid, first, side).looks_like(seen_from(solid, second, rotation[side]))
+}
+
+// The print on a side's face, as it looks when that side is at the bottom.
+pub fn seen_from(solid: Solid, prints: [Print], side: Size) -> Print {
+  prints[solid.sides[side].face].turned_by(-solid.sides[side].heading)
 }
 
 // There's some way to turn the first carton so that it looks like the second from every side.
 pub spec fn is_same_carton(solid: Solid, first: [Print], second: [Print]) -> Bool {
   any rotation: Rotation {
     is_rotation(solid.sides, rotation)
-      and every side in 0..solid.sides.size { agrees_at(solid, first, second, rotation, side) }
+      and every side in 0..solid.sides.size { looks_alike(solid, first, second, rotation, side) }
   }
 }
 
@@ -44,7 +60,7 @@ pub fn find_match(solid: Solid, first: [Print], second: [Print]) -> Rotation? {
 
 fn agrees_everywhere(solid: Solid, first: [Print], second: [Print], rotation: [Size]) -> Bool {
   claim result
-    == every side in 0..solid.sides.size { agrees_at(solid, first, second, rotation, side) }
+    == every side in 0..solid.sides.size { looks_alike(solid, first, second, rotation, side) }
 
   for side in 0..solid.sides.size {
     if not agrees_at(solid, first, second, rotation, side) { return false }

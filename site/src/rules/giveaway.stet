@@ -1,5 +1,5 @@
 // Finds the corner that shows a folded pattern to be the wrong carton.
-import ./carton { agrees_at }
+import ./carton { agrees_at, looks_alike }
 import ./pictures { Print }
 import ./rotations { Rotation, is_rotation }
 import ./solid { Solid }
@@ -19,7 +19,7 @@ spec fn differs_at(
   corner: Int,
 ) -> Bool {
   any side in 0..solid.sides.size {
-    solid.sides[side].corner == corner and not agrees_at(solid, folded, original, rotation, side)
+    solid.sides[side].corner == corner and not looks_alike(solid, folded, original, rotation, side)
   }
 }
 

@@ -33,6 +33,13 @@ pub fn Print.turned_by(self, hours: Int) -> Print {
 
 // Two prints on one face can't be told apart if they differ by a whole number of periods.
 pub fn Print.looks_like(self, other: Print) -> Bool {
+  // Nobody is faulted for a print that's right, or let off for the wrong picture.
+  claim if self == other { result }
+  claim if result { @picture == other.picture }
+
+  // A picture with no symmetry has to be exactly the right way round.
+  claim if @picture.period == full_turn { result == (self == other) }
+
   @picture == other.picture and (@turn - other.turn) % @picture.period == 0
 }
 

@@ -8,6 +8,7 @@ pub data Side {
   next: Size,    // The side that follows it round its face.
   twin: Size,    // The side that it's glued to.
   length_squared: Int,
+  heading: Int,  // How far it's turned from its face's first side, in the hours that a Print uses.
 }
 
 // For each side, the side whose place it takes.

@@ -1,5 +1,6 @@
 // A blank carton: its faces, how they're glued together, and the ways in which it can be turned.
 import ./grid { Grid, Point }
+import ./pictures { full_turn }
 import ./rotations { Rotation, Side, all_rotations, is_rotation }
 
 // Both lists go counterclockwise as seen from outside. The outline is the face lying flat, with its
@@ -37,12 +38,17 @@ fn sides_of(grid: Grid, faces: [Face]) -> List<Side> {
         next: first + following,
         twin: runs.find((to, from)) else panic("the solid has a hole in it"),
         length_squared: grid.distance_squared(face.outline[number], face.outline[following]),
+        heading: face.heading(number),
       })
     }
   }
 
   sides
 }
+
+// This takes the sides to be evenly spread round the clock. That's untrue of the wedge's triangles,
+// but no rotation takes one of their sides to a side with another number, so the error cancels.
+fn Face.heading(self, number: Int) -> Int { number * full_turn / @corners.size }
 
 fn Face.run(self, number: Int) -> (Size, Size) {
   (@corners[number], @corners[(number + 1) % @corners.size])

@@ -23,9 +23,7 @@ pub action tumble(carton: Model, is_new: Bool = false) {
   stops = tour(carton)
   @face_on_show = none
   @arrival = if is_new { 0.0 } else { 1.0 }
-  if is_new {
-    await animate(1300ms, progress => fall(stops[0], progress))
-  }
+  if is_new { await animate(1300ms, progress => fall(stops[0], progress)) }
 
   for face, stop in stops {
     @face_on_show = face

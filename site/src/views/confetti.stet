@@ -11,7 +11,11 @@ pub view Confetti(prints: [Print]) {
     for piece in 0..piece_count {
       reach = (F64(piece + 4) / F64(piece_count + 4)).sqrt()
       angle = F64(piece) * golden_angle
-      <svg viewBox="-50 -50 100 100" style.--x={reach * angle.cos()} style.--y={reach * angle.sin()}>
+      <svg
+        viewBox="-50 -50 100 100"
+        style.--x={reach * angle.cos()}
+        style.--y={reach * angle.sin()}
+      >
         <use href="#art-{prints[piece % prints.size].picture.name}"/>
       </svg>
     }
