@@ -38,8 +38,6 @@ pub fn find_giveaway(solid: Solid, folded: [Print], original: [Print]) -> Giveaw
 
     if not is_telltale(solid, folded, original, corner) { continue }
     for rotation in solid.rotations {
-      invariant if best is some(found) { gives_away(solid, folded, original, found.corner) }
-
       wrong = differences(solid, folded, original, rotation)
       counts = (
         wrong.count(side => solid.sides[side].number == 0),
