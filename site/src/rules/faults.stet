@@ -24,6 +24,12 @@ pub fn pairings(puzzle: Puzzle, choice: Choice) -> List<Pairing> {
   found
 }
 
+// The corner of the carton that the giveaway is lined up with.
+pub fn original_corner(puzzle: Puzzle, choice: Choice) -> Size? {
+  side = try puzzle.solid.sides.find_where(side => side.corner == choice.giveaway)
+  puzzle.solid.sides[choice.rotation[side]].corner
+}
+
 pub fn explain(pairings: [Pairing]) -> Text {
   var landmarks = List<Text>()
   for pairing in pairings {

@@ -1,4 +1,4 @@
-import ./samples { cross, lunch, upright, with_turn }
+import ./samples { cross, lunch, spun, upright, with_turn }
 import ./shapes { Shape }
 
 fn explanation(forgery: [Print]) -> Text {
@@ -22,4 +22,14 @@ test "the explanation says how to turn a picture back" {
 test "the explanation names a picture that's out of place" {
   expect explanation(upright([:pizza, :cherries, :carrot, :fish, :cupcake, :mushroom]))
     == corner + "The pear should be where you see the cherries."
+}
+
+test "a pattern that folds up facing another way is lined up before it's compared" {
+  puzzle = Puzzle.of(Shape.cube.solid(), lunch, [cross(lunch), cross(with_turn(spun, 2, 3))])
+    else panic("that's no puzzle")
+  choice = puzzle.choices[1]
+  found = pairings(puzzle, choice)
+  expect explain(found) == corner + "The pear would need a quarter turn clockwise to match."
+  expect found.filter(it => it.is_fault()).map(it => (it.face, it.original_face)) == [(2, 1)]
+  expect choice.giveaway == 1 and original_corner(puzzle, choice) == 0
 }

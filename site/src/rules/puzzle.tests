@@ -1,4 +1,4 @@
-import ./samples { cross, lunch, upright, with_turn }
+import ./samples { cross, lunch, spun, with_turn }
 import ./shapes { Shape }
 
 fn answer_among(patterns: [Pattern]) -> Int? {
@@ -6,10 +6,6 @@ fn answer_among(patterns: [Pattern]) -> Int? {
 }
 
 const wrong = with_turn(lunch, 2, 3)
-
-// This is the same carton as `lunch`, spun by a quarter turn.
-const spun =
-  with_turn(with_turn(upright([:pizza, :cupcake, :pear, :carrot, :fish, :mushroom]), 5, 3), 0, -3)
 
 test "a puzzle's answer is the one pattern that folds into its carton" {
   expect answer_among([cross(lunch), cross(wrong)]) == 0

@@ -11,6 +11,10 @@ pub fn upright(pictures: [Picture]) -> List<Print> {
 
 pub const lunch = upright([:pizza, :pear, :carrot, :fish, :cupcake, :mushroom])
 
+// This is the same carton as `lunch`, spun by a quarter turn.
+pub const spun =
+  with_turn(with_turn(upright([:pizza, :cupcake, :pear, :carrot, :fish, :mushroom]), 5, 3), 0, -3)
+
 pub fn with_turn(take prints: List<Print>, face: Size, hours: Int) -> List<Print> {
   prints[face] = prints[face].turned_by(hours)
   prints

@@ -1,6 +1,6 @@
 // A chosen pattern, which folds itself up beside the original.
 import math { pi }
-import ../rules/faults { Pairing, pairings }
+import ../rules/faults { Pairing, original_corner, pairings }
 import ../rules/puzzle { Choice }
 import ../scene/folding { fold, lay_out }
 import ../scene/lineup { alignment, corner_view }
@@ -69,12 +69,7 @@ view Original(choice: Choice, faults: [Pairing], viewpoint: Spin) {
   spin = refolding.spin.times(viewpoint).times(alignment(game.carton, choice.rotation))
   facets = game.carton.facets.map(facet => facet.spun(spin))
   tiles = project(facets, game.puzzle.prints, carton_zoom).filter(tile => tile.is_face_up)
-
-  // The giveaway is a corner of the pattern, and the rotation says which of these it lies on.
-  sides = game.carton.solid.sides
-  corner = sides
-    .find_where(side => side.corner == choice.giveaway)
-    .map(side => sides[choice.rotation[side]].corner)
+  corner = original_corner(game.puzzle, choice)
 
   <svg viewBox="-110 -110 220 220" role="img" aria-label="The original carton">
     <Shadow/>
