@@ -1,5 +1,7 @@
-import test_tabs { css, open_blank_tab, open_tab, role, wait }
-import ./reading { pictures_in, pictures_seen_in, watch_and_flatten }
+import test_tabs { BrowserTab, css, open_blank_tab, open_tab, role, wait }
+import ./reading {
+  are_near, attribute_of, faces_in, numbers, pictures_in, pictures_seen_in, watch_and_flatten,
+}
 
 with test_tabs
 
@@ -80,4 +82,38 @@ test "a touch that's interrupted leaves the carton free to be turned again" {
   tab.finger_move(role(:img, "The carton"), 170.0, 100.0)
   tab.finger_up()
   expect pictures_in(tab, ".carton").last() != before.last()
+}
+
+test "the spare is the very carton that was flattened" {
+  tab = open_tab("/")
+  tab.set_frame_rate(5)
+  before = List.filled_by(8, _ => turn_and_look(tab, ".carton"))
+  tab.click("Flatten it!")
+  wait(4s)
+  tab.click("Peek (costs a star)")
+  after = List.filled_by(8, _ => turn_and_look(tab, ".spare"))
+  expect after == before and Set.of(after.flatten()).size == 6
+}
+
+// Eight of these bring the carton back to where it was.
+fn turn_and_look(tab: BrowserTab, selector: Str) -> List<Text> {
+  tab.press("right")
+  tab.press("right")
+  pictures_in(tab, selector).sorted()
+}
+
+test "each crease is drawn where two faces meet" {
+  tab = open_tab("/")
+  tab.set_frame_rate(5)
+  tab.click("Flatten it!")
+  wait(4s)
+  faces = faces_in(tab, ".pattern-0")
+  for number in 1..=5 {
+    ends = numbers(attribute_of(tab, ".pattern-0 .crease:nth-of-type({number})", "points"))
+    touching = faces.count(face => {
+      ends.chunks(2).all(end => face.corners.chunks(2).any(corner => are_near(corner, end)))
+    })
+
+    expect touching == 2
+  }
 }

@@ -1,5 +1,7 @@
 import test_tabs { BrowserTab, css, open_tab, role, wait }
-import ../reading { are_near, attribute_of, numbers, pictures_in, unmatched, watch_and_flatten }
+import ../reading {
+  are_near, attribute_of, faces_in, numbers, pictures_in, unmatched, watch_and_flatten,
+}
 
 with test_tabs
 
@@ -18,7 +20,7 @@ test "the right pattern folds into a copy of the original, and the two turn toge
   expect pictures_in(tab, ".refolded").size == 6
   wait(3s)
   expect tab.texts(css("h2")) == ["That's your lunch!"] and tab.count(css(".ring, .fault")) == 0
-  expect tab.count(css(".confetti")) == 1
+  expect tab.count(css(".confetti")) == 1 and tab.texts(css(".sign")) == ["="]
   before = pictures_in(tab, ".refolded").sorted()
   expect before.size == 3 and unmatched(tab, ".refolded", ".original").is_empty()
 
@@ -34,11 +36,13 @@ test "a wrong pattern is shown at the corner where it differs, and the words agr
   (_, wrong) = watch_and_flatten(tab)
   tab.click("Pattern {wrong}")
   wait(3s)
-  expect tab.count(css(".confetti")) == 0
+  expect tab.count(css(".confetti")) == 0 and tab.texts(css(".sign")) == ["≠"]
   [found] = unmatched(tab, ".refolded", ".original") else panic("one picture should differ")
   [wanted] = unmatched(tab, ".original", ".refolded") else panic("one picture should differ")
   expect tab.has_text(role(:status), "The {wanted} should be where you see the {found}.")
-  for side in [".original", ".refolded"] {
+  for (side, picture) in [(".original", wanted), (".refolded", found)] {
+    outline = numbers(attribute_of(tab, "{side} .fault", "points"))
+    expect faces_in(tab, side).any(face => face.picture == picture and face.corners == outline)
     ring = attribute_of(tab, "{side} .ring:last-child", "transform")
     expect are_near(numbers(ring), [0.0, 0.0]) and tab.count(css("{side} .fault")) == 1
   }
