@@ -30,8 +30,21 @@
 
 .actions button:active:enabled { translate: 0 2px; box-shadow: 0 1px 0 var(--ink) }
 
-dialog { width: 32rem; padding: clamp(0.8rem, 3.5vw, 1.5rem); border: 2px solid var(--ink); background: var(--sidewalk) }
-dialog header { display: flex; flex-wrap: nowrap; align-items: start; justify-content: space-between; gap: 1rem }
+dialog {
+  width: 32rem;
+  padding: clamp(0.8rem, 3.5vw, 1.5rem);
+  border: 2px solid var(--ink);
+  background: var(--sidewalk);
+}
+
+dialog header {
+  display: flex;
+  flex-wrap: nowrap;
+  align-items: start;
+  justify-content: space-between;
+  gap: 1rem;
+}
+
 dialog h2 { font-weight: 800 }
 
 /* Notices go at the top, clear of the sidewalk's buttons. */

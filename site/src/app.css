@@ -1,5 +1,9 @@
 /* The page is a street: a verge, the road, and a sidewalk with the instructions on it. */
-.street { display: grid; grid-template: auto minmax(15rem, 1fr) auto / minmax(0, 1fr); min-height: 100dvh }
+.street {
+  display: grid;
+  grid-template: auto minmax(15rem, 1fr) auto / minmax(0, 1fr);
+  min-height: 100dvh;
+}
 
 header {
   display: flex;
@@ -10,10 +14,25 @@ header {
   color: var(--chalk);
 }
 
-h1 { margin: 0 auto 0 0; font-size: clamp(1rem, 3.4vw, 1.7rem); font-weight: 900; line-height: 1.05; color: var(--paint) }
+h1 {
+  margin: 0 auto 0 0;
+  font-size: clamp(1rem, 3.4vw, 1.7rem);
+  font-weight: 900;
+  line-height: 1.05;
+  color: var(--paint);
+}
+
 h1 small { font-size: 0.68em; font-style: italic; font-weight: 600; color: var(--chalk) }
 
-header button { border: 2px solid #fffaf066; box-shadow: none; background: none; color: inherit; font-weight: 700; white-space: nowrap }
+header button {
+  border: 2px solid #fffaf066;
+  box-shadow: none;
+  background: none;
+  color: inherit;
+  font-weight: 700;
+  white-space: nowrap;
+}
+
 header button:hover { background: #fffaf022 }
 
 @media (max-width: 46rem) {

@@ -1,4 +1,9 @@
-.choices { position: absolute; inset: 1.6rem max(0.5rem, 50cqw - 50rem); display: flex; gap: 0.5rem }
+.choices {
+  position: absolute;
+  inset: 1.6rem max(0.5rem, 50cqw - 50rem);
+  display: flex;
+  gap: 0.5rem;
+}
 
 .patterns {
   flex: 1;
@@ -27,10 +32,21 @@
   transition: border-color 0.15s, background 0.15s;
 }
 
-.pattern:enabled:hover, .pattern:focus-visible { border-color: var(--chalk); background: #ffffff12; outline: none }
+.pattern:enabled:hover, .pattern:focus-visible {
+  border-color: var(--chalk);
+  background: #ffffff12;
+  outline: none;
+}
 
 /* No two land quite straight. */
-.sheet { width: 100%; height: 100%; overflow: visible; rotate: -2deg; filter: drop-shadow(0 2px 1px #000a) }
+.sheet {
+  width: 100%;
+  height: 100%;
+  overflow: visible;
+  rotate: -2deg;
+  filter: drop-shadow(0 2px 1px #000a);
+}
+
 .pattern-1 .sheet { rotate: 1.5deg }
 .pattern-2 .sheet { rotate: -1deg }
 .pattern-3 .sheet { rotate: 2.5deg }
@@ -78,5 +94,13 @@
 /* Where room is short, each letter moves to a corner. */
 @container (aspect-ratio < 1.3) or (height < 22rem) {
   .pattern { height: 100%; padding: 0.45rem; gap: 0 }
-  .tag { position: absolute; top: 0; left: 0; scale: 0.7; transform-origin: top left; background: #30313a }
+
+  .tag {
+    position: absolute;
+    top: 0;
+    left: 0;
+    scale: 0.7;
+    transform-origin: top left;
+    background: #30313a;
+  }
 }

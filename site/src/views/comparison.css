@@ -1,4 +1,9 @@
-.comparison { display: grid; grid-template: minmax(0, 1fr) auto / minmax(0, 1fr); gap: 0.6rem; padding: 1.8rem 0.5rem 2rem }
+.comparison {
+  display: grid;
+  grid-template: minmax(0, 1fr) auto / minmax(0, 1fr);
+  gap: 0.6rem;
+  padding: 1.8rem 0.5rem 2rem;
+}
 
 .pair { display: flex; align-items: center; justify-content: center; min-height: 0 }
 
@@ -6,7 +11,15 @@ figure { margin: 0; width: min(45cqw, 100cqh - 9.5rem); text-align: center }
 figure svg { display: block; width: 100%; overflow: visible }
 figcaption { margin: 0; color: var(--chalk); font-size: 1.1rem; font-weight: 800 }
 
-.sign { flex: 0 1 1.6em; margin: 0 0 2rem; color: var(--wrong); font-size: min(9cqw, 5rem); font-weight: 900; text-align: center }
+.sign {
+  flex: 0 1 1.6em;
+  margin: 0 0 2rem;
+  color: var(--wrong);
+  font-size: min(9cqw, 5rem);
+  font-weight: 900;
+  text-align: center;
+}
+
 .sign.same { color: var(--right) }
 
 .fault { fill: none; stroke: #ff3d3d; stroke-width: 4; stroke-linejoin: round }
@@ -15,9 +28,23 @@ figcaption { margin: 0; color: var(--chalk); font-size: 1.1rem; font-weight: 800
 .ring { fill: none; stroke: var(--ink); stroke-width: 6 }
 .ring circle + circle { stroke: var(--paint); stroke-width: 3.5 }
 
-.controls { display: flex; align-items: center; justify-content: center; gap: 0.6rem; font-size: 0.9rem }
+.controls {
+  display: flex;
+  align-items: center;
+  justify-content: center;
+  gap: 0.6rem;
+  font-size: 0.9rem;
+}
+
 .controls.waiting { visibility: hidden }
-.controls input { flex: 0 1 16rem; min-width: 0; --primary: var(--paint); --primary-text: var(--paint) }
+
+.controls input {
+  flex: 0 1 16rem;
+  min-width: 0;
+  --primary: var(--paint);
+  --primary-text: var(--paint);
+}
+
 .controls button { margin-left: 0.6rem; white-space: nowrap }
 
 /* On a phone the cartons need all of the width, so the sign goes above them. */

@@ -1,7 +1,30 @@
 ol { margin: 0.8rem 0 0; padding: 0; list-style: none }
-li { display: flex; align-items: center; gap: 0.4rem; margin: 0; padding-block: 0.5rem; border-top: 2px dashed #d9ceb8 }
-li > svg { flex: none; width: clamp(2.4rem, 11vw, 4rem); padding: 0.15rem; border-radius: 22%; background: #3b3d46 }
-li p { flex: 1; display: grid; min-width: 0; margin: 0 0 0 0.2rem; font-size: clamp(0.8rem, 3.4vw, 1rem); line-height: 1.25 }
+
+li {
+  display: flex;
+  align-items: center;
+  gap: 0.4rem;
+  margin: 0;
+  padding-block: 0.5rem;
+  border-top: 2px dashed #d9ceb8;
+}
+
+li > svg {
+  flex: none;
+  width: clamp(2.4rem, 11vw, 4rem);
+  padding: 0.15rem;
+  border-radius: 22%;
+  background: #3b3d46;
+}
+
+li p {
+  flex: 1;
+  display: grid;
+  min-width: 0;
+  margin: 0 0 0 0.2rem;
+  font-size: clamp(0.8rem, 3.4vw, 1rem);
+  line-height: 1.25;
+}
 
 li button {
   flex-direction: column;

@@ -1,18 +1,22 @@
 .road {
+  --double-line: linear-gradient(
+    transparent 6px, var(--line) 6px 10px, transparent 10px 14px, var(--line) 14px 18px, transparent 0
+  );
+
   position: relative;
   container-type: size;
   overflow: clip;
   border-block: 0.7rem solid;
   border-image: repeating-linear-gradient(90deg, #cfc8ba 0 70px, #9d968a 70px 73px) 1 0 / 0.7rem 0;
   background:
-    linear-gradient(transparent 6px, var(--line) 6px 10px, transparent 10px 14px, var(--line) 14px 18px, transparent 18px) top / 100% 24px no-repeat,
-    linear-gradient(transparent 6px, var(--line) 6px 10px, transparent 10px 14px, var(--line) 14px 18px, transparent 18px) bottom / 100% 24px no-repeat,
+    var(--double-line) top / 100% 24px no-repeat,
+    var(--double-line) bottom / 100% 24px no-repeat,
     url(/grit.svg),
     radial-gradient(#484a55, #30313a);
   color: var(--chalk);
 }
 
-/* --drum is how far the drum's axle is from the left. --unit is one unit of the steamroller's drawing. */
+/* --drum is where the drum's axle is, and --unit is one unit of the steamroller's drawing. */
 .lane {
   --carton-width: min(80cqw, 78cqh);
   --unit: min(0.155cqh, 0.24cqw);
@@ -28,7 +32,11 @@
 .ahead-of-drum { clip-path: inset(0 0 0 var(--drum)) }
 
 .behind-drum {
-  mask: linear-gradient(90deg, #000 calc(var(--drum) - 620 * var(--unit)), transparent calc(var(--drum) - 420 * var(--unit)));
+  mask: linear-gradient(
+    90deg,
+    #000 calc(var(--drum) - 620 * var(--unit)),
+    transparent calc(var(--drum) - 420 * var(--unit))
+  );
 }
 
 .lane > .machine {

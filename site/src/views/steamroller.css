@@ -1,4 +1,10 @@
-.steamroller { overflow: visible; stroke: #1e181b; stroke-width: 5; stroke-linecap: round; stroke-linejoin: round }
+.steamroller {
+  overflow: visible;
+  stroke: #1e181b;
+  stroke-width: 5;
+  stroke-linecap: round;
+  stroke-linejoin: round;
+}
 
 .ground { fill: #0d0c14; stroke: none; opacity: 0.35 }
 .green { fill: #2f9563 }
@@ -13,7 +19,14 @@
 .skin { fill: #f0b48a }
 .brass-rod { stroke: #f5c542; stroke-width: 9 }
 .gleam { stroke: #fff; stroke-width: 10; opacity: 0.3 }
-text { fill: #ffe79a; stroke: none; font: 900 25px Georgia, serif; letter-spacing: 2px; text-anchor: middle }
+
+text {
+  fill: #ffe79a;
+  stroke: none;
+  font: 900 25px Georgia, serif;
+  letter-spacing: 2px;
+  text-anchor: middle;
+}
 
 .steam circle {
   fill: #fff;
