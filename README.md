@@ -17,12 +17,12 @@ It's written in Stet, whose pages are experimental. It has only been tried in Ch
 
 1. Exactly one choice folds into the carton, allowing for every rotation of the solid and any symmetry in its pictures. A mirror image is a different carton.
 2. Each pattern is one connected piece, with every face once and no overlaps.
-3. Each wrong pattern has a corner that's nowhere on the original, and that's the one that is ringed.
+3. Each wrong pattern has a corner that's nowhere on the original.
 4. A solved puzzle's stars can't change, and a replay never lowers your best.
 
 ## What's proved, and what's only tested
 
-The dealer proposes puzzles at random, and **rules 1 to 3 are checked on every deal.** What's proved is that the checks are right, and that no puzzle can be made without passing them:
+The dealer proposes puzzles at random, and **rules 1 to 3 are checked on every deal.** What's proved is that no puzzle can be made without passing the checks, and that these are true of one that does:
 
 - A solid's list of rotations has every way to move it that keeps its edges' lengths, joins and order, and nothing else.
 - Under those rotations, the answer's pictures match the carton's, and no other choice's do.
