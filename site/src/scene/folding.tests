@@ -46,7 +46,7 @@ fn folds_into(carton: Model, prints: [Print], net: Net, pattern_prints: [Print])
   false
 }
 
-test "when the patterns are really folded, only the answer makes the carton" (seed: u32) {
+test "when the patterns are really folded, only the answer makes the carton" (seed: Int) {
   for number in 1..=15 {
     (carton, puzzle) = (Model(level(number).day.shape), deal(level(number), seed))
     for at, choice in puzzle.choices {
@@ -56,7 +56,7 @@ test "when the patterns are really folded, only the answer makes the carton" (se
   }
 }
 
-test "each panel folds onto its own face" (seed: u32) {
+test "each panel folds onto its own face" (seed: Int) {
   chosen = level(each(1, 4, 7, 10, 13))
   carton = Model(chosen.day.shape)
   for face, facet in fold(carton, deal(chosen, seed).choices[0].pattern.net, 1.0) {
@@ -64,7 +64,7 @@ test "each panel folds onto its own face" (seed: u32) {
   }
 }
 
-test "a net that's laid out is flat, face up and inside its frame" (seed: u32) {
+test "a net that's laid out is flat, face up and inside its frame" (seed: Int) {
   chosen = level(each(1, 4, 7, 10, 13))
   (carton, net) = (Model(chosen.day.shape), deal(chosen, seed).choices[0].pattern.net)
   layout = lay_out(carton, net, vec2(300.0, 400.0))

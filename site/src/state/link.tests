@@ -1,4 +1,4 @@
-import test_tabs { BrowserTab, open_tab, wait }
+import test_tabs { BrowserTab, open_tab, role, wait }
 import ../reading { DrawnFace, faces_in }
 
 with test_tabs
@@ -38,4 +38,21 @@ test "a broken link starts an ordinary game" {
 test "any whole number names a carton" {
   seed = each("-1", "9223372036854775807", "-9223372036854775808")
   expect open_tab("/?lunch=5&carton={seed}").is_visible("Tuesday 2")
+}
+
+// rules/dealer.tests pins the deals themselves. This follows one from the address to the screen.
+test "a link that was shared long ago still gives the same puzzle" {
+  tab = open_tab("/?lunch=6&carton=123456")
+  expect first_pattern(tab).map(face => face.picture).sorted()
+    == ["carrot", "cupcake", "fish", "ice cream", "mushroom"]
+  for (letter, turned) in [("A", "cupcake"), ("C", "carrot"), ("D", "mushroom")] {
+    tab.click("Pattern {letter}")
+    wait(4s)
+    expect tab.has_text(role(:status), "The {turned} would need")
+    tab.click("Try again")
+  }
+
+  tab.click("Pattern B")
+  wait(4s)
+  expect tab.has_text(role(:status), "That's your lunch!")
 }
