@@ -39,17 +39,20 @@ pub fn seen_from(solid: Solid, prints: [Print], side: Size) -> Print {
   prints[solid.sides[side].face].turned_by(-solid.sides[side].heading)
 }
 
-// There's some way to turn the first carton so that it looks like the second from every side.
+// This rotation of the solid makes the first carton look like the second from every side.
+pub spec fn is_match(solid: Solid, first: [Print], second: [Print], rotation: [Size]) -> Bool {
+  is_rotation(solid.sides, rotation)
+    and every side in 0..solid.sides.size { looks_alike(solid, first, second, rotation, side) }
+}
+
 pub spec fn is_same_carton(solid: Solid, first: [Print], second: [Print]) -> Bool {
-  any rotation: Rotation {
-    is_rotation(solid.sides, rotation)
-      and every side in 0..solid.sides.size { looks_alike(solid, first, second, rotation, side) }
-  }
+  any rotation: Rotation { is_match(solid, first, second, rotation) }
 }
 
 // Returns a rotation that makes the first carton look like the second, if there is one.
 pub fn find_match(solid: Solid, first: [Print], second: [Print]) -> Rotation? {
   claim (result is not none) == is_same_carton(solid, first, second)
+  claim if result is some(rotation) { is_match(solid, first, second, rotation) }
 
   for rotation in solid.rotations {
     if agrees_everywhere(solid, first, second, rotation) { return rotation }

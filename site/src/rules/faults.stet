@@ -1,5 +1,5 @@
 // Says what's wrong at the corner that gives a pattern away.
-import ./carton { seen_from }
+import ./carton { looks_alike, seen_from }
 import ./pictures { Print }
 import ./puzzle { Choice, Puzzle }
 
@@ -10,8 +10,22 @@ pub fn Pairing.is_fault(self) -> Bool { not @print.looks_like(@original) }
 
 // This is empty for the right choice.
 pub fn pairings(puzzle: Puzzle, choice: Choice) -> List<Pairing> {
+  // Nobody is told that their choice is wrong without being shown a face that differs.
+  claim if puzzle.choices.has(choice) {
+    result.any(pairing => pairing.is_fault()) == (choice.giveaway is not none)
+  }
+
   var found = List<Pairing>()
   for at, side in puzzle.solid.sides {
+    invariant if puzzle.choices.has(choice) {
+      found.any(pairing => pairing.is_fault()) == any earlier in 0..at {
+        puzzle.solid.sides[earlier].corner == choice.giveaway
+          and not looks_alike(
+            puzzle.solid, choice.pattern.prints, puzzle.prints, choice.rotation, earlier,
+          )
+      }
+    }
+
     if side.corner != choice.giveaway { continue }
     found.push(Pairing {
       face: side.face,

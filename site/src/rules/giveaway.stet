@@ -29,12 +29,16 @@ pub data Giveaway { corner: Size, rotation: Rotation }
 // This picks the clearest comparison, which is the one in which the fewest faces differ. It returns
 // none if each corner can be found somewhere on the original.
 pub fn find_giveaway(solid: Solid, folded: [Print], original: [Print]) -> Giveaway? {
-  claim if result is some(found) { gives_away(solid, folded, original, found.corner) }
+  claim if result is some(found) {
+    gives_away(solid, folded, original, found.corner) and is_rotation(solid.sides, found.rotation)
+  }
 
   var best: Giveaway? = none
   var fewest = (Int.max_value(), 0)
   for corner in 0..solid.corner_count() {
-    invariant if best is some(found) { gives_away(solid, folded, original, found.corner) }
+    invariant if best is some(found) {
+      gives_away(solid, folded, original, found.corner) and is_rotation(solid.sides, found.rotation)
+    }
 
     if not is_telltale(solid, folded, original, corner) { continue }
     for rotation in solid.rotations {

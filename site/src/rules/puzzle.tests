@@ -15,10 +15,23 @@ test "a puzzle's answer is the one pattern that folds into its carton" {
 test "there's no puzzle with no right pattern, or with two" {
   expect answer_among([]) is none
   expect answer_among([cross(wrong)]) is none
+  expect answer_among([cross(wrong), cross(wrong)]) is none
   expect answer_among([cross(lunch), cross(wrong), cross(spun)]) is none
 }
 
 test "there's no puzzle with a pattern that's missing a face" {
   scrap = Pattern { net: Net(Shape.cube.solid(), 0), prints: wrong }
   expect answer_among([cross(lunch), scrap]) is none
+}
+
+test "there's no puzzle without a wrong pattern" { expect answer_among([cross(lunch)]) is none }
+
+test "there's no puzzle with a print too many or too few" {
+  odd = each(lunch + [lunch[0]], lunch[..5].list())
+  expect answer_among([cross(odd), cross(wrong)]) is none
+  expect Puzzle.of(Shape.cube.solid(), odd, [cross(lunch), cross(wrong)]) is none
+}
+
+test "there's no puzzle with a pattern that was cut from another solid" {
+  expect Puzzle.of(Shape.juice_box.solid(), lunch, [cross(lunch), cross(wrong)]) is none
 }
