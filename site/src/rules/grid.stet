@@ -15,6 +15,16 @@ pub data Point { x: Int, y: Int }
 // most four times in one pattern, so with steps this fine every corner still lands on the grid.
 pub const steps_per_unit = 13 * 13 * 13 * 13
 
+// Claims use these two, so that they share no slip with the code below.
+pub spec fn gap_squared(grid: Grid, a: Point, b: Point) -> Int {
+  (a.x - b.x) * (a.x - b.x) + grid.stretch * (a.y - b.y) * (a.y - b.y)
+}
+
+// Twice the triangle's area, which is negative if its corners go clockwise.
+pub spec fn signed_area(a: Point, b: Point, c: Point) -> Int {
+  (b.x - a.x) * (c.y - a.y) - (b.y - a.y) * (c.x - a.x)
+}
+
 pub fn Grid.distance_squared(self, a: Point, b: Point) -> Int {
   (a.x - b.x) * (a.x - b.x) + @stretch * (a.y - b.y) * (a.y - b.y)
 }

@@ -1,6 +1,6 @@
 // One face of a flattened carton. The spec functions say what has to be true of panels, and each is
 // followed by the code that checks it.
-import ./grid { Grid, Point, leftness }
+import ./grid { Point, gap_squared, leftness, signed_area }
 import ./solid { Solid }
 
 // A crease, which joins a panel's side to a side of an earlier panel. Sides go by their numbers.
@@ -12,15 +12,6 @@ pub data Panel { face: Size, corners: List<Point>, hinge: Hinge? }
 // The corners at which a side starts and ends.
 pub fn ends<T: Copy>(corners: [T], side: Size) -> (T, T) {
   (corners[side], corners[if side + 1 == corners.size { 0 } else { side + 1 }])
-}
-
-spec fn gap_squared(grid: Grid, a: Point, b: Point) -> Int {
-  (a.x - b.x) * (a.x - b.x) + grid.stretch * (a.y - b.y) * (a.y - b.y)
-}
-
-// Twice the triangle's area, which is negative if its corners go clockwise.
-spec fn signed_area(a: Point, b: Point, c: Point) -> Int {
-  (b.x - a.x) * (c.y - a.y) - (b.y - a.y) * (c.x - a.x)
 }
 
 // Its corners are as far from each other as its face's are, and it isn't their mirror image.
