@@ -71,3 +71,11 @@ fn agrees_everywhere(solid: Solid, first: [Print], second: [Print], rotation: [S
 
   true
 }
+
+// Whatever the solid, a faithful copy of a carton is never judged to be a different one.
+pub proof fn is_same_as_itself(solid: Solid, prints: [Print]) {
+  require prints.size == solid.faces.size
+  claim is_same_carton(solid, prints, prints)
+
+  prove is_match(solid, prints, prints, List.filled_by(solid.sides.size, side => Size(side)))
+}

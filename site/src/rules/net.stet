@@ -4,7 +4,7 @@ import ./panel { Hinge, Panel, are_apart, ends, is_crease, is_true_to_face }
 import ./solid { Solid }
 
 pub type Net { pub readonly solid: Solid, pub readonly panels: List<Panel> }
-  claim @panels.size > 0
+  claim @panels.size > 0 and @panels[0].hinge is none
   // Each panel is the true size and shape of its face, with the printed side up.
   claim every panel in @panels { is_true_to_face(@solid, panel) }
   // It's in one piece, since each panel but the first is creased to an earlier one.
@@ -24,6 +24,21 @@ pub type Net { pub readonly solid: Solid, pub readonly panels: List<Panel> }
 pub spec fn Net.has_every_face(self) -> Bool {
   every face in 0..@solid.faces.size {
     any panel in @panels { panel.face == face }
+  }
+}
+
+// A crease joins two sides that the rules for comparing cartons take to be glued together. So a
+// pattern is judged as the carton that it folds into.
+pub proof fn creases_join_twins(net: Net, at: Size, here: Size, there: Size) {
+  spec sides = net.solid.sides
+
+  require at < net.panels.size and here < sides.size and there < sides.size
+
+  claim if net.panels[at].hinge is some(hinge)
+      and (sides[here].face, sides[here].number) == (net.panels[at].face, hinge.side)
+      and (sides[there].face, sides[there].number)
+        == (net.panels[hinge.parent].face, hinge.parent_side) {
+    sides[here].twin == there
   }
 }
 

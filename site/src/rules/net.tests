@@ -59,8 +59,10 @@ test count_outlines {
 }
 
 // Kirchhoff's theorem gives the number of ways to cut each solid open.
-test "every way of cutting the wedge and the tube lands on the grid" {
+// None of them overlaps, so the dealer can finish any net that it begins.
+test "every way of cutting each solid lands on the grid" {
   set_time_limit(120s)
+  for shape in [Shape.cube, :juice_box, :sweets_packet] { expect every_net(shape).size == 384 }
   expect every_net(:wedge).size == 75
   expect every_net(:sweets_tube).size == 8100
 }

@@ -1,8 +1,9 @@
 // The five kinds of carton, as corners in space and as solids for the rules to work on.
 import math { tau }
 import vectors { Vec2, Vec3, vec2, vec3 }
+import ./face { Face }
 import ./grid { Grid, Point, steps_per_unit }
-import ./solid { Face, Solid }
+import ./solid { Solid }
 
 pub table Shape | title: Str      | grid: Grid {
   cube          | "Snack cube"    | :square

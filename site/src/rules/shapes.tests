@@ -48,3 +48,23 @@ test "each rotation moves the corners rigidly, and isn't a mirror image" {
     expect after[0].cross(after[1]).dot(after[2]) * before[0].cross(before[1]).dot(before[2]) > 0.0
   }
 }
+
+// The angle from a face's first side to this one, in hours.
+fn true_heading(solid: Solid, at: Size) -> F64 {
+  side = solid.sides[at]
+  outline = solid.faces[side.face].outline.map(point => position(solid.grid, point))
+  along = outline[(side.number + 1) % outline.size] - outline[side.number]
+  along.y.atan2(along.x) * 12.0 / tau
+}
+
+// The wedge's headings aren't its true angles, but the rules only ever use their differences.
+test "a rotation turns each face by the angle that the headings say" {
+  solid = each(Shape.all).solid()
+  for rotation in solid.rotations {
+    for from, to in rotation {
+      said = F64(solid.sides[to].heading - solid.sides[from].heading)
+      turns = (true_heading(solid, to) - true_heading(solid, from) - said) / 12.0
+      expect turns.is_near(turns.round(), 1e-9)
+    }
+  }
+}
