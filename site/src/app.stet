@@ -2,6 +2,7 @@ import icons { Icon }
 import widgets/toasts { ToastList }
 import widgets/tooltips { Tooltips }
 import ./rules/levels { helping }
+import ./rules/round { Round }
 import ./state/game
 import ./state/keys
 import ./state/link
@@ -10,6 +11,11 @@ import ./views/help { Help }
 import ./views/menu { Menu }
 import ./views/road { Road }
 import ./views/sidewalk { Sidewalk }
+
+// No handler goes round the rules for stars. Nothing is saved but by crediting a round, and once
+// the page has opened, a new round can only be had with a carton that's dealt afresh.
+claim never uses Storage.set except [game.keep_stars]
+claim never uses Round.new except [game.round, game.fresh_round]
 
 var is_help_open = false
 

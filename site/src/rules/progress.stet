@@ -2,8 +2,14 @@
 import json { Json }
 import ./attempt { Stars }
 import ./levels { LevelNumber, level_count }
+import ./round { Round }
 
 pub type Progress { best: List<Stars> = List.filled(level_count, 0) } where best.size == level_count
+  // Nothing that's done to it ever lowers a best.
+  claim every method {
+    every number: LevelNumber { @stars(number) >= old @stars(number) }
+  }
+
 pub Progress is Json
 
 pub fn Progress.new() -> Progress { Progress {} }
@@ -11,7 +17,21 @@ pub fn Progress.new() -> Progress { Progress {} }
 // This is 0 for a level that hasn't been solved.
 pub fn Progress.stars(self, number: LevelNumber) -> Stars { @best[number - 1] }
 
-pub fn Progress.record(edit self, number: LevelNumber, stars: Stars) {
+// A solved round's stars count toward its own level, and an unsolved one earns nothing.
+pub fn Progress.credit(edit self, round: Round) {
+  claim every number: LevelNumber {
+    @stars(number)
+      == if round.attempt.is_solved and number == round.order.number {
+        max(round.attempt.stars(), old @stars(number))
+      } else {
+        old @stars(number)
+      }
+  }
+
+  if round.attempt.is_solved { @record(round.order.number, round.attempt.stars()) }
+}
+
+fn Progress.record(edit self, number: LevelNumber, stars: Stars) {
   claim @stars(number) == max(stars, old @stars(number))
   claim every other: LevelNumber { other == number or @stars(other) == old @stars(other) }
 

@@ -1,11 +1,11 @@
 // The puzzle that's being played, and the moves that a player can make.
 import storage
-import ../rules/attempt { Attempt }
 import ../rules/dealer { deal }
 import ../rules/levels { LevelNumber }
 import ../rules/progress { Progress }
+import ../rules/round { Order, Round }
 import ../scene/model { Model }
-import ./link { Order }
+import ./link
 import ./motion { animate }
 import ./refolding
 import ./tumbling
@@ -17,15 +17,21 @@ pub type Stage = looking | rolling | choosing | comparing(Size)
 live saved = storage.slot("lunch-progress", Progress())
 pub live progress = @saved.value
 
-pub var order = link.requested() else fresh_order(@progress.first_unsolved() else 1)
+var round = if link.requested() is some(shared) {
+  Round(shared)
+} else {
+  fresh_round(@progress.first_unsolved() else 1)
+}
+
 pub var stage = Stage.looking
-pub var attempt = Attempt()
 
 // How far the steamroller has driven, from 0 to 1.
 pub var rolled = 0.0
 
 pub var is_menu_open = false
 
+pub live order = @round.order
+pub live attempt = @round.attempt
 pub live level_number = @order.number
 pub live level = levels.level(@level_number)
 pub live puzzle = deal(@level, @order.seed)
@@ -33,15 +39,17 @@ pub live carton = Model(@level.day.shape)
 
 task open_lunch_box { tumbling.tumble(@carton, is_new: true) }
 
-fn fresh_order(number: LevelNumber) -> Order { Order { number, seed: Random.below(seed_limit) } }
+fn fresh_round(number: LevelNumber) -> Round {
+  Round(Order { number, seed: Random.below(seed_limit) })
+}
 
 // Drops whatever was going on, and throws a fresh carton into the road.
 pub fn start(number: LevelNumber) {
   flatten.stop()
   refolding.refold.stop()
   link.forget()
-  @order = fresh_order(number)
-  (@stage, @attempt, @rolled, @is_menu_open) = (Stage.looking, Attempt(), 0.0, false)
+  @round = fresh_round(number)
+  (@stage, @rolled, @is_menu_open) = (Stage.looking, 0.0, false)
   tumbling.tumble(@carton, is_new: true)
 }
 
@@ -61,18 +69,16 @@ pub action flatten() {
   @stage = :choosing
 }
 
-pub fn peek() { @attempt.peek() }
+pub fn peek() { @round.peek() }
 
 pub fn choose(choice: Size) {
-  @attempt.choose(choice, @puzzle.answer)
-  if choice == @puzzle.answer {
-    (number, stars) = (@level_number, @attempt.stars())
-    @saved.change(it => it.record(number, stars))
-  }
-
+  @round.choose(choice, @puzzle.answer)
+  if choice == @puzzle.answer { keep_stars(@round) }
   @stage = :comparing(choice)
   refolding.refold()
 }
+
+fn keep_stars(round: Round) { @saved.change(it => it.credit(round)) }
 
 pub fn return_to_patterns() {
   refolding.refold.stop()

@@ -3,8 +3,7 @@ import browser
 import router
 import widgets/toasts
 import ../rules/levels { LevelNumber }
-
-pub data Order { number: LevelNumber, seed: Int }
+import ../rules/round { Order }
 
 // The carton that the address asks for, if it names one properly.
 pub fn requested() -> Order? {

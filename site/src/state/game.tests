@@ -1,0 +1,97 @@
+import test_tabs { BrowserTab, css, open_blank_tab }
+
+with test_tabs
+
+// This is Tuesday's third lunch, and pattern B is right.
+const wedge = "/?lunch=6&carton=123456"
+
+// What's saved once that lunch alone has been played.
+fn saved_with(stars: Int) -> Text { "\{\"best\":[0,0,0,0,0,{stars},0,0,0,0,0,0,0,0,0]}" }
+
+fn open_wedge() -> BrowserTab {
+  tab = open_blank_tab()
+  tab.set_reduced_motion(true)
+  tab.visit(wedge)
+  tab.press("f")
+  tab
+}
+
+// Folds a pattern, and returns the stars that are shown for it.
+fn stars_for(tab: BrowserTab, key: Str) -> Int {
+  tab.press(key)
+  stars = tab.count(css("h2 .earned"))
+  tab.press("escape")
+  stars
+}
+
+type Step = peek | miss | solve | replay
+
+// Takes the steps on the page, and beside it keeps the score as the help describes it.
+fn play(steps: [Step]) {
+  tab = open_wedge()
+  var on_offer = 3, is_solved = false, best = 0
+  for step in steps {
+    match step {
+      :peek => {
+        tab.press("p")
+        if not is_solved { on_offer = min(on_offer, 2) }
+      }
+      :miss => {
+        expect stars_for(tab, "c") == 0
+        if not is_solved { on_offer = 1 }
+      }
+      :solve => {
+        expect stars_for(tab, "b") == on_offer
+        (is_solved, best) = (true, max(best, on_offer))
+      }
+      :replay => {
+        tab.reload()
+        tab.press("f")
+        (on_offer, is_solved) = (3, false)
+      }
+    }
+
+    expect (tab.stored(:local, "lunch-progress") else saved_with(0)) == saved_with(best)
+    expect tab.count(css(".spare")) == if is_solved or on_offer < 3 { 1 } else { 0 }
+  }
+}
+
+test "the page keeps score as the help says, before a puzzle is solved and after" {
+  set_time_limit(120s)
+  (first, second) = (each(Step.peek, :miss, :solve), each(Step.peek, :miss, :solve))
+  play([first, second, :solve, :replay, second, :solve])
+}
+
+test "a replay can raise the best stars, but not lower them" {
+  play([:miss, :solve, :solve, :replay, :peek, :solve, :replay, :miss, :solve, :replay, :solve])
+}
+
+test "two tabs that play one lunch at once keep the better result, whichever ends first" {
+  (careful, careless) = (open_wedge(), open_wedge())
+  expect stars_for(careless, "a") == 0
+  for (tab, stars) in each([(careful, 3), (careless, 1)], [(careless, 1), (careful, 3)]) {
+    expect stars_for(tab, "b") == stars
+  }
+
+  for tab in [careful, careless] {
+    tab.click("Tuesday 3")
+    expect tab.is_visible("Tuesday 3, 3 stars")
+  }
+}
+
+test "a tab that missed a better result doesn't save over it" {
+  tab = open_wedge()
+  tab.store(:local, "lunch-progress", saved_with(3), is_heard: false)
+  expect stars_for(tab, "a") == 0 and stars_for(tab, "b") == 1
+  expect tab.stored(:local, "lunch-progress") == saved_with(3)
+}
+
+test "a browser that can't save any more keeps the stars that it has" {
+  tab = open_wedge()
+  expect stars_for(tab, "a") == 0 and stars_for(tab, "b") == 1
+  tab.set_storage_full(true)
+  tab.reload()
+  tab.press("f")
+  expect stars_for(tab, "b") == 3
+  expect tab.stored(:local, "lunch-progress") == saved_with(1)
+}
