@@ -1,12 +1,29 @@
 // Holds a folded pattern and the original the same way up, with one corner toward the viewer.
 import math { pi }
 import extra/space
+import ../rules/faults { original_corner, pairings }
+import ../rules/puzzle { Choice, Puzzle }
 import ../rules/rotations { Rotation }
 import ./model { Model, Spin, forward, pose_through, spin_about }
+import ./tiles { Tile, project }
 import ./tumble { facing_viewer }
 
+// The original as it's drawn beside a choice, with the corner to ring and the faces to outline.
+pub data LinedUp { tiles: List<Tile>, corner: Size?, faults: List<Size> }
+
+// `spin` is the one that the folded pattern has.
+pub fn line_up(carton: Model, puzzle: Puzzle, choice: Choice, spin: Spin, zoom: F64) -> LinedUp {
+  aligned = spin.times(alignment(carton, choice.rotation))
+  facets = carton.facets.map(facet => facet.spun(aligned))
+  LinedUp {
+    tiles: project(facets, puzzle.prints, zoom).filter(tile => tile.is_face_up),
+    corner: original_corner(puzzle, choice),
+    faults: pairings(puzzle, choice).filter(it => it.is_fault()).map(it => it.original_face),
+  }
+}
+
 // Turns the original so that each side is where the rotation says that the folded pattern's is.
-pub fn alignment(carton: Model, rotation: Rotation) -> Spin {
+fn alignment(carton: Model, rotation: Rotation) -> Spin {
   side_frame(carton, 0).times(side_frame(carton, rotation[0]).inverse())
 }
 

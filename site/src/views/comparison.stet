@@ -1,9 +1,9 @@
 // A chosen pattern, which folds itself up beside the original.
 import math { pi }
-import ../rules/faults { Pairing, original_corner, pairings }
+import ../rules/faults { Pairing, pairings }
 import ../rules/puzzle { Choice }
 import ../scene/folding { fold, lay_out }
-import ../scene/lineup { alignment, corner_view }
+import ../scene/lineup { corner_view, line_up }
 import ../scene/model { Spin, no_spin, rightward, spin_about }
 import ../scene/tiles { Tile, points, project }
 import ../state/game
@@ -26,7 +26,7 @@ pub view Comparison(at: Size) {
   <div class="comparison">
     <Turntable class="pair" on.turn={refolding.turn(value)}>
       <figure class="original">
-        <Original choice={@choice} faults={@faults} viewpoint={@viewpoint}/>
+        <Original choice={@choice} viewpoint={@viewpoint}/>
         <figcaption>"Your lunch"</figcaption>
       </figure>
       <p class="sign" class.same={@choice.giveaway is none} aria-hidden="true">
@@ -65,16 +65,13 @@ view Controls() {
   </div>
 }
 
-view Original(choice: Choice, faults: [Pairing], viewpoint: Spin) {
-  spin = refolding.spin.times(viewpoint).times(alignment(game.carton, choice.rotation))
-  facets = game.carton.facets.map(facet => facet.spun(spin))
-  tiles = project(facets, game.puzzle.prints, carton_zoom).filter(tile => tile.is_face_up)
-  corner = original_corner(game.puzzle, choice)
+view Original(choice: Choice, viewpoint: Spin) {
+  shown = line_up(game.carton, game.puzzle, choice, refolding.spin.times(viewpoint), carton_zoom)
 
   <svg viewBox="-110 -110 220 220" role="img" aria-label="The original carton">
     <Shadow/>
-    for tile in tiles { <Face tile={tile}/> }
-    <Marks tiles={tiles} corner={corner} faces={faults.map(fault => fault.original_face)}/>
+    for tile in shown.tiles { <Face tile={tile}/> }
+    <Marks tiles={shown.tiles} corner={shown.corner} faces={shown.faults}/>
   </svg>
 }
 
