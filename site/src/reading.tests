@@ -1,5 +1,7 @@
 // Reads the page's drawings back, for the page tests. It uses none of the game's own code.
-import test_tabs { BrowserTab, css, wait }
+import math { tau }
+import test_tabs { BrowserTab, css, open_blank_tab, wait }
+import vectors { Vec2, vec2 }
 
 // A printed face as it's drawn: its corners as x and y in turn, and its picture's SVG matrix.
 pub data DrawnFace { picture: Text, corners: List<F64>, matrix: List<F64> }
@@ -28,7 +30,8 @@ fn nth_face(selector: Str, index: Int) -> Text {
 }
 
 fn picture_on(tab: BrowserTab, face: Str) -> Text {
-  attribute_of(tab, "{face} use", "href").replace("#art-", "").replace("_", " ")
+  name = attribute_of(tab, "{face} use", "href").replace("#art-", "").replace("_", " ")
+  if name == "orange" { "orange slice" } else { name }
 }
 
 // The pictures that come to the front of the carton in this time.
@@ -69,6 +72,44 @@ pub fn unmatched(tab: BrowserTab, selector: Str, other: Str) -> List<Text> {
     .map(face => face.picture)
 }
 
+pub fn corner(face: DrawnFace, number: Int) -> Vec2<F64> {
+  at = 2 * number % face.corners.size
+  vec2(face.corners[at], face.corners[at + 1])
+}
+
+pub table period(picture: Str) -> Int {
+  "toffee"       => 6
+  "blueberries"  => 4
+  "waffle"       => 3
+  "orange slice" => 1
+  else           => 12
+}
+
+// The picture, and the hour on its own clock face toward which a side runs.
+fn bearing(face: DrawnFace, side: Int) -> Text {
+  along = corner(face, side + 1) - corner(face, side)
+  (right, down) = (vec2(face.matrix[0], face.matrix[1]), vec2(face.matrix[2], face.matrix[3]))
+  hour = (right.cross(along).atan2(along.cross(down)) * 12.0 / tau).round().to_int_clamped()
+  "{face.picture} {hour.floor_mod(period(face.picture))}"
+}
+
+// Each edge that two faces share, described from both of them.
+pub fn meetings(faces: [DrawnFace]) -> List<Text> {
+  // A face that's almost edge on can't be measured.
+  clear =
+    faces.filter(face => face.matrix[0] * face.matrix[3] - face.matrix[1] * face.matrix[2] > 0.01)
+  sides = clear.flat_map(face => List.filled_by(face.corners.size / 2, side => (copy face, side)))
+  var found = List<Text>()
+  for (a, i) in sides {
+    for (b, j) in sides {
+      gap = (corner(a, i) - corner(b, j + 1)).length() + (corner(a, i + 1) - corner(b, j)).length()
+      if gap < 0.1 { found.push("{bearing(a, i)} meets {bearing(b, j)}") }
+    }
+  }
+
+  found
+}
+
 pub const letters: List<Text> = ["A", "B", "C", "D"]
 
 // In the first puzzle, each wrong pattern has a picture that the carton lacks. This returns the
@@ -82,4 +123,12 @@ pub fn watch_and_flatten(tab: BrowserTab) -> (Text, Text) {
     [0, 1, 2].filter(at => pictures_in(tab, ".pattern-{at}").all(picture => seen.has(picture)))
   expect right.size == 1
   (letters[right[0]], letters[(right[0] + 1) % 3])
+}
+
+// Opens a link with the animations skipped.
+pub fn open_still(address: Str) -> BrowserTab {
+  tab = open_blank_tab()
+  tab.set_reduced_motion(true)
+  tab.visit(address)
+  tab
 }

@@ -1,4 +1,5 @@
-import test_tabs { BrowserTab, css, open_blank_tab }
+import test_tabs { BrowserTab, css }
+import ../reading { open_still }
 
 with test_tabs
 
@@ -9,9 +10,7 @@ const wedge = "/?lunch=6&carton=123456"
 fn saved_with(stars: Int) -> Text { "\{\"best\":[0,0,0,0,0,{stars},0,0,0,0,0,0,0,0,0]}" }
 
 fn open_wedge() -> BrowserTab {
-  tab = open_blank_tab()
-  tab.set_reduced_motion(true)
-  tab.visit(wedge)
+  tab = open_still(wedge)
   tab.press("f")
   tab
 }

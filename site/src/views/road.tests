@@ -1,49 +1,9 @@
 // A player who solves puzzles from the drawings alone, by noting which pictures meet at which
 // edges.
-import math { tau }
 import test_tabs { BrowserTab, css, open_tab, role, wait }
-import vectors { Vec2, vec2 }
-import ../reading { DrawnFace, faces_in, letters, unmatched }
+import ../reading { faces_in, letters, meetings, unmatched }
 
 with test_tabs
-
-fn corner(face: DrawnFace, number: Int) -> Vec2<F64> {
-  at = 2 * number % face.corners.size
-  vec2(face.corners[at], face.corners[at + 1])
-}
-
-table period(picture: Str) -> Int {
-  "toffee"       => 6
-  "blueberries"  => 4
-  "waffle"       => 3
-  "orange slice" => 1
-  else           => 12
-}
-
-// The picture, and the hour on its own clock face toward which a side runs.
-fn bearing(face: DrawnFace, side: Int) -> Text {
-  along = corner(face, side + 1) - corner(face, side)
-  (right, down) = (vec2(face.matrix[0], face.matrix[1]), vec2(face.matrix[2], face.matrix[3]))
-  hour = (right.cross(along).atan2(along.cross(down)) * 12.0 / tau).round().to_int_clamped()
-  "{face.picture} {hour.floor_mod(period(face.picture))}"
-}
-
-// Each edge that two faces share, described from both of them.
-fn meetings(faces: [DrawnFace]) -> List<Text> {
-  // A face that's almost edge on can't be measured.
-  clear =
-    faces.filter(face => face.matrix[0] * face.matrix[3] - face.matrix[1] * face.matrix[2] > 0.01)
-  sides = clear.flat_map(face => List.filled_by(face.corners.size / 2, side => (copy face, side)))
-  var found = List<Text>()
-  for (a, i) in sides {
-    for (b, j) in sides {
-      gap = (corner(a, i) - corner(b, j + 1)).length() + (corner(a, i + 1) - corner(b, j)).length()
-      if gap < 0.1 { found.push("{bearing(a, i)} meets {bearing(b, j)}") }
-    }
-  }
-
-  found
-}
 
 // Turns the carton until each of its edges has been seen.
 fn study(tab: BrowserTab, edge_count: Int) -> Set<Text> {
