@@ -1,0 +1,110 @@
+// Serves the built site and opens it in Chromium, for what a page test can't see.
+import { spawn } from "node:child_process";
+import { once } from "node:events";
+import { mkdtemp, readFile, rm } from "node:fs/promises";
+import { createServer } from "node:http";
+import { tmpdir } from "node:os";
+import { extname, join } from "node:path";
+
+const types = { ".html": "text/html", ".js": "text/javascript", ".svg": "image/svg+xml" };
+
+async function serve(folder) {
+  const server = createServer(async (request, response) => {
+    const { pathname } = new URL(request.url, "http://127.0.0.1");
+    const file = join(folder, pathname === "/" ? "index.html" : pathname);
+    const body = await readFile(file).catch(() => undefined);
+    response.writeHead(body ? 200 : 404, { "content-type": types[extname(file)] ?? "text/plain" });
+    response.end(body);
+  });
+
+  await once(server.listen(0, "127.0.0.1"), "listening");
+  return server;
+}
+
+// Returns a function that sends one command of the DevTools protocol, and waits for its reply.
+function connect(browser) {
+  const waiting = new Map();
+  let unread = "", lastId = 0;
+  browser.stdio[4].setEncoding("utf8").on("data", text => {
+    const messages = (unread + text).split("\0");
+    unread = messages.pop();
+    for (const message of messages.map(JSON.parse)) waiting.get(message.id)?.(message);
+  });
+
+  return (method, params = {}, sessionId) => new Promise((resolve, reject) => {
+    waiting.set(++lastId, ({ error, result }) => {
+      if (error) reject(new Error(`${method}: ${error.message}`));
+      else resolve(result);
+    });
+
+    browser.stdio[3].write(JSON.stringify({ id: lastId, method, params, sessionId }) + "\0");
+  });
+}
+
+async function openPage(send, origin) {
+  const { targetId } = await send("Target.createTarget", { url: "about:blank" });
+  const { sessionId } = await send("Target.attachToTarget", { targetId, flatten: true });
+  const command = (method, params) => send(method, params, sessionId);
+  await command("Emulation.setDeviceMetricsOverride", {
+    width: 1280, height: 1500, deviceScaleFactor: 1, mobile: false,
+  });
+  await command("Emulation.setEmulatedMedia", {
+    features: [{ name: "prefers-reduced-motion", value: "reduce" }],
+  });
+
+  // The function runs in the page, so it can use nothing but its arguments.
+  async function run(action, ...args) {
+    const { result, exceptionDetails } = await command("Runtime.evaluate", {
+      expression: `(${action})(...${JSON.stringify(args)})`,
+      awaitPromise: true,
+      returnByValue: true,
+    });
+
+    if (exceptionDetails) throw new Error(exceptionDetails.exception.description);
+    return result.value;
+  }
+
+  async function waitFor(selector) {
+    while (!await run(wanted => document.querySelector(wanted) !== null, selector)) {
+      await new Promise(resolve => setTimeout(resolve, 50));
+    }
+  }
+
+  async function click(selector) {
+    await waitFor(selector);
+    await run(wanted => document.querySelector(wanted).click(), selector);
+  }
+
+  return {
+    run,
+    click,
+    waitFor,
+    visit: address => command("Page.navigate", { url: origin + address }),
+    screenshot: async () => (await command("Page.captureScreenshot")).data,
+  };
+}
+
+// Calls `work` with a page. Chromium keeps its sandbox unless the page tests' has been turned off.
+export async function withPage(work) {
+  const { CHROME, CHROME_PATH, SITE, STET_NO_BROWSER_SANDBOX } = process.env;
+  const server = await serve(SITE);
+  const profile = await mkdtemp(join(tmpdir(), "lunch-"));
+  const flags = ["--headless", "--remote-debugging-pipe", `--user-data-dir=${profile}`];
+  if (STET_NO_BROWSER_SANDBOX) flags.push("--no-sandbox");
+  const browser = spawn(CHROME ?? CHROME_PATH ?? "chromium", flags, {
+    stdio: ["ignore", "ignore", "ignore", "pipe", "pipe"], timeout: 120_000,
+  });
+
+  const closed = once(browser, "close");
+  try {
+    await Promise.race([
+      openPage(connect(browser), `http://127.0.0.1:${server.address().port}`).then(work),
+      closed.then(() => { throw new Error("Chromium stopped, or ran out of time"); }),
+    ]);
+  } finally {
+    browser.kill();
+    await closed.catch(() => {});
+    server.close();
+    await rm(profile, { recursive: true, force: true, maxRetries: 10 });
+  }
+}
