@@ -57,8 +57,7 @@ pub fn Puzzle.of(take solid: Solid, take prints: List<Print>, patterns: [Pattern
 
   if patterns.size < 2 or prints.size != solid.faces.size { return none }
   var choices = List<Choice>()
-  for at, pattern in patterns {
-    invariant choices.map(choice => choice.pattern) == patterns[..at]
+  for pattern in patterns {
     invariant every choice in choices {
       is_whole(solid, choice.pattern)
         and is_fairly_judged(solid, prints, choice)

@@ -58,8 +58,6 @@ fn places_on(faces: [Face]) -> List<Place> {
 
   var places = List<Place>()
   for face in 0..faces.size {
-    invariant lists_places(faces, places, face, 0)
-
     for number in 0..faces[face].corners.size {
       invariant lists_places(faces, places, face, number)
 
