@@ -94,3 +94,16 @@ test "a browser that can't save any more keeps the stars that it has" {
   expect stars_for(tab, "b") == 3
   expect tab.stored(:local, "lunch-progress") == saved_with(1)
 }
+
+test "picking the same lunch again deals another carton" {
+  tab = open_still(wedge)
+  links = List.filled_by(3, _ => {
+    tab.click("Copy a link to this carton")
+    copied = tab.copied() else panic("no link was copied")
+    tab.click("Tuesday 3")
+    tab.click("Tuesday 3, 0 stars")
+    copied
+  })
+
+  expect Set.of(links).size == 3 and links.all(link => link.contains("?lunch=6&"))
+}
