@@ -7,7 +7,7 @@ Drag the carton to study it, press **Flatten it!**, and pick a pattern. It folds
 A week has fifteen lunches: cubes, cheese wedges, juice boxes, and two kinds of eight-sided sweets packet. Wrong patterns begin with a picture that was never there, go on to swap two, and end with just one turned. Every carton is dealt afresh, your best stars are kept in the browser, and the link button copies a puzzle for a friend. The help lists the keys. It's a puzzle for the eyes, and the patterns have no spoken description.
 
     stet run --watch    # serves it at http://127.0.0.1:8080
-    stet test           # needs Node 22.15 or later, and Chromium
+    stet test --scripts # needs Node 22.15 or later, and Chromium
     stet prove
     stet release        # writes the site to site/dist
 
@@ -19,32 +19,52 @@ It's written in Stet, whose pages are experimental. It has only been tried in Ch
 2. Each pattern is one connected piece, with every face once and no overlaps.
 3. Each wrong pattern has a corner that's nowhere on the original.
 4. A solved puzzle's stars can't change, and a replay never lowers your best.
+5. A link that has been shared always gives the same puzzle.
 
 ## What's proved, and what's only tested
 
-The dealer proposes puzzles at random, and **rules 1 to 3 are checked on every deal.** What's proved is that no puzzle can be made without passing the checks, and that these are true of one that does:
+### Rules 1 to 3
 
-- A solid's list of rotations has every way to move it that keeps its edges' lengths, joins and order, and nothing else.
-- Under those rotations, the answer's pictures match the carton's, and no other choice's do.
+The dealer proposes puzzles at random, and **rules 1 to 3 are checked on every deal.** Each solid is checked as it's made, too: its faces have to be convex and printed side out, and each edge has to join just two of them, which agree on its length. What's proved is that no puzzle can be made without passing those checks, and that these are true of one that does:
+
+- The sides on which cartons are compared are exactly the sides of the faces from which patterns are cut, with their true lengths and neighbors. Each crease joins two sides that are glued together on the carton.
+- A solid's list of rotations has every way to move it that keeps its edges' lengths, joins and order, and nothing else. A carton always matches itself.
+- The carton and each pattern have exactly one print for each face.
+- Under those rotations, the answer's pictures match the carton's, and no other choice's do. There's at least one other choice.
 - A pattern's panels are the true size of their faces, and printed side up. Each but the first is creased to an earlier one along an edge that they share on the carton, each face comes once, and a straight line separates any two. This is in whole numbers, with no tolerance.
 - A wrong choice's giveaway corner matches the original under no rotation.
+- The rotation that's kept with a choice, for lining it up, is one of the solid's. The answer matches the carton under it, and a wrong choice has a face at its giveaway corner that doesn't.
 
-Rule 4 is proved of the types that hold an attempt and the best stars. That the page feeds them properly is tested.
+These proofs take each picture's symmetry from the table in pictures.stet, and take a face's sides to be at evenly spaced angles. They stop at the puzzle's data, and say nothing of what's drawn.
 
-These are only tested:
+### Rule 4
 
+It's proved that:
+
+- No move in a round changes its carton, wins back a star, or changes the stars once it's solved.
+- Crediting a solved round sets its own level's best to the greater of the two, and leaves the other levels alone. An unsolved round earns nothing.
+- No handler on the page saves anything except through `keep_stars`, or makes a new round except through `fresh_round`. The compiler checks these two.
+
+That stops at state/game.stet, the only file that can change the round. It's only tested that `keep_stars` just credits the round, that `fresh_round` draws a new seed, that a choice is judged against the puzzle's own answer, and that the file never puts an earlier round back. Page tests keep score beside the page through peeks, misses and replays, in two tabs, and with storage that's full.
+
+Stars are only as safe as the browser's storage. Saved stars that can't be read are set aside, and if two tabs save within a few milliseconds, one result may be lost. Reloading a link counts as a replay.
+
+### Only tested
+
+- **Rule 5.** The tests hold a fingerprint of 23 deals of each level, and follow one link to the screen. A change to the dealer or the levels has to leave those as they are.
 - **That the dealer finds a puzzle,** and makes it by its level's tricks. Checks that refused everything would satisfy the proofs.
-- **That the five solids are described correctly,** including the angle of each side. Their numbers of rotations and nets are compared with the known ones, such as the cube's 24 and 11.
+- **That the five solids are the shapes they're meant to be.** Their numbers of rotations and nets are compared with the known ones, such as the cube's 24 and 11. Each rotation is rigid in space, and turns each face by the angle that the rules use.
 - **That a pattern really folds as the rules say.** A second method folds the dealer's patterns in space and tries them against the carton each way round, at every level.
-- **All that's drawn and said.** Page tests solve each shape from the SVG alone, by noting which pictures meet at which edges. Others read back the rings, the explanations and the stars, and interrupt the tumble, the steamroller and the fold.
-
-A symmetric picture is drawn by repeating one motif, so it has the symmetry that the rules give it. That no picture has any more was checked by eye.
+- **That each picture has just the symmetry in the table,** and looks like no other. site/test/pictures.mjs compares their pixels in Chromium, at all twelve turns. It only runs with `--scripts`.
+- **All that's drawn and said.** Page tests solve each shape from the SVG alone, by noting which pictures meet at which edges. On one deal of every level, they fold each pattern and read back the rings, the outlines, the explanation and the saved stars. Others see every side in the tumble, and interrupt the tumble, the steamroller and the fold.
+- **That the style sheets show what the SVG says,** with no pattern mirrored, cut off or laid over another. That's tried on three shapes, at three sizes of screen.
+- **That the original is turned to meet a pattern that folds up facing another way.** The dealer hasn't been seen to make such a pattern, so `line_up` is tried on made-up ones, without the page.
 
 ## The code
 
 | Folder in site/src | What it has |
 |-|-|
-| rules/ | Solids, nets, puzzles, the dealer and the stars, with all of the claims. Start at puzzle.stet |
+| rules/ | Solids, nets, puzzles, the dealer and the stars, with all of the claims but the two in app.stet. Start at puzzle.stet |
 | scene/ | Tumbling, folding and projecting, in floats |
 | state/ | The page's vars and animations, the keys and the link |
 | views/ | The HTML and SVG, with their style sheets beside them |

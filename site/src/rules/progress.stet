@@ -5,7 +5,7 @@ import ./levels { LevelNumber, level_count }
 import ./round { Round }
 
 pub type Progress { best: List<Stars> = List.filled(level_count, 0) } where best.size == level_count
-  // Nothing that's done to it ever lowers a best.
+  // No method ever lowers a best.
   claim every method {
     every number: LevelNumber { @stars(number) >= old @stars(number) }
   }
