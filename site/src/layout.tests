@@ -1,5 +1,5 @@
-import test_tabs { css }
-import ./reading { open_still }
+import test_tabs { BoundingBox, BrowserTab, css }
+import ./reading { is_inside, open_still }
 
 with test_tabs
 
@@ -16,4 +16,40 @@ test "Flatten it! fits on a narrow phone" {
   tab.resize(320, 568)
   button = tab.bounding_box("Flatten it!")
   expect button.x + button.width <= 320.0
+}
+
+// What's drawn on the road, which cuts off anything that doesn't fit.
+const on_the_road = "figure svg, figcaption, .controls > *, .tag, .spare > *"
+
+// Any two of these would hide each other.
+const kept_apart = "figure svg, figcaption, .controls > *, header > *, footer p, .actions > *"
+
+fn boxes_of(tab: BrowserTab, selector: Str) -> List<BoundingBox> {
+  if tab.count(css(selector)) == 0 { [] } else { tab.bounding_boxes(css(selector)) }
+}
+
+fn expect_all_in_sight(tab: BrowserTab, width: Int) {
+  road = tab.bounding_box(css(".road"))
+  expect boxes_of(tab, on_the_road).all(box => is_inside(box, road))
+
+  // The page may scroll down, but never sideways.
+  page = BoundingBox { ..tab.bounding_box(css("main")), x: 0.0, width: F64(width) }
+  expect boxes_of(tab, "h1, h2, p, button").all(box => is_inside(box, page))
+
+  boxes = boxes_of(tab, kept_apart)
+  for at, box in boxes { expect not boxes[..at].any(other => other.overlaps(box)) }
+  expect boxes_of(tab, "figure svg").all(box => box.width >= 100.0)
+}
+
+// Wednesday has the longest name, and pattern B is right.
+test "at every stage and size, each word and control is in sight" {
+  set_time_limit(120s)
+  tab = open_still("/?lunch=9&carton=6")
+  for key in each("", "f", "f a", "f a escape", "f b", "f b escape").words() { tab.press(key) }
+  for width in [320, 360, 420, 480, 570, 640, 730, 800, 1000, 1400] {
+    for height in [260, 360, 470, 550, 620, 900] {
+      tab.resize(width, height)
+      expect_all_in_sight(tab, width)
+    }
+  }
 }

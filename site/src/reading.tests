@@ -1,6 +1,6 @@
 // Reads the page's drawings back, for the page tests. It uses none of the game's own code.
 import math { tau }
-import test_tabs { BrowserTab, css, open_blank_tab, wait }
+import test_tabs { BoundingBox, BrowserTab, css, open_blank_tab, wait }
 import vectors { Vec2, vec2 }
 
 // A printed face as it's drawn: its corners as x and y in turn, and its picture's SVG matrix.
@@ -60,6 +60,13 @@ pub fn numbers(text: Str) -> List<F64> {
 
 pub fn are_near(a: [F64], b: [F64]) -> Bool {
   a.size == b.size and every i in 0..a.size { a[i].is_near(b[i], 0.02) }
+}
+
+pub fn is_inside(inner: BoundingBox, outer: BoundingBox) -> Bool {
+  inner.x >= outer.x
+    and inner.x + inner.width <= outer.x + outer.width
+    and inner.y >= outer.y
+    and inner.y + inner.height <= outer.y + outer.height
 }
 
 // The pictures inside one element that aren't drawn in just the same way inside another.

@@ -2,7 +2,7 @@
 // the screen as those numbers say, since one line of CSS could mirror a pattern or hide a part.
 import test_tabs { BoundingBox, BrowserTab, css }
 import vectors { Vec2, vec2 }
-import ../reading { DrawnFace, faces_in, open_still }
+import ../reading { DrawnFace, faces_in, is_inside, open_still }
 
 with test_tabs
 
@@ -65,13 +65,6 @@ fn expect_shown_as_drawn(tab: BrowserTab, selector: Str) -> List<BoundingBox> {
   road = tab.bounding_box(css(".road"))
   expect boards.all(board => is_inside(board, road))
   boards
-}
-
-fn is_inside(inner: BoundingBox, outer: BoundingBox) -> Bool {
-  inner.x >= outer.x
-    and inner.x + inner.width <= outer.x + outer.width
-    and inner.y >= outer.y
-    and inner.y + inner.height <= outer.y + outer.height
 }
 
 fn expect_side_by_side(tab: BrowserTab, selectors: [Str]) {
