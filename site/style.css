@@ -21,7 +21,7 @@
 /* The buttons on the sidewalk are as chunky as the drawings. */
 .actions button {
   min-height: 3rem;
-  padding-inline: 1.1rem;
+  padding-inline: min(1.1rem, 2.5vw);
   border: 2px solid var(--ink);
   box-shadow: 0 3px 0 var(--ink);
   font-weight: 800;

@@ -44,5 +44,5 @@ header button:hover { background: #fffaf022 }
 
 @media (max-height: 30rem) {
   header { padding-block: 0.2rem }
-  h1 { font-size: 1rem }
+  h1 { font-size: min(1rem, 4vw) }
 }

@@ -55,8 +55,13 @@ figcaption { margin: 0; color: var(--chalk); font-size: 1.1rem; font-weight: 800
 
 @container (height < 22rem) {
   .comparison { gap: 0; padding-block: 1.1rem 1.3rem }
-  figure { position: relative; width: min(30cqw, 100cqh - 4.5rem) }
+  figure { width: min(42cqw, 100cqh - 6.5rem) }
+  .sign { position: static; margin: 0; translate: none; font-size: min(9cqw, 5rem) }
+}
+
+/* A road that's low and long has room for the captions beside the cartons. */
+@container (height < 22rem) and (aspect-ratio > 3) {
+  figure { position: relative; width: calc(100cqh - 4.5rem) }
   figcaption { position: absolute; top: 42%; right: 100%; white-space: nowrap }
   .refolded figcaption { right: auto; left: 100% }
-  .sign { position: static; margin: 0; translate: none }
 }

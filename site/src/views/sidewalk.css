@@ -10,7 +10,7 @@ footer {
 footer [role="status"] { flex: 1 }
 h2 { margin: 0 0 0.15rem; font-size: 1.35rem; font-weight: 800 }
 footer p { margin: 0; max-width: 44rem }
-.actions { display: flex; gap: 0.6rem }
+.actions { display: flex; flex-wrap: wrap; gap: 0.6rem }
 .actions:not(:has(button)) { display: none }
 
 @media (max-width: 46rem) {
@@ -21,7 +21,7 @@ footer p { margin: 0; max-width: 44rem }
   .actions > * { flex: 1 }
 }
 
-@media (max-height: 30rem) {
+@media (max-height: 30rem) and (min-width: 35rem) {
   footer { flex-direction: row; align-items: center; min-height: 4.6rem; padding-block: 0.3rem }
   h2 { font-size: 1rem }
   footer p { font-size: 0.85rem; line-height: 1.25 }
