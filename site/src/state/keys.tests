@@ -51,3 +51,11 @@ test "the help lists the keys, which wait until it's closed" {
   tab.press("escape")
   expect not tab.is_visible(role(:dialog)) and tab.is_visible("Flatten it!")
 }
+
+// This is a window of 1280 by 800, zoomed to 200%.
+test "the help lists the keys in a narrow window too" {
+  tab = open_tab("/")
+  tab.resize(640, 400)
+  tab.click("How to play")
+  expect tab.is_visible("Keys that work now") and tab.is_visible("Turn left")
+}
