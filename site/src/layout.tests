@@ -41,15 +41,39 @@ fn expect_all_in_sight(tab: BrowserTab, width: Int) {
   expect boxes_of(tab, "figure svg").all(box => box.width >= 100.0)
 }
 
+// The keys that lead to each stage: looking, choosing, a miss, the spare, a win and what's after.
+const stages: List<Text> = ["", "f", "f a", "f a escape", "f b", "f b escape"]
+
 // Wednesday has the longest name, and pattern B is right.
+fn open_after(keys: Str) -> BrowserTab {
+  tab = open_still("/?lunch=9&carton=6")
+  for key in keys.words() { tab.press(key) }
+  tab
+}
+
 test "at every stage and size, each word and control is in sight" {
   set_time_limit(120s)
-  tab = open_still("/?lunch=9&carton=6")
-  for key in each("", "f", "f a", "f a escape", "f b", "f b escape").words() { tab.press(key) }
+  tab = open_after(each(stages))
   for width in [320, 360, 420, 480, 570, 640, 730, 800, 1000, 1400] {
     for height in [260, 360, 470, 550, 620, 900] {
       tab.resize(width, height)
       expect_all_in_sight(tab, width)
     }
+  }
+}
+
+test "a small or zoomed window says all that a large one does" {
+  set_time_limit(120s)
+  tab = open_after(each(stages))
+  for dialog in ["How to play", "Wednesday 3"] {
+    tab.resize(1400, 900)
+    tab.click(dialog)
+    in_full = tab.screen()
+    for (width, height) in [(320, 260), (360, 900), (640, 400), (1400, 260)] {
+      tab.resize(width, height)
+      expect tab.screen() == in_full
+    }
+
+    tab.click("Close")
   }
 }
