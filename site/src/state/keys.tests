@@ -1,4 +1,4 @@
-import test_tabs { css, open_tab, role, wait }
+import test_tabs { css, open_blank_tab, open_tab, role, wait }
 import ../reading { faces_in, watch_and_flatten }
 
 with test_tabs
@@ -58,4 +58,13 @@ test "the help lists the keys in a narrow window too" {
   tab.resize(640, 400)
   tab.click("How to play")
   expect tab.is_visible("Keys that work now") and tab.is_visible("Turn left")
+}
+
+test "the help leaves the keys out on a phone" {
+  tab = open_blank_tab()
+  tab.add_touch_screen()
+  tab.resize(360, 700)
+  tab.visit("/")
+  tab.click("How to play")
+  expect tab.is_visible(role(:dialog)) and not tab.is_visible("Keys that work now")
 }

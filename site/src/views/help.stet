@@ -26,7 +26,7 @@ pub view Help(on.close) {
       <li><StarRow earned={1}/>"Right in the end"</li>
     </ul>
     if not keys.commands.is_empty() {
-      <div class="wide-only">
+      <div class="keys">
         <h3>"Keys that work now"</h3>
         <shortcuts.Sheet commands={keys.commands}/>
       </div>
