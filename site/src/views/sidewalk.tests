@@ -1,0 +1,39 @@
+// A player who remembers all that the advice tells them to, and nothing else, should be able to
+// pick the answer.
+import ../rules/dealer { deal }
+import ../rules/levels { LevelNumber, level }
+import ../rules/pictures { Print }
+import ../rules/solid { Solid }
+
+// What that player notes at each side of each face.
+fn notes(advice: Str, solid: Solid, prints: [Print]) -> List<Text> {
+  across = solid.sides.map(side => prints[solid.sides[side.twin].face].picture.name)
+  var found = List<Text>()
+  for at, side in solid.sides {
+    print = prints[side.face]
+    name = print.picture.name
+    hour = (print.turn - side.heading).floor_mod(print.picture.period)
+    found.push(name)
+    if advice.contains("neighbors") { found.push("{name} is next to {across[at]}") }
+    if advice.contains("which one it points at") and hour == 0 {
+      found.push("{name} stands on {across[at]}")
+    }
+
+    if advice.contains("which way") or advice.contains("just one picture turned") {
+      found.push("{name} has {across[at]} at {hour} o'clock")
+    }
+  }
+
+  found.sorted()
+}
+
+// How many patterns agree with all of those notes.
+fn candidates(number: LevelNumber, seed: Int) -> Int {
+  (advice, puzzle) = (what_to_notice(level(number)), deal(level(number), seed))
+  remembered = notes(advice, puzzle.solid, puzzle.prints)
+  puzzle.choices.count(choice => notes(advice, puzzle.solid, choice.pattern.prints) == remembered)
+}
+
+test "the advice is enough to spot a swap on a wedge, which leaves every neighbor as it was" {
+  expect candidates(4, 1) == 1
+}
