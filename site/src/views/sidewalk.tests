@@ -37,3 +37,8 @@ fn candidates(number: LevelNumber, seed: Int) -> Int {
 test "the advice is enough to spot a swap on a wedge, which leaves every neighbor as it was" {
   expect candidates(4, 1) == 1
 }
+
+test "on every level, the advice is enough to tell the answer from each wrong pattern" {
+  number = each(1..=15)
+  for seed in 0..300 { expect candidates(number, seed) == 1 }
+}
