@@ -41,13 +41,14 @@ view Advice() {
   }
 }
 
+// A swap can leave every picture with the same neighbors, but not with them in the same order.
 fn what_to_notice(level: Level) -> Str {
   if level.tricks.all(trick => trick == :stranger) {
     "You'll have to know it again once it's flat. For now, just remember its pictures."
   } else if not level.tricks.has(:turn) {
-    "Remember which pictures are neighbors, since a wrong pattern may swap two."
+    "Remember the pictures' order round each corner, since a wrong pattern may swap two."
   } else if level.tricks.any(trick => trick != :turn) {
-    "Remember each picture's neighbors, and which one it points at. It may come back turned."
+    "Remember the pictures' order round each corner, and which way each points. One may be turned."
   } else if level.decor == :twins {
     "One picture is here twice, and each wrong pattern has just one picture turned."
   } else {

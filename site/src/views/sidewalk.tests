@@ -14,9 +14,8 @@ fn notes(advice: Str, solid: Solid, prints: [Print]) -> List<Text> {
     name = print.picture.name
     hour = (print.turn - side.heading).floor_mod(print.picture.period)
     found.push(name)
-    if advice.contains("neighbors") { found.push("{name} is next to {across[at]}") }
-    if advice.contains("which one it points at") and hour == 0 {
-      found.push("{name} stands on {across[at]}")
+    if advice.contains("order round each corner") {
+      found.push("{name}, then {across[at]}, then {across[side.next]}")
     }
 
     if advice.contains("which way") or advice.contains("just one picture turned") {
