@@ -33,3 +33,12 @@ test "a pattern that folds up facing another way is lined up before it's compare
   expect found.filter(it => it.is_fault()).map(it => (it.face, it.original_face)) == [(2, 1)]
   expect choice.giveaway == 1 and original_corner(puzzle, choice) == 0
 }
+
+test "where a picture is at the corner twice, the explanation says which one is wrong" {
+  twins = upright([:pizza, :pear, :carrot, :fish, :pear, :mushroom])
+  puzzle = Puzzle.of(Shape.cube.solid(), twins, [cross(twins), cross(with_turn(twins, 1, 3))])
+    else panic("that's no puzzle")
+  expect explain(pairings(puzzle, puzzle.choices[1]))
+    == "Look at the ringed corner, next to the pizza and the pear. "
+      + "The outlined pear would need a quarter turn clockwise to match."
+}
