@@ -1,3 +1,5 @@
+import ./dealer { deal }
+import ./levels { level }
 import ./samples { cross, lunch, spun, upright, with_turn }
 import ./shapes { Shape }
 
@@ -41,4 +43,26 @@ test "where a picture is at the corner twice, the explanation says which one is 
   expect explain(pairings(puzzle, puzzle.choices[1]))
     == "Look at the ringed corner, next to the pizza and the pear. "
       + "The outlined pear would need a quarter turn clockwise to match."
+}
+
+// The faces at the corner that a reader could take this sentence to be about.
+fn faces_meant(sentence: Str, at_corner: [Pairing]) -> List<Size> {
+  meant = at_corner.filter(face => {
+    noun = face.print.picture.noun
+    names = if face.is_fault() { [noun, "outlined {noun}"].list() } else { [noun].list() }
+    names.any(
+      name => sentence.starts_with("The {name} would") or sentence.contains("see the {name}")
+    )
+  })
+
+  meant.map(face => face.face)
+}
+
+test "each sentence of an explanation picks out one face, which is wrong" (seed: Int) {
+  puzzle = deal(level(each(1..=15)), seed)
+  for choice in puzzle.choices.filter(it => it.giveaway is not none) {
+    at_corner = pairings(puzzle, choice)
+    meant = explain(at_corner).split_text(". ").list()[1..].map(it => faces_meant(it, at_corner))
+    expect meant == at_corner.filter(it => it.is_fault()).map(it => [it.face].list())
+  }
 }
