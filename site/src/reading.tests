@@ -79,6 +79,11 @@ pub fn unmatched(tab: BrowserTab, selector: Str, other: Str) -> List<Text> {
     .map(face => face.picture)
 }
 
+// What the page should call a wrong picture, given all of those at its corner.
+pub fn name_among(picture: Str, at_corner: [DrawnFace]) -> Text {
+  if at_corner.count(face => face.picture == picture) > 1 { "outlined {picture}" } else { picture }
+}
+
 pub fn corner(face: DrawnFace, number: Int) -> Vec2<F64> {
   at = 2 * number % face.corners.size
   vec2(face.corners[at], face.corners[at + 1])

@@ -50,15 +50,17 @@ pub fn explain(pairings: [Pairing]) -> Text {
     if not pairing.is_fault() { landmarks.push_unique("the {pairing.print.picture.noun}") }
   }
 
-  faults = pairings.filter(pairing => pairing.is_fault()).map(describe)
+  faults = pairings.filter(pairing => pairing.is_fault()).map(fault => describe(fault, pairings))
   place = if landmarks.is_empty() { "" } else { ", next to {in_a_row(landmarks)}" }
   "Look at the ringed corner{place}. {faults.join(" ")}"
 }
 
-fn describe(fault: Pairing) -> Text {
+fn describe(fault: Pairing, at_corner: [Pairing]) -> Text {
   (found, wanted) = (fault.print.picture, fault.original.picture)
+  has_twin = at_corner.count(pairing => pairing.print.picture == found) > 1
+  name = if has_twin { "outlined {found.noun}" } else { Text(found.noun) }
   if found != wanted {
-    return "The {wanted.noun} should be where you see the {found.noun}."
+    return "The {wanted.noun} should be where you see the {name}."
   }
 
   hours = fault.print.turn_to(fault.original)
@@ -70,7 +72,7 @@ fn describe(fault: Pairing) -> Text {
     " counterclockwise"
   }
 
-  "The {found.noun} would need {fraction(hours.abs())}{direction} to match."
+  "The {name} would need {fraction(hours.abs())}{direction} to match."
 }
 
 table fraction(hours: Int) -> Str {

@@ -1,7 +1,7 @@
 // A player who solves puzzles from the drawings alone, by noting which pictures meet at which
 // edges.
 import test_tabs { BrowserTab, css, open_tab, role, wait }
-import ../reading { faces_in, letters, meetings, unmatched }
+import ../reading { faces_in, letters, meetings, name_among, unmatched }
 
 with test_tabs
 
@@ -77,7 +77,8 @@ test "on the last level each wrong pattern differs by one picture, and then the 
     wait(4s)
     turned = unmatched(tab, ".refolded", ".original")
     expect turned == unmatched(tab, ".original", ".refolded")
-    expect turned.all(picture => tab.has_text(role(:status), "The {picture} would need"))
+    names = turned.map(picture => name_among(picture, faces_in(tab, ".refolded")))
+    expect names.all(name => tab.has_text(role(:status), "The {name} would need"))
     tab.press("escape")
     turned.size
   })

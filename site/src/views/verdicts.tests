@@ -2,7 +2,8 @@
 import math { tau }
 import test_tabs { BrowserTab, css }
 import ../reading {
-  DrawnFace, are_near, attribute_of, faces_in, letters, meetings, numbers, open_still, period,
+  DrawnFace, are_near, attribute_of, faces_in, letters, meetings, name_among, numbers, open_still,
+  period,
 }
 import ../rules/dealer { deal }
 import ../rules/levels { LevelNumber, level }
@@ -22,9 +23,10 @@ fn touches(face: DrawnFace, point: [F64]) -> Bool {
 }
 
 // What the page should say of two faces that are drawn in the same place, if they differ.
-fn remark(found: DrawnFace, wanted: DrawnFace) -> Text? {
+fn remark(found: DrawnFace, wanted: DrawnFace, at_corner: [DrawnFace]) -> Text? {
+  name = name_among(found.picture, at_corner)
   if found.picture != wanted.picture {
-    return "The {wanted.picture} should be where you see the {found.picture}."
+    return "The {wanted.picture} should be where you see the {name}."
   }
 
   // This is the angle between the pictures' right-hand sides, in the face's own plane. The screen's
@@ -37,7 +39,7 @@ fn remark(found: DrawnFace, wanted: DrawnFace) -> Text? {
 
   // Where it's as far one way as the other, the page says counterclockwise.
   shortest = if clockwise * 2 < repeat { clockwise } else { clockwise - repeat }
-  "The {found.picture} would need {turn_in_words(shortest)} to match."
+  "The {name} would need {turn_in_words(shortest)} to match."
 }
 
 table turn_in_words(clockwise_hours: Int) -> Str {
@@ -54,7 +56,7 @@ table turn_in_words(clockwise_hours: Int) -> Str {
 fn expect_match(tab: BrowserTab) {
   (folded, original) = (faces_in(tab, ".refolded"), faces_in(tab, ".original"))
   expect folded.size >= 3 and folded.size == original.size
-  for face in folded { expect remark(face, beside(face, original)) is none }
+  for face in folded { expect remark(face, beside(face, original), folded) is none }
   expect tab.count(css(".ring, .fault")) == 0 and tab.texts(css(".sign")) == ["="]
 }
 
@@ -79,7 +81,7 @@ fn expect_giveaway(tab: BrowserTab, puzzle: Puzzle, choice: Choice) {
 
   // Just those of its faces that look different are outlined and spoken of.
   original = faces_in(tab, ".original")
-  faults = ringed.filter(face => remark(face, beside(face, original)) is not none)
+  faults = ringed.filter(face => remark(face, beside(face, original), ringed) is not none)
   expect not faults.is_empty() and tab.texts(css(".sign")) == ["≠"]
   for figure in [".refolded", ".original"] {
     outlines = read_all(tab, figure, ".fault", "points")
@@ -88,7 +90,8 @@ fn expect_giveaway(tab: BrowserTab, puzzle: Puzzle, choice: Choice) {
   }
 
   said = tab.texts(css("footer p"))[0].replace(". ", ".\n").lines()[1..].map(line => Text(line))
-  expect said.sorted() == faults.filter_map(face => remark(face, beside(face, original))).sorted()
+  remarks = faults.filter_map(face => remark(face, beside(face, original), ringed))
+  expect said.sorted() == remarks.sorted()
 }
 
 fn fold_every_pattern(number: LevelNumber) {
