@@ -38,13 +38,7 @@ figcaption { margin: 0; color: var(--chalk); font-size: 1.1rem; font-weight: 800
 
 .controls.waiting { visibility: hidden }
 
-.controls input {
-  flex: 0 1 16rem;
-  min-width: 0;
-  --primary: var(--paint);
-  --primary-text: var(--paint);
-}
-
+.controls input { flex: 0 1 16rem; min-width: 0; --ring: var(--paint) }
 .controls button { margin-left: 0.6rem; white-space: nowrap }
 
 /* On a phone the cartons need all of the width, so the sign goes above them. */
