@@ -1,6 +1,7 @@
 import icons { Icon }
 import widgets/toasts { ToastList }
 import widgets/tooltips { Tooltips }
+import ./rules/attempt { Attempt }
 import ./rules/levels { helping }
 import ./rules/round { Round }
 import ./state/game
@@ -16,6 +17,7 @@ import ./views/sidewalk { Sidewalk }
 // the page has opened, a new round can only be had with a carton that's dealt afresh.
 claim never uses Storage.set except [game.keep_stars]
 claim never uses Round.new except [game.round, game.fresh_round]
+claim never uses Attempt.new except [game.round, game.fresh_round]
 
 var is_help_open = false
 

@@ -41,4 +41,9 @@ pub fn Attempt.stars(self) -> Stars {
 }
 
 // Someone who has missed has seen the carton again beside their mistake, so it stays out for free.
-pub fn Attempt.may_see_carton(self) -> Bool { @has_peeked or @is_solved or not @misses.is_empty() }
+pub fn Attempt.may_see_carton(self) -> Bool {
+  // Nobody gets a second look while three stars are still to be won.
+  claim if result { @is_solved or @stars() < 3 }
+
+  @has_peeked or @is_solved or not @misses.is_empty()
+}

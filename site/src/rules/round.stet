@@ -19,10 +19,21 @@ pub fn Round.new(order: Order) -> Round {
   Round { order, attempt: Attempt() }
 }
 
-pub fn Round.peek(edit self) { @attempt.peek() }
+pub fn Round.peek(edit self) {
+  // It leaves two stars on offer at most, and costs nothing more.
+  claim if not old @attempt.is_solved {
+    not @attempt.is_solved and @attempt.stars() == min(old @attempt.stars(), 2)
+  }
+
+  @attempt.peek()
+}
 
 pub fn Round.choose(edit self, choice: Size, answer: Size) {
   claim @attempt.is_solved == (old @attempt.is_solved or choice == answer)
+
+  // A wrong choice leaves one star on offer, and the right one earns all that were.
+  claim if not @attempt.is_solved { @attempt.stars() == 1 }
+  claim if choice == answer { @attempt.stars() == old @attempt.stars() }
 
   @attempt.choose(choice, answer)
 }
