@@ -38,8 +38,8 @@ fn sides_of_panel(net: Net, panel: Size) -> List<(Size, Size)> {
   List.filled_by(net.panels[panel].corners.size, side => (panel, Size(side)))
 }
 
-fn every_net(shape: Shape) -> List<Net> {
-  first = Net(shape.solid(), 0)
+fn every_net(shape: Shape, first_face: Size = 0) -> List<Net> {
+  first = Net(shape.solid(), first_face)
   completions(first, sides_of_panel(first, 0))
 }
 
@@ -59,10 +59,16 @@ test count_outlines {
 }
 
 // Kirchhoff's theorem gives the number of ways to cut each solid open.
-// None of them overlaps, so the dealer can finish any net that it begins.
+// None of them overlaps, so the dealer can finish any net that it begins, from any face.
 test "every way of cutting each solid lands on the grid" {
   set_time_limit(120s)
-  for shape in [Shape.cube, :juice_box, :sweets_packet] { expect every_net(shape).size == 384 }
-  expect every_net(:wedge).size == 75
-  expect every_net(:sweets_tube).size == 8100
+  (shape, ways) = each(
+    (Shape.cube, 384),
+    (:wedge, 75),
+    (:juice_box, 384),
+    (:sweets_packet, 384),
+    (:sweets_tube, 8100),
+  )
+
+  expect every_net(shape, first_face: each(0..shape.solid().faces.size)).size == ways
 }
