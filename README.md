@@ -4,7 +4,7 @@ A carton tumbles into the road and shows you all its sides. A steamroller presse
 
 Drag the carton to study it, press **Flatten it!**, and pick a pattern. It folds itself up beside the original, and if it's wrong, the two turn to the corner that gives it away. A slider unfolds it again, so you can see where that corner came from. You get three stars from memory, two after a peek, and one after a miss.
 
-A week has fifteen lunches: cubes, cheese wedges, juice boxes, and two kinds of eight-sided sweets packet. Wrong patterns begin with a picture that was never there, go on to swap two, and end with just one turned. Every carton is dealt afresh, your best stars are kept in the browser, and the link button copies a puzzle for a friend. The help lists the keys. It's a puzzle for the eyes, and the patterns have no spoken description.
+A week has fifteen lunches: cubes, cheese wedges, juice boxes, and two kinds of eight-sided sweets packet. Wrong patterns begin with a picture that was never there, go on to swap two, and end with just one turned. Every carton is dealt afresh, your best stars are kept in the browser, and the link button copies a puzzle for a friend. The help lists the keys, except on a phone.
 
     stet run --watch    # serves it at http://127.0.0.1:8080
     stet test --scripts # needs Node 22.15 or later, and Chromium
@@ -13,58 +13,69 @@ A week has fifteen lunches: cubes, cheese wedges, juice boxes, and two kinds of 
 
 It's written in Stet, whose pages are experimental. It has only been tried in Chromium.
 
+## Questions for the owner
+
+The spec doesn't settle these, so each is as it was built.
+
+1. **Should a link's carton earn full stars a second time?** Someone who misses can reload the link, or copy a link to their own carton, and get three stars with the answer known. The page could remember which cartons it has shown, or give no stars for a link.
+2. **Should the patterns alone give the answer away?** Each wrong pattern is the right one with one change, so the answer is the pattern that has most in common with the others. That singles it out in about 95% of deals, with no look at the carton. The dealer could make some wrong patterns from other wrong ones, but then new links would need a version, to keep rule 5.
+3. **Is it all right that saved stars can be lost in rare cases?** If two tabs save in the same few milliseconds, one result is lost. If any part of the saved stars can't be read, all are set aside and the player isn't told. Saving each result under its own key would mend both, but would change what's saved.
+4. **Does it have to be playable without sight?** The patterns have no spoken description. Each could list its creases and the pictures that meet at them.
+
 ## The rules that it keeps
 
 1. Exactly one choice folds into the carton, allowing for every rotation of the solid and any symmetry in its pictures. A mirror image is a different carton.
 2. Each pattern is one connected piece, with every face once and no overlaps.
 3. Each wrong pattern has a corner that's nowhere on the original.
-4. A solved puzzle's stars can't change, and a replay never lowers your best.
+4. Once a round is solved its stars can't change, and a replay never lowers your best. Reloading a link counts as a replay.
 5. A link that has been shared always gives the same puzzle.
 
 ## What's proved, and what's only tested
 
 ### Rules 1 to 3
 
-The dealer proposes puzzles at random, and **rules 1 to 3 are checked on every deal.** Each solid is checked as it's made, too: its faces have to be convex and printed side out, and each edge has to join just two of them, which agree on its length. What's proved is that no puzzle can be made without passing those checks, and that these are true of one that does:
+The dealer proposes puzzles at random, and **rules 1 to 3 are checked on every deal.** Each solid is checked as it's made, too: its faces' outlines have to be convex, and each edge has to join just two of them, which agree on its length. What's proved is that no puzzle can be made without passing those checks, and that these are true of one that does:
 
 - The sides on which cartons are compared are exactly the sides of the faces from which patterns are cut, with their true lengths and neighbors. Each crease joins two sides that are glued together on the carton.
 - A solid's list of rotations has every way to move it that keeps its edges' lengths, joins and order, and nothing else. A carton always matches itself.
 - The carton and each pattern have exactly one print for each face.
 - Under those rotations, the answer's pictures match the carton's, and no other choice's do. There's at least one other choice.
-- A pattern's panels are the true size of their faces, and printed side up. Each but the first is creased to an earlier one along an edge that they share on the carton, each face comes once, and a straight line separates any two. This is in whole numbers, with no tolerance.
+- A pattern's panels are the true size of their faces' outlines, and never their mirror images. Each but the first is creased to an earlier one along an edge that they share on the carton, each face comes once, and a straight line separates any two. This is in whole numbers, with no tolerance.
 - A wrong choice's giveaway corner matches the original under no rotation.
 - The rotation that's kept with a choice, for lining it up, is one of the solid's. The answer matches the carton under it, and a wrong choice has a face at its giveaway corner that doesn't.
 
-These proofs take each picture's symmetry from the table in pictures.stet, and take a face's sides to be at evenly spaced angles. They stop at the puzzle's data, and say nothing of what's drawn.
+These proofs take each picture's symmetry from the table in pictures.stet, and take a face's sides to be at evenly spaced angles. They can't tell a solid's inside from its outside. They stop at the puzzle's data, and say nothing of what's drawn.
 
 ### Rule 4
 
 It's proved that:
 
 - No move in a round changes its carton, wins back a star, or changes the stars once it's solved.
+- A peek leaves at most two stars on offer, and a miss leaves one. The right choice earns all that are left, and the rules allow no second look at the carton while three are still to be won.
 - Crediting a solved round sets its own level's best to the greater of the two, and leaves the other levels alone. An unsolved round earns nothing.
-- No handler on the page saves anything except through `keep_stars`, or makes a new round except through `fresh_round`. The compiler checks these two.
+- No handler on the page saves anything except through `keep_stars`, or calls `Round.new` or `Attempt.new` except through `fresh_round`. The compiler checks these. Those two functions are the only ways to start a round over, but nothing stops attempt.stet from adding another.
 
 That stops at state/game.stet, the only file that can change the round. It's only tested that `keep_stars` just credits the round, that `fresh_round` draws a new seed, that a choice is judged against the puzzle's own answer, and that the file never puts an earlier round back. Page tests keep score beside the page through peeks, misses and replays, in two tabs, and with storage that's full.
 
-Stars are only as safe as the browser's storage. Saved stars that can't be read are set aside, and if two tabs save within a few milliseconds, one result may be lost. Reloading a link counts as a replay.
+Stars are only as safe as the browser's storage. A browser that's killed can lose its last minute of saves, and question 3 has two more ways to lose them.
 
 ### Only tested
 
 - **Rule 5.** The tests hold a fingerprint of 23 deals of each level, and follow one link to the screen. A change to the dealer or the levels has to leave those as they are.
 - **That the dealer finds a puzzle,** and makes it by its level's tricks. Checks that refused everything would satisfy the proofs.
-- **That the five solids are the shapes they're meant to be.** Their numbers of rotations and nets are compared with the known ones, such as the cube's 24 and 11. Each rotation is rigid in space, and turns each face by the angle that the rules use.
+- **That the five solids are the shapes they're meant to be, and printed side out.** Their numbers of rotations and nets are compared with the known ones, such as the cube's 24 and 11. Each rotation is rigid in space, and turns each face by the angle that the rules use.
 - **That a pattern really folds as the rules say.** A second method folds the dealer's patterns in space and tries them against the carton each way round, at every level.
 - **That each picture has just the symmetry in the table,** and looks like no other. site/test/pictures.mjs compares their pixels in Chromium, at all twelve turns. It only runs with `--scripts`.
 - **All that's drawn and said.** Page tests solve each shape from the SVG alone, by noting which pictures meet at which edges. On one deal of every level, they fold each pattern and read back the rings, the outlines, the explanation and the saved stars. Others see every side in the tumble, and interrupt the tumble, the steamroller and the fold.
-- **That the style sheets show what the SVG says,** with no pattern mirrored, cut off or laid over another. That's tried on three shapes, at three sizes of screen.
+- **That the style sheets show what the SVG says,** with no pattern mirrored, cut off or laid over another. That's tried on three shapes, at three sizes of screen. On one deal, every stage's words and controls are found in sight at sixty sizes, from 320 by 260 up. Where room is short, a pattern's letter can cover one of its corners.
+- **That the advice is enough.** On 300 deals of each level, a player who remembers just what they're told to can pick the answer. Each sentence of an explanation is about just one face.
 - **That the original is turned to meet a pattern that folds up facing another way.** The dealer hasn't been seen to make such a pattern, so `line_up` is tried on made-up ones, without the page.
 
 ## The code
 
 | Folder in site/src | What it has |
 |-|-|
-| rules/ | Solids, nets, puzzles, the dealer and the stars, with all of the claims but the two in app.stet. Start at puzzle.stet |
+| rules/ | Solids, nets, puzzles, the dealer and the stars, with all of the claims but the three in app.stet. Start at puzzle.stet |
 | scene/ | Tumbling, folding and projecting, in floats |
 | state/ | The page's vars and animations, the keys and the link |
 | views/ | The HTML and SVG, with their style sheets beside them |

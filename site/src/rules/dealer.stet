@@ -58,7 +58,7 @@ fn symmetric_pictures(step: Int) -> List<Picture> {
   })
 }
 
-// A picture always stands on one of its face's sides.
+// A picture stands on one of its face's sides, or within 8 degrees of one on a wedge's triangle.
 fn turn_step(solid: Solid, face: Int) -> Int { full_turn / solid.faces[face].corners.size }
 
 fn forge(edit rng: Rng, solid: Solid, prints: [Print], trick: Trick) -> List<Print> {
