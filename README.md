@@ -53,7 +53,7 @@ It's proved that:
 - No move in a round changes its carton, wins back a star, or changes the stars once it's solved.
 - A peek leaves at most two stars on offer, and a miss leaves one. The right choice earns all that are left, and the rules allow no second look at the carton while three are still to be won.
 - Crediting a solved round sets its own level's best to the greater of the two, and leaves the other levels alone. An unsolved round earns nothing.
-- No handler on the page saves anything except through `keep_stars`, or calls `Round.new` or `Attempt.new` except through `fresh_round`. The compiler checks these. Those two functions are the only ways to start a round over, but nothing stops attempt.stet from adding another.
+- No handler on the page saves anything except through `keep_stars`, or calls `Round.new` or `Attempt.new` except through `fresh_round`. The compiler checks these. Today a round can't be made without those two, but nothing stops the rules' own files from adding another way.
 
 That stops at state/game.stet, the only file that can change the round. It's only tested that `keep_stars` just credits the round, that `fresh_round` draws a new seed, that a choice is judged against the puzzle's own answer, and that the file never puts an earlier round back. Page tests keep score beside the page through peeks, misses and replays, in two tabs, and with storage that's full.
 

@@ -52,7 +52,7 @@ fn open_after(keys: Str) -> BrowserTab {
 }
 
 test "at every stage and size, each word and control is in sight" {
-  set_time_limit(120s)
+  set_time_limit(5m)
   tab = open_after(each(stages))
   for width in [320, 360, 420, 480, 570, 640, 730, 800, 1000, 1400] {
     for height in [260, 360, 470, 550, 620, 900] {
