@@ -13,15 +13,6 @@ A week has fifteen lunches: cubes, cheese wedges, juice boxes, and two kinds of 
 
 It's written in Stet, whose pages are experimental. It has only been tried in Chromium.
 
-## Questions for the owner
-
-The spec doesn't settle these, so each is as it was built.
-
-1. **Should a link's carton earn full stars a second time?** Someone who misses can reload the link, or copy a link to their own carton, and get three stars with the answer known. The page could remember which cartons it has shown, or give no stars for a link.
-2. **Should the patterns alone give the answer away?** Each wrong pattern is the right one with one change, so the answer is the pattern that has most in common with the others. That singles it out in about 95% of deals, with no look at the carton. The dealer could make some wrong patterns from other wrong ones, but then new links would need a version, to keep rule 5.
-3. **Is it all right that saved stars can be lost in rare cases?** If two tabs save in the same few milliseconds, one result is lost. If any part of the saved stars can't be read, all are set aside and the player isn't told. Saving each result under its own key would mend both, but would change what's saved.
-4. **Does it have to be playable without sight?** The patterns have no spoken description. Each could list its creases and the pictures that meet at them.
-
 ## The rules that it keeps
 
 1. Exactly one choice folds into the carton, allowing for every rotation of the solid and any symmetry in its pictures. A mirror image is a different carton.
@@ -29,6 +20,15 @@ The spec doesn't settle these, so each is as it was built.
 3. Each wrong pattern has a corner that's nowhere on the original.
 4. Once a round is solved its stars can't change, and a replay never lowers your best. Reloading a link counts as a replay.
 5. A link that has been shared always gives the same puzzle.
+6. In a freshly dealt puzzle, each pattern on the road is equally likely to be the lunch, to someone who sees only the patterns.
+7. For half a second after a player asks for a new carton, Enter and Space don't flatten it. The F key works at once.
+8. No letter, with or without its tick or cross, covers a face, on any screen from 320 by 260 up. Each stays plainly with its own pattern.
+
+## Limits
+
+- A reloaded link is a replay, and can earn full stars.
+- Saved stars can be lost in two rare ways. If two tabs save in the same few milliseconds, one result is lost. If any part of the saved stars can't be read, all are set aside and the player isn't told.
+- The game needs sight. The patterns have no spoken description.
 
 ## What's proved, and what's only tested
 
@@ -57,7 +57,7 @@ It's proved that:
 
 That stops at state/game.stet, the only file that can change the round. It's only tested that `keep_stars` just credits the round, that `fresh_round` draws a new seed, that a choice is judged against the puzzle's own answer, and that the file never puts an earlier round back. Page tests keep score beside the page through peeks, misses and replays, in two tabs, and with storage that's full.
 
-Stars are only as safe as the browser's storage. A browser that's killed can lose its last minute of saves, and question 3 has two more ways to lose them.
+Stars are only as safe as the browser's storage. A browser that's killed can lose its last minute of saves, and the limits above have two more ways to lose them.
 
 ### Only tested
 
