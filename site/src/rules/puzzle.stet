@@ -1,5 +1,5 @@
 // A carton and the patterns to choose from. The claims on Puzzle are the rules of the game.
-import ./carton { find_match, is_match, is_same_carton }
+import ./carton { find_match, is_match, is_same_as_itself, is_same_carton }
 import ./giveaway { find_giveaway, gives_away }
 import ./net { Net }
 import ./pictures { Print }
@@ -72,6 +72,28 @@ pub fn Puzzle.of(take solid: Solid, take prints: List<Print>, patterns: [Pattern
   answer = try choices.find_where(choice => choice.giveaway is none)
   if choices.find_last_where(choice => choice.giveaway is none) != answer { return none }
   Puzzle { solid, prints, choices, answer }
+}
+
+// The puzzles that these patterns make, with each in turn as the lunch. Returns none unless every
+// one is fair, since a pattern that couldn't be the lunch could be ruled out without the carton.
+pub fn with_each_answer(solid: Solid, patterns: [Pattern]) -> List<Puzzle>? {
+  // They all look the same on the road, and each pattern is the answer to exactly one.
+  claim if result is some(puzzles) {
+    puzzles.size == patterns.size and every at, puzzle in puzzles {
+      puzzle.choices.map(choice => choice.pattern) == patterns and puzzle.answer == at
+    }
+  }
+
+  var puzzles = List<Puzzle>()
+  for place, pattern in patterns {
+    puzzle = try Puzzle.of(copy solid, pattern.prints, patterns)
+    proof is_same_as_itself(solid, pattern.prints)
+    prove puzzle.choices[place].pattern == pattern
+    prove puzzle.answer == place
+    puzzles.push(puzzle)
+  }
+
+  puzzles
 }
 
 // Returns none for a pattern that's wrong in a way that no single corner shows.

@@ -1,4 +1,4 @@
-import ./samples { cross, lunch, spun, with_turn }
+import ./samples { cross, lunch, spun, upright, with_turn }
 import ./shapes { Shape }
 
 fn answer_among(patterns: [Pattern]) -> Int? {
@@ -34,4 +34,17 @@ test "there's no puzzle with a print too many or too few" {
 
 test "there's no puzzle with a pattern that was cut from another solid" {
   expect Puzzle.of(Shape.juice_box.solid(), lunch, [cross(lunch), cross(wrong)]) is none
+}
+
+test "the same patterns make a puzzle with each as the lunch" {
+  puzzles = with_each_answer(Shape.cube.solid(), [cross(lunch), cross(wrong)]) else []
+  expect puzzles.map(puzzle => (puzzle.prints, puzzle.answer)) == [(lunch, 0), (wrong, 1)]
+}
+
+test "patterns are refused if only some of them could be the lunch" {
+  all_orange = upright([:orange, :orange, :orange, :orange, :orange, :orange])
+  one_fish = upright([:orange, :orange, :orange, :orange, :orange, :fish])
+  patterns = each([lunch, wrong, wrong].list(), [all_orange, one_fish].list()).map(cross)
+  expect Puzzle.of(Shape.cube.solid(), patterns[0].prints, patterns) is not none
+  expect with_each_answer(Shape.cube.solid(), patterns) is none
 }
