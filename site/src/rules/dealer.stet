@@ -4,20 +4,31 @@ import ./carton { find_match }
 import ./levels { Decor, Level, Trick }
 import ./net { Net }
 import ./pictures { Picture, Print, full_turn }
-import ./puzzle { Pattern, Puzzle }
+import ./puzzle { Pattern, Puzzle, with_each_answer }
 import ./solid { Solid }
 
+// Links outlive changes to the game, so an edition never changes, and a new way to deal is a new
+// edition. The first is kept for its links, though its answer is the pattern most like the others.
+pub type Edition = first | second
+
+pub const latest = Edition.second
+
 // A seed always gives the same puzzle.
-pub fn deal(level: Level, seed: Int) -> Puzzle {
+pub fn deal(edition: Edition, level: Level, seed: Int) -> Puzzle {
   var rng = random.new(seed)
   solid = level.day.shape.solid()
   loop {
-    if propose(edit rng, solid, level) is some(puzzle) { return puzzle }
+    proposal = match edition {
+      :first => propose_carton_first(edit rng, solid, level)
+      :second => propose_patterns_first(edit rng, solid, level)
+    }
+
+    if proposal is some(puzzle) { return puzzle }
   }
 }
 
 // A trick can come to nothing, as when it turns an orange slice, and then this returns none.
-fn propose(edit rng: Rng, solid: Solid, level: Level) -> Puzzle? {
+fn propose_carton_first(edit rng: Rng, solid: Solid, level: Level) -> Puzzle? {
   prints = decorate(edit rng, solid, level.decor)
   var versions: List<List<Print>> = [prints]
   for trick in level.tricks {
@@ -29,6 +40,75 @@ fn propose(edit rng: Rng, solid: Solid, level: Level) -> Puzzle? {
   rng.shuffle(edit versions)
   patterns = versions.map(version => Pattern { net: tidy_net(edit rng, solid), prints: version })
   Puzzle.of(solid, prints, patterns)
+}
+
+// The lunch is drawn last, when all that's on the road is settled and nothing more can be refused.
+// So the patterns say nothing about which it is.
+fn propose_patterns_first(edit rng: Rng, solid: Solid, level: Level) -> Puzzle? {
+  prints = decorate(edit rng, solid, level.decor)
+  var versions = if level.only_uses(:stranger) {
+    with_each_stranger(edit rng, prints)
+  } else if level.only_uses(:turn) {
+    with_each_turn(edit rng, solid, prints)
+  } else {
+    try with_two_changes(edit rng, solid, prints, level.tricks)
+  }
+
+  rng.shuffle(edit versions)
+  versions.truncate(level.tricks.size + 1)
+  patterns = versions.map(version => Pattern { net: tidy_net(edit rng, solid), prints: version })
+  pick(edit rng, try with_each_answer(solid, patterns))
+}
+
+// One face, with each picture that isn't on the carton.
+fn with_each_stranger(edit rng: Rng, prints: [Print]) -> List<List<Print>> {
+  face = rng.below(prints.size)
+  strangers_to(prints).map(picture => with_print(prints, face, Print { ..prints[face], picture }))
+}
+
+// One picture, each way round. If they turned different ones, some two would differ by two turns.
+fn with_each_turn(edit rng: Rng, solid: Solid, prints: [Print]) -> List<List<Print>> {
+  faces = List.filled_by(prints.size, face => face)
+  face = pick(edit rng, faces.filter(it => prints[it].picture.period == full_turn))
+  step = turn_step(solid, face)
+  List.filled_by(
+    full_turn / step,
+    way => with_print(prints, face, prints[face].turned_by(way * step)),
+  )
+}
+
+fn with_print(take prints: List<Print>, face: Int, print: Print) -> List<Print> {
+  prints[face] = print
+  prints
+}
+
+// Plays the first and last tricks on separate faces, and returns the prints with neither, either
+// and both. Whichever is the lunch, the others differ from it by one, the other and both.
+fn with_two_changes(
+  edit rng: Rng,
+  solid: Solid,
+  prints: [Print],
+  tricks: [Trick],
+) -> List<List<Print>>? {
+  one = forge(edit rng, solid, prints, tricks[0])
+  other = forge(edit rng, solid, prints, tricks[tricks.size - 1])
+  var both = copy one
+  for face, print in other {
+    if print == prints[face] { continue }
+    if one[face] != prints[face] { return none }
+    both[face] = print
+  }
+
+  // Two swaps can cancel out, for a player who remembers the pictures' order as they're advised to.
+  if are_in_same_order(solid, both, prints) { return none }
+  [prints.list(), one, other, both]
+}
+
+// Some rotation puts each picture in its place, though perhaps not the right way round.
+fn are_in_same_order(solid: Solid, first: [Print], second: [Print]) -> Bool {
+  solid.rotations.any(rotation => every at, side in solid.sides {
+    first[side.face].picture == second[solid.sides[rotation[at]].face].picture
+  })
 }
 
 fn decorate(edit rng: Rng, solid: Solid, decor: Decor) -> List<Print> {
@@ -50,6 +130,10 @@ fn lopsided_pictures() -> List<Picture> {
   Picture.all.filter(picture => picture.period == full_turn)
 }
 
+fn strangers_to(prints: [Print]) -> List<Picture> {
+  lopsided_pictures().filter(picture => prints.all(print => print.picture != picture))
+}
+
 // These are the ones that a face's turns leave either unchanged or plainly turned. A waffle on a
 // triangle would seem to move by only 30 degrees, which is a test of eyesight.
 fn symmetric_pictures(step: Int) -> List<Picture> {
@@ -66,10 +150,7 @@ fn forge(edit rng: Rng, solid: Solid, prints: [Print], trick: Trick) -> List<Pri
   face = rng.below(prints.size)
   step = turn_step(solid, face)
   match trick {
-    :stranger => {
-      unused = lopsided_pictures().filter(picture => prints.all(print => print.picture != picture))
-      forgery[face].picture = pick(edit rng, unused)
-    }
+    :stranger => forgery[face].picture = pick(edit rng, strangers_to(prints))
     :swap => {
       others = List
         .filled_by(prints.size, other => other)

@@ -1,4 +1,4 @@
-import ./dealer { deal }
+import ./dealer { Edition, deal }
 import ./levels { level }
 import ./samples { cross, lunch, spun, upright, with_turn }
 import ./shapes { Shape }
@@ -59,7 +59,7 @@ fn faces_meant(sentence: Str, at_corner: [Pairing]) -> List<Size> {
 }
 
 test "each sentence of an explanation picks out one face, which is wrong" (seed: Int) {
-  puzzle = deal(level(each(1..=15)), seed)
+  puzzle = deal(each(Edition.all), level(each(1..=15)), seed)
   for choice in puzzle.choices.filter(it => it.giveaway is not none) {
     at_corner = pairings(puzzle, choice)
     meant = explain(at_corner).split_text(". ").list()[1..].map(it => faces_meant(it, at_corner))

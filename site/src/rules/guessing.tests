@@ -1,5 +1,5 @@
 // Players who never look at the carton, and go by the patterns alone.
-import ./dealer { deal }
+import ./dealer { deal, latest }
 import ./giveaway { differences }
 import ./levels { level }
 import ./puzzle { Pattern, Puzzle }
@@ -28,7 +28,7 @@ fn gain(scores: [Int], answer: Size) -> F64 {
 }
 
 test "the pattern that's most like the others is the lunch no more often than a guess is" {
-  puzzles = List.filled_by(600, seed => deal(level(3), seed))
+  puzzles = List.filled_by(600, seed => deal(latest, level(3), seed))
   expect puzzles.sum(puzzle => gain(oddness(puzzle), puzzle.answer)) / 600.0 < 0.06
 }
 
@@ -51,7 +51,7 @@ test "on every lunch, taking the lowest or the highest by any clue is as good as
   set_time_limit(120s)
   chosen = level(each(1..=15))
   deals = List.filled_by(1000, seed => {
-    puzzle = deal(chosen, seed)
+    puzzle = deal(latest, chosen, seed)
     (clues(puzzle), puzzle.answer)
   })
 

@@ -17,8 +17,10 @@ pub table Day | title: Str  | shape: Shape {
   friday      | "Friday"    | :sweets_tube
 }
 
-// There's one wrong pattern for each trick.
+// There are as many wrong patterns as tricks, unless a picture has too few ways round for that.
 pub data Level { day: Day, decor: Decor, tricks: List<Trick> }
+
+pub fn Level.only_uses(self, trick: Trick) -> Bool { @tricks.all(it => it == trick) }
 
 pub const level_count = 15
 

@@ -1,6 +1,6 @@
 // These tests fold the dealer's patterns in space, and know nothing of how the rules compare
 // cartons.
-import ../rules/dealer { deal }
+import ../rules/dealer { Edition, deal }
 import ../rules/levels { level }
 import ../rules/pictures { Picture, Print }
 
@@ -47,8 +47,9 @@ fn folds_into(carton: Model, prints: [Print], net: Net, pattern_prints: [Print])
 }
 
 test "when the patterns are really folded, only the answer makes the carton" (seed: Int) {
+  edition = each(Edition.all)
   for number in 1..=15 {
-    (carton, puzzle) = (Model(level(number).day.shape), deal(level(number), seed))
+    (carton, puzzle) = (Model(level(number).day.shape), deal(edition, level(number), seed))
     for at, choice in puzzle.choices {
       expect folds_into(carton, puzzle.prints, choice.pattern.net, choice.pattern.prints)
         == (at == puzzle.answer)
@@ -59,14 +60,19 @@ test "when the patterns are really folded, only the answer makes the carton" (se
 test "each panel folds onto its own face" (seed: Int) {
   chosen = level(each(1, 4, 7, 10, 13))
   carton = Model(chosen.day.shape)
-  for face, facet in fold(carton, deal(chosen, seed).choices[0].pattern.net, 1.0) {
+  for face, facet in fold(
+    carton,
+    deal(each(Edition.all), chosen, seed).choices[0].pattern.net,
+    1.0,
+  ) {
     for i, corner in facet.corners() { expect is_near(corner, carton.facets[face].corners()[i]) }
   }
 }
 
 test "a net that's laid out is flat, face up and inside its frame" (seed: Int) {
   chosen = level(each(1, 4, 7, 10, 13))
-  (carton, net) = (Model(chosen.day.shape), deal(chosen, seed).choices[0].pattern.net)
+  (carton, net) =
+    (Model(chosen.day.shape), deal(each(Edition.all), chosen, seed).choices[0].pattern.net)
   layout = lay_out(carton, net, vec2(300.0, 400.0))
   for facet in fold(carton, net, 0.0).map(facet => facet.spun(layout.spin)) {
     expect is_near(facet.normal(), forward)

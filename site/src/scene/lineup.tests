@@ -57,7 +57,7 @@ fn place_of(carton: Model, tiles: [Tile], corner: Size?) -> List<F64> {
 // The dealer prints each pattern the same way up as its carton, so no page test reaches this.
 test "a pattern that folds up facing another way has the original turned to meet it" {
   chosen = level(each(3, 6, 7, 10, 14))
-  (carton, dealt) = (Model(chosen.day.shape), deal(chosen, 1))
+  (carton, dealt) = (Model(chosen.day.shape), deal(:first, chosen, 1))
   for rotation in carton.solid.rotations {
     patterns = dealt.choices.map(choice => {
       Pattern { ..choice.pattern, prints: carried(carton, choice.pattern.prints, rotation) }

@@ -34,7 +34,7 @@ pub live order = @round.order
 pub live attempt = @round.attempt
 pub live level_number = @order.number
 pub live level = levels.level(@level_number)
-pub live puzzle = deal(@level, @order.seed)
+pub live puzzle = deal(:first, @level, @order.seed)
 pub live carton = Model(@level.day.shape)
 
 task open_lunch_box { tumbling.tumble(@carton, is_new: true) }

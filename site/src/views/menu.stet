@@ -40,7 +40,7 @@ pub view Menu() {
 
 view Sample(day: Day) {
   carton = Model(day.shape)
-  prints = deal(levels.level(day.levels()[0]), Int(day)).prints
+  prints = deal(:first, levels.level(day.levels()[0]), Int(day)).prints
 
   <svg viewBox="-105 -105 210 210" aria-hidden="true">
     <Carton carton={carton} prints={prints} spin={push(0.25, 0.2).times(tour(carton)[0])}/>

@@ -43,11 +43,11 @@ view Advice() {
 
 // A swap can leave every picture with the same neighbors, but not with them in the same order.
 fn what_to_notice(level: Level) -> Str {
-  if level.tricks.all(trick => trick == :stranger) {
+  if level.only_uses(:stranger) {
     "You'll have to know it again once it's flat. For now, just remember its pictures."
   } else if not level.tricks.has(:turn) {
     "Remember the pictures' order round each corner, since a wrong pattern may swap two."
-  } else if level.tricks.any(trick => trick != :turn) {
+  } else if not level.only_uses(:turn) {
     "Remember the pictures' order round each corner, and which way each points. One may be turned."
   } else if level.decor == :twins {
     "One picture is here twice, and each wrong pattern has just one picture turned."

@@ -1,6 +1,6 @@
 // A player who remembers all that the advice tells them to, and nothing else, should be able to
 // pick the answer.
-import ../rules/dealer { deal }
+import ../rules/dealer { Edition, deal }
 import ../rules/levels { LevelNumber, level }
 import ../rules/pictures { Print }
 import ../rules/solid { Solid }
@@ -27,17 +27,17 @@ fn notes(advice: Str, solid: Solid, prints: [Print]) -> List<Text> {
 }
 
 // How many patterns agree with all of those notes.
-fn candidates(number: LevelNumber, seed: Int) -> Int {
-  (advice, puzzle) = (what_to_notice(level(number)), deal(level(number), seed))
+fn candidates(edition: Edition, number: LevelNumber, seed: Int) -> Int {
+  (advice, puzzle) = (what_to_notice(level(number)), deal(edition, level(number), seed))
   remembered = notes(advice, puzzle.solid, puzzle.prints)
   puzzle.choices.count(choice => notes(advice, puzzle.solid, choice.pattern.prints) == remembered)
 }
 
 test "the advice is enough to spot a swap on a wedge, which leaves every neighbor as it was" {
-  expect candidates(4, 1) == 1
+  expect candidates(:first, 4, 1) == 1
 }
 
 test "on every level, the advice is enough to tell the answer from each wrong pattern" {
-  number = each(1..=15)
-  for seed in 0..300 { expect candidates(number, seed) == 1 }
+  (edition, number) = (each(Edition.all), each(1..=15))
+  for seed in 0..300 { expect candidates(edition, number, seed) == 1 }
 }

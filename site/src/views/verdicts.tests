@@ -95,7 +95,7 @@ fn expect_giveaway(tab: BrowserTab, puzzle: Puzzle, choice: Choice) {
 }
 
 fn fold_every_pattern(number: LevelNumber) {
-  (tab, puzzle) = (open_still("/?lunch={number}&carton=8"), deal(level(number), 8))
+  (tab, puzzle) = (open_still("/?lunch={number}&carton=8"), deal(:first, level(number), 8))
   tab.press("f")
   for at, choice in puzzle.choices {
     on_the_road = meetings(faces_in(tab, ".pattern-{at}")).sorted()
