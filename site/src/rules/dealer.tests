@@ -153,19 +153,34 @@ fn fingerprint(edition: Edition, number: LevelNumber) -> Text {
 // A link holds only an edition, a level and a seed. If one of these changes, so have links that
 // people have already shared, so mend the dealer and leave these alone.
 test fingerprint {
-  :first, 1  => "bc907c8877c8"
-  :first, 2  => "b666af099a83"
-  :first, 3  => "6d26da41602e"
-  :first, 4  => "afc05bcf9435"
-  :first, 5  => "f7ef78a0f4a8"
-  :first, 6  => "0dc830d6377d"
-  :first, 7  => "1ad771a98b88"
-  :first, 8  => "ef3a7c643534"
-  :first, 9  => "077a9bc80e9b"
-  :first, 10 => "e1b59f0ca99f"
-  :first, 11 => "94bc5f1dfba3"
-  :first, 12 => "0df0f012dca7"
-  :first, 13 => "37cfe4ba0906"
-  :first, 14 => "0d8c7370558f"
-  :first, 15 => "d5d4b076391f"
+  :first, 1   => "bc907c8877c8"
+  :first, 2   => "b666af099a83"
+  :first, 3   => "6d26da41602e"
+  :first, 4   => "afc05bcf9435"
+  :first, 5   => "f7ef78a0f4a8"
+  :first, 6   => "0dc830d6377d"
+  :first, 7   => "1ad771a98b88"
+  :first, 8   => "ef3a7c643534"
+  :first, 9   => "077a9bc80e9b"
+  :first, 10  => "e1b59f0ca99f"
+  :first, 11  => "94bc5f1dfba3"
+  :first, 12  => "0df0f012dca7"
+  :first, 13  => "37cfe4ba0906"
+  :first, 14  => "0d8c7370558f"
+  :first, 15  => "d5d4b076391f"
+  :second, 1  => "d5a0f55609a3"
+  :second, 2  => "267bf18c5fc0"
+  :second, 3  => "ab7a24798399"
+  :second, 4  => "a1fee8b1585a"
+  :second, 5  => "2a8fbe6d2884"
+  :second, 6  => "520e75b7972a"
+  :second, 7  => "50cd893e4d62"
+  :second, 8  => "1d37527abccd"
+  :second, 9  => "318ccfc55479"
+  :second, 10 => "bac5441ddaa7"
+  :second, 11 => "8cb0c54bd292"
+  :second, 12 => "e0208256a239"
+  :second, 13 => "09c93697038e"
+  :second, 14 => "49c41aaf5867"
+  :second, 15 => "7ed7a7817469"
 }

@@ -1,9 +1,10 @@
 // One puzzle's turn in the road: which carton it is, and how the player has got on with it.
 import ./attempt { Attempt }
+import ./dealer { Edition }
 import ./levels { LevelNumber }
 
-// These two settle the puzzle that's dealt.
-pub data Order { number: LevelNumber, seed: Int }
+// These settle the puzzle that's dealt.
+pub data Order { edition: Edition, number: LevelNumber, seed: Int }
 
 pub type Round { pub readonly order: Order, pub readonly attempt: Attempt }
   // An attempt is never carried over to another carton, and a solved one's stars are settled.

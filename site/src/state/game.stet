@@ -1,6 +1,6 @@
 // The puzzle that's being played, and the moves that a player can make.
 import storage
-import ../rules/dealer { deal }
+import ../rules/dealer { deal, latest }
 import ../rules/levels { LevelNumber }
 import ../rules/progress { Progress }
 import ../rules/round { Order, Round }
@@ -34,13 +34,13 @@ pub live order = @round.order
 pub live attempt = @round.attempt
 pub live level_number = @order.number
 pub live level = levels.level(@level_number)
-pub live puzzle = deal(:first, @level, @order.seed)
+pub live puzzle = deal(@order.edition, @level, @order.seed)
 pub live carton = Model(@level.day.shape)
 
 task open_lunch_box { tumbling.tumble(@carton, is_new: true) }
 
 fn fresh_round(number: LevelNumber) -> Round {
-  Round(Order { number, seed: Random.below(seed_limit) })
+  Round(Order { edition: latest, number, seed: Random.below(seed_limit) })
 }
 
 // Drops whatever was going on, and throws a fresh carton into the road.

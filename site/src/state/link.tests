@@ -1,5 +1,5 @@
-import test_tabs { BrowserTab, open_tab, role, wait }
-import ../reading { DrawnFace, faces_in }
+import test_tabs { BrowserTab, css, open_tab, role, wait }
+import ../reading { DrawnFace, faces_in, letters }
 
 with test_tabs
 
@@ -14,9 +14,8 @@ test "a copied link gives a friend the same puzzle" {
   tab = open_tab("/")
   tab.click("Monday 1")
   tab.click("Tuesday 2, 0 stars")
-  tab.click("Copy a link to this carton")
+  query = copy_query(tab)
   expect tab.is_visible("Copied a link to this carton.")
-  (_, some(query)) = (tab.copied() else "").cut('?') else panic("the link has no query")
   friend = open_tab("/?{query}", browser: "friend")
   expect friend.is_visible("Tuesday 2")
   expect first_pattern(friend) == first_pattern(tab)
@@ -31,13 +30,21 @@ test "a link is forgotten once the player moves on" {
 }
 
 test "a broken link starts an ordinary game" {
-  query = each("lunch=16&carton=1", "lunch=0&carton=1", "lunch=5", "lunch=5&carton=pie")
+  query = each(
+    "lunch=16&carton=1",
+    "lunch=0&carton=1",
+    "lunch=5",
+    "lunch=5&carton=pie",
+    "lunch=16&deal=1",
+    "lunch=5&deal=pie",
+    "deal=1",
+  )
   expect open_tab("/?{query}").is_visible("Monday 1")
 }
 
 test "any whole number names a carton" {
   seed = each("-1", "9223372036854775807", "-9223372036854775808")
-  expect open_tab("/?lunch=5&carton={seed}").is_visible("Tuesday 2")
+  expect open_tab("/?lunch=5&{each("carton", "deal")}={seed}").is_visible("Tuesday 2")
 }
 
 // rules/dealer.tests pins the deals themselves. This follows one from the address to the screen.
@@ -55,4 +62,72 @@ test "a link that was shared long ago still gives the same puzzle" {
   tab.click("Pattern B")
   wait(4s)
   expect tab.has_text(role(:status), "That's your lunch!")
+}
+
+// A puzzle as it's drawn: the carton from several sides, each pattern, and the letters that win.
+data Seen { carton: List<List<DrawnFace>>, patterns: List<List<DrawnFace>>, right: List<Text> }
+
+fn play_through(tab: BrowserTab) -> Seen {
+  tab.set_frame_rate(4)
+  wait(20s)
+  carton = List.filled_by(8, step => {
+    for _ in 0..4 {
+      tab.press(if step < 4 { "right" } else { "up" })
+    }
+
+    faces_in(tab, ".carton")
+  })
+
+  tab.press("f")
+  wait(4s)
+  patterns = List.filled_by(tab.count(css(".pattern")), at => faces_in(tab, ".pattern-{at}"))
+  right = letters[..patterns.size].filter(letter => {
+    tab.click("Pattern {letter}")
+    wait(4s)
+    is_right = tab.has_text(role(:status), "That's your lunch!")
+    tab.press("escape")
+    is_right
+  })
+
+  Seen { carton, patterns, right }
+}
+
+fn copy_query(tab: BrowserTab) -> Text {
+  tab.click("Copy a link to this carton")
+  (_, some(query)) = (tab.copied() else "").cut('?') else panic("the link has no query")
+  query
+}
+
+test "a link in either form keeps its answer, and is copied as it is" {
+  set_time_limit(120s)
+  (query, right) =
+    each(("lunch=15&carton=5", "A"), ("lunch=3&carton=5", "C"), ("lunch=3&deal=5", "D"))
+  tab = open_tab("/?{query}")
+  expect play_through(tab).right == [right]
+  expect copy_query(tab) == query
+}
+
+test "a link in the first form takes no notice of a deal beside it" {
+  expect copy_query(open_tab("/?lunch=3&deal=6&carton=5")) == "lunch=3&carton=5"
+}
+
+test "a fresh carton's link gives the same carton, patterns and answer with nothing saved" {
+  set_time_limit(120s)
+  tab = open_tab("/")
+  tab.click("Monday 1")
+  tab.click("Wednesday 1, 0 stars")
+  friend = open_tab("/?{copy_query(tab)}", browser: "friend")
+  expect play_through(friend) == play_through(tab)
+}
+
+test "every fresh carton is of the latest edition, even after an old link" {
+  expect copy_query(open_tab("/")).starts_with("lunch=1&deal=")
+  tab = open_tab("/?lunch=3&carton=5")
+  _ = first_pattern(tab)
+  for key in ["c", "n"] { tab.press(key) }
+  expect copy_query(tab).starts_with("lunch=4&deal=")
+  tab.visit("/?lunch=3&carton=5")
+  tab.click("Monday 3")
+  tab.click("Friday 1, 0 stars")
+  expect copy_query(tab).starts_with("lunch=13&deal=")
 }

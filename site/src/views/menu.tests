@@ -83,3 +83,11 @@ test "stars from two tabs are both kept" {
   second.click("Monday 1")
   expect second.is_visible("Monday 1, 3 stars") and second.is_visible("Tuesday 2, 2 stars")
 }
+
+test "stars that were saved before the dealer's second edition still count" {
+  tab = open_blank_tab()
+  tab.store(:local, "lunch-progress", `{"best":[3,0,0,0,0,0,0,0,0,0,0,0,0,0,0]}`)
+  tab.visit("/")
+  tab.click("Monday 2")
+  expect tab.is_visible("Monday 1, 3 stars")
+}
