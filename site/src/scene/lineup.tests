@@ -54,7 +54,7 @@ fn place_of(carton: Model, tiles: [Tile], corner: Size?) -> List<F64> {
   []
 }
 
-// The dealer prints each pattern the same way up as its carton, so no page test reaches this.
+// Few deals need a turn, so this makes up patterns for every rotation of every solid.
 test "a pattern that folds up facing another way has the original turned to meet it" {
   chosen = level(each(3, 6, 7, 10, 14))
   (carton, dealt) = (Model(chosen.day.shape), deal(:first, chosen, 1))

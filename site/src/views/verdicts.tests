@@ -5,7 +5,8 @@ import ../reading {
   DrawnFace, are_near, attribute_of, faces_in, letters, meetings, name_among, numbers, open_still,
   period,
 }
-import ../rules/dealer { deal }
+import ../rules/dealer { Edition, deal }
+import ../rules/faults { pairings }
 import ../rules/levels { LevelNumber, level }
 import ../rules/puzzle { Choice, Puzzle }
 
@@ -83,10 +84,11 @@ fn expect_giveaway(tab: BrowserTab, puzzle: Puzzle, choice: Choice) {
   original = faces_in(tab, ".original")
   faults = ringed.filter(face => remark(face, beside(face, original), ringed) is not none)
   expect not faults.is_empty() and tab.texts(css(".sign")) == ["≠"]
-  for figure in [".refolded", ".original"] {
+  partners = faults.map(face => beside(face, original))
+  for (figure, faces) in [(".refolded", faults), (".original", partners)] {
     outlines = read_all(tab, figure, ".fault", "points")
     expect outlines.size == faults.size
-    expect faults.all(face => outlines.any(outline => are_near(outline, face.corners)))
+    expect faces.all(face => outlines.any(outline => are_near(outline, face.corners)))
   }
 
   said = tab.texts(css("footer p"))[0].replace(". ", ".\n").lines()[1..].map(line => Text(line))
@@ -94,8 +96,9 @@ fn expect_giveaway(tab: BrowserTab, puzzle: Puzzle, choice: Choice) {
   expect said.sorted() == remarks.sorted()
 }
 
-fn fold_every_pattern(number: LevelNumber) {
-  (tab, puzzle) = (open_still("/?lunch={number}&carton=8"), deal(:first, level(number), 8))
+fn fold_every_pattern(edition: Edition, number: LevelNumber, seed: Int) {
+  tab = open_still("/?lunch={number}&{if edition == :first { "carton" } else { "deal" }}={seed}")
+  puzzle = deal(edition, level(number), seed)
   tab.press("f")
   for at, choice in puzzle.choices {
     on_the_road = meetings(faces_in(tab, ".pattern-{at}")).sorted()
@@ -115,6 +118,21 @@ fn fold_every_pattern(number: LevelNumber) {
 }
 
 test "on every level, the rings, the outlines and the words show what really differs" {
+  set_time_limit(5m)
+  fold_every_pattern(each(Edition.all), each(1..=15), 8)
+}
+
+test "the words name both differences at a corner that has two" {
   set_time_limit(120s)
-  fold_every_pattern(each(1..=15))
+  (number, seed) = each((4, 4), (5, 4), (7, 0))
+  puzzle = deal(:second, level(number), seed)
+  expect puzzle.choices.any(choice => pairings(puzzle, choice).count(it => it.is_fault()) == 2)
+  fold_every_pattern(:second, number, seed)
+}
+
+test "the original is turned to meet a pattern that's most like it another way up" {
+  set_time_limit(120s)
+  (number, seed) = each((3, 36), (5, 34), (8, 31))
+  expect deal(:second, level(number), seed).choices.any(choice => choice.rotation[0] != 0)
+  fold_every_pattern(:second, number, seed)
 }
