@@ -46,7 +46,7 @@ fn what_to_notice(level: Level) -> Str {
   if level.only_uses(:stranger) {
     "You'll have to know it again once it's flat. For now, just remember its pictures."
   } else if not level.tricks.has(:turn) {
-    "Remember the pictures' order round each corner, since a wrong pattern may swap two."
+    "Remember the pictures' order round each corner, since some may have swapped places."
   } else if not level.only_uses(:turn) {
     "Remember the pictures' order round each corner, and which way each points. One may be turned."
   } else if level.decor == :twins {

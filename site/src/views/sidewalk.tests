@@ -1,6 +1,7 @@
 // A player who remembers all that the advice tells them to, and nothing else, should be able to
 // pick the answer.
 import ../rules/dealer { Edition, deal }
+import ../rules/faults { pairings }
 import ../rules/levels { LevelNumber, level }
 import ../rules/pictures { Print }
 import ../rules/solid { Solid }
@@ -40,4 +41,14 @@ test "the advice is enough to spot a swap on a wedge, which leaves every neighbo
 test "on every level, the advice is enough to tell the answer from each wrong pattern" {
   (edition, number) = (each(Edition.all), each(1..=15))
   for seed in 0..300 { expect candidates(edition, number, seed) == 1 }
+}
+
+test "no corner shows more turned pictures than the advice warns of" (seed: Int) {
+  chosen = level(each(1..=15))
+  puzzle = deal(each(Edition.all), chosen, seed)
+  warned_of = if what_to_notice(chosen).contains("turned") { 1 } else { 0 }
+  for choice in puzzle.choices {
+    faults = pairings(puzzle, choice).filter(pairing => pairing.is_fault())
+    expect faults.count(fault => fault.print.picture == fault.original.picture) <= warned_of
+  }
 }
