@@ -1,4 +1,4 @@
-import test_tabs { css, open_blank_tab, open_tab, role, wait }
+import test_tabs { BrowserTab, css, open_blank_tab, open_tab, role, wait }
 import ../reading { faces_in, watch_and_flatten }
 
 with test_tabs
@@ -67,4 +67,26 @@ test "the help leaves the keys out on a phone" {
   tab.visit("/")
   tab.click("How to play")
   expect tab.is_visible(role(:dialog)) and not tab.is_visible("Keys that work now")
+}
+
+fn open_solved() -> BrowserTab {
+  tab = open_tab("/?lunch=3&carton=5")
+  tab.set_frame_rate(4)
+  for key in ["f", "c"] {
+    tab.press(key)
+    wait(4s)
+  }
+
+  tab
+}
+
+test "Enter pressed twice on Next carton doesn't flatten it unseen" {
+  tab = open_solved()
+  tab.press_in("Next carton", "enter")
+  wait(150ms)
+  tab.press("enter")
+  expect tab.texts(css("h2")) == ["Study this cheese wedge"]
+  wait(2s)
+  tab.press("enter")
+  expect tab.texts(css("h2")) == ["Stand well back…"]
 }
