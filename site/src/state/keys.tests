@@ -90,3 +90,54 @@ test "Enter pressed twice on Next carton doesn't flatten it unseen" {
   tab.press("enter")
   expect tab.texts(css("h2")) == ["Stand well back…"]
 }
+
+type Request = button | shortcut | menu | menu_twice
+
+// Each of these ends just as a new wedge has been asked for.
+fn ask_for_carton(request: Request) -> BrowserTab {
+  tab = open_solved()
+  match request {
+    :button => tab.press_in("Next carton", "space")
+    :shortcut => tab.press("n")
+    :menu => pick_from_menu(tab)
+    :menu_twice => {
+      pick_from_menu(tab)
+      wait(300ms)
+      pick_from_menu(tab)
+    }
+  }
+
+  tab
+}
+
+fn pick_from_menu(tab: BrowserTab) {
+  tab.press_in(css("[aria-haspopup]"), "enter")
+  tab.press_in("Tuesday 1, 0 stars", "enter")
+}
+
+test "however a carton is asked for, Enter and Space flatten it only after half a second" {
+  set_time_limit(120s)
+  (tab, key) = (ask_for_carton(each(Request.all)), each("enter", "shift+enter", "space"))
+  for pause in [0ms, 150ms, 330ms] {
+    wait(pause)
+    tab.press_in("Flatten it!", key)
+    expect tab.texts(css("h2")) == ["Study this cheese wedge"]
+  }
+
+  wait(40ms)
+  tab.press_in("Flatten it!", key)
+  expect tab.texts(css("h2")) == ["Stand well back…"]
+}
+
+test "the F key or a click flattens a new carton at once" {
+  set_time_limit(120s)
+  tab = ask_for_carton(each(Request.all))
+  if each(true, false) { tab.press("f") } else { tab.click("Flatten it!") }
+  expect tab.texts(css("h2")) == ["Stand well back…"]
+}
+
+test "Enter flattens the page's first carton at once" {
+  tab = open_tab("/")
+  tab.press("enter")
+  expect tab.texts(css("h2")) == ["Stand well back…"]
+}
