@@ -51,7 +51,17 @@ pub fn start(number: LevelNumber) {
   @round = fresh_round(number)
   (@stage, @rolled, @is_menu_open) = (Stage.looking, 0.0, false)
   tumbling.tumble(@carton, is_new: true)
+  outlast_double_press()
 }
+
+// For this long, Enter or Space may be a repeat of the press that asked for the carton.
+action outlast_double_press() {
+  restart if running
+
+  await sleep(500ms)
+}
+
+pub live is_just_dealt = outlast_double_press.running
 
 // After Friday's last carton, the menu sums up the week.
 pub fn go_on() {

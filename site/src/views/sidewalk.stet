@@ -62,6 +62,18 @@ view NextButton() {
   </button>
 }
 
+// It takes the focus from "Next carton", so a key that's pressed twice there lands here.
+view FlattenButton() {
+  <button
+    class="primary"
+    autofocus
+    on.keydown={if game.is_just_dealt and event.key is "Enter" | " " { event.prevent_default() }}
+    on.click={game.flatten()}
+  >
+    "Flatten it!"
+  </button>
+}
+
 view Buttons() {
   match game.stage {
     :looking => {
@@ -69,7 +81,7 @@ view Buttons() {
         <Icon name={icons.rotate_3d}/>
         "Tumble again"
       </button>
-      <button class="primary" autofocus on.click={game.flatten()}>"Flatten it!"</button>
+      <FlattenButton/>
     }
     :rolling => {}
     :choosing if game.attempt.is_solved => <NextButton/>
