@@ -1,5 +1,5 @@
-import test_tabs { BrowserTab, css }
-import ../reading { open_still }
+import test_tabs { BoundingBox, BrowserTab, css }
+import ../reading { is_inside, open_still }
 
 with test_tabs
 
@@ -24,4 +24,60 @@ test "no letter lies on a face on a phone, before a miss or after" {
   for key in [miss, "escape"] { tab.press(key) }
   expect tab.count(css(".wrong")) == 1 and tab.count(css(".spare")) == 1
   expect_faces_clear(tab)
+}
+
+// After these keys every letter has its tick or its cross, and the spare is out.
+const try_all = "f a escape b escape c escape d escape"
+
+fn gap(a: BoundingBox, b: BoundingBox) -> F64 {
+  across = max(a.x, b.x) - min(a.x + a.width, b.x + b.width)
+  down = max(a.y, b.y) - min(a.y + a.height, b.y + b.height)
+  max(across, 0.0).hypot(max(down, 0.0))
+}
+
+// Each letter is on the road, clear of the others, and twice as far from any other drawing as from
+// its own pattern.
+fn expect_letters_at_home(tab: BrowserTab) {
+  (tags, road) = (tab.bounding_boxes(css(".tag")), tab.bounding_box(css(".road")))
+  all_faces = tab.bounding_boxes(css(".board"))
+  flat_faces = tab.bounding_boxes(css(".pattern .board"))
+  for at, own in flat_faces.chunks(flat_faces.size / tags.size) {
+    tag = tags[at]
+    reach = own.map(face => gap(tag, face)).min() else panic("a pattern has no face")
+    expect all_faces.all(face => own.has(face) or gap(tag, face) > 2.0 * reach)
+    expect is_inside(tag, road) and tags.count(other => other.overlaps(tag)) == 1
+  }
+}
+
+const screens = [
+  (320, 260), (320, 568), (360, 640), (390, 750), (480, 600), (568, 320), (640, 700), (800, 380),
+  (768, 1024), (1280, 600), (1400, 260), (1400, 1900), (1920, 1080),
+]
+
+test "on every shape and screen, each letter is off the faces and plainly with its own pattern" {
+  set_time_limit(5m)
+  tab = open_after("lunch={each(2, 3, 5, 9, 11, 12, 15)}&deal=1", each("f", try_all))
+  for (width, height) in screens {
+    tab.resize(width, height)
+    expect_faces_clear(tab)
+    expect_letters_at_home(tab)
+  }
+}
+
+// The widths of a face are those that it had when the letters took up no room.
+test "making room for the letters shrinks a phone's patterns by a tenth at most" {
+  set_time_limit(120s)
+  (query, keys, on_its_side, upright) = each(
+    ("lunch=3&carton=234", "f", 38.4, 52.3),
+    ("lunch=3&carton=234", "f p", 27.8, 45.3),
+    ("lunch=3&carton=234", try_all, 27.8, 40.0),
+    ("lunch=2&carton=582", "f", 38.4, 52.3),
+    ("lunch=2&carton=582", "f p", 38.4, 45.3),
+    ("lunch=2&carton=582", try_all, 38.4, 40.0),
+  )
+  tab = open_after(query, keys)
+  for (width, height, before) in [(568, 320, on_its_side), (390, 750, upright)] {
+    tab.resize(width, height)
+    expect tab.bounding_boxes(css(".pattern .board"))[0].width >= 0.9 * before
+  }
 }
