@@ -47,9 +47,10 @@ fn centered(take facets: List<Facet>) -> List<Facet> {
   facets
 }
 
-// A way to lie on the road. The spin turns an unfolded net face up, and the other two fields then
-// describe the box around it.
-pub data Layout { spin: Spin, middle: Flat, size: Flat }
+// A way to lie on the road. The spin turns an unfolded net face up, and the middle and size then
+// describe the box around it. The foot is a spot where the net touches the bottom of that box, as
+// measured from the middle.
+pub data Layout { spin: Spin, middle: Flat, size: Flat, foot: Flat }
 
 // The largest zoom at which the net fits in a frame.
 pub fn Layout.zoom_for(self, frame: Flat) -> F64 { min(frame.x / @size.x, frame.y / @size.y) }
@@ -68,9 +69,17 @@ pub fn lay_out(carton: Model, net: Net, frame: Flat) -> Layout {
 
 fn measure(facets: [Facet], spin: Spin) -> Layout {
   var low = vec2(0.0, 0.0), high = vec2(0.0, 0.0)
-  for corner in facets.flat_map(facet => facet.spun(spin).corners()) {
-    (low, high) = (low.min(corner.xy()), high.max(corner.xy()))
-  }
+  outlines = facets.map(facet => facet.spun(spin).corners().map(corner => corner.xy()))
+  for corner in outlines.flatten() { (low, high) = (low.min(corner), high.max(corner)) }
 
-  Layout { spin, middle: (low + high) / 2.0, size: high - low }
+  middle = (low + high) / 2.0
+  feet = outlines.filter_map(outline => standing_on(outline, low.y)).map(foot => foot - middle)
+  foot = feet.min_by(it => it.x.abs()) else panic("no face is lowest")
+  Layout { spin, middle, size: high - low, foot }
+}
+
+// The corner, or the middle of the side, that a face has on a level line.
+fn standing_on(outline: [Flat], level: F64) -> Flat? {
+  touching = outline.filter(corner => corner.y.is_near(level, 1e-6))
+  ((try touching.first()) + (try touching.last())) / 2.0
 }

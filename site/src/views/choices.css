@@ -16,7 +16,6 @@
 }
 
 .pattern {
-  position: relative;
   display: grid;
   grid-template: minmax(0, 1fr) auto / minmax(0, 1fr);
   justify-items: center;
@@ -38,18 +37,20 @@
   outline: none;
 }
 
-/* No two land quite straight. */
 .sheet {
   width: 100%;
   height: 100%;
   overflow: visible;
-  rotate: -2deg;
+  rotate: var(--tilt);
   filter: drop-shadow(0 2px 1px #000a);
 }
 
-.pattern-1 .sheet { rotate: 1.5deg }
-.pattern-2 .sheet { rotate: -1deg }
-.pattern-3 .sheet { rotate: 2.5deg }
+/* No two land quite straight. */
+.pattern-0 { --tilt: -2deg }
+.pattern-1 { --tilt: 1.5deg }
+.pattern-2 { --tilt: -1deg }
+.pattern-3 { --tilt: 2.5deg }
+
 .wrong .sheet { opacity: 0.4 }
 
 .tag {
@@ -85,22 +86,45 @@
 
 @container (aspect-ratio < 1.3) {
   .choices { flex-direction: column; gap: 0.2rem }
-  .patterns { grid: repeat(2, minmax(0, 1fr)) / repeat(2, minmax(0, 1fr)); gap: 0 }
+  .patterns { grid: repeat(2, minmax(0, 1fr)) / repeat(2, minmax(0, 1fr)); gap: 1.2cqh 0 }
   .pattern-2:last-child { grid-column: span 2; width: 50%; justify-self: center }
   .spare { flex-basis: 27%; border-right: none; border-bottom: 3px dashed #fffaf055 }
   .spare span { position: absolute; right: 0.5rem }
 }
 
-/* Where room is short, each letter moves to a corner. */
-@container (aspect-ratio < 1.3) or (height < 22rem) {
-  .pattern { height: 100%; padding: 0.45rem; gap: 0 }
+/* Where room is short, each letter hangs from its pattern's foot, below all of its faces. */
+@container road (aspect-ratio < 1.3) or (height < 22rem) {
+  .choices { inset-block: 1.15rem }
 
+  .pattern {
+    --tag-height: clamp(1.4rem, 10cqh, 2.4rem);
+    --tag-gap: calc(2px + 1.2cqh);
+    --sheet-height: calc(100cqh - var(--tag-height) - var(--tag-gap));
+
+    container-type: size;
+    height: 100%;
+    padding: 0.1rem 0.45rem;
+    gap: 0;
+  }
+
+  .sheet, .tag { grid-area: 1 / 1; align-self: start }
+  .sheet { height: var(--sheet-height) }
+
+  /* It starts from the middle of the sheet, and leans with it. --unit is one unit of the drawing. */
   .tag {
-    position: absolute;
-    top: 0;
-    left: 0;
-    scale: 0.7;
-    transform-origin: top left;
+    --unit: min(100cqw / var(--frame-width), var(--sheet-height) / var(--frame-height));
+
+    min-width: var(--tag-height);
+    height: var(--tag-height);
+    padding-inline: 0.25rem;
+    border-width: 2px;
     background: #30313a;
+    font-size: calc(0.6 * var(--tag-height));
+    transform-origin: top;
+    transform:
+      translateY(calc(var(--sheet-height) / 2))
+      rotate(var(--tilt))
+      translateX(clamp(50% - 50cqw, var(--foot-x) * var(--unit), 50cqw - 50%))
+      translateY(calc(var(--foot-y) * var(--unit) + var(--tag-gap)));
   }
 }

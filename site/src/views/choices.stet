@@ -22,7 +22,7 @@ pub view Choices() {
     if game.attempt.may_see_carton() { <Spare/> }
     <div class="patterns" role="group" aria-label="Flat patterns">
       for at, choice in game.puzzle.choices key at {
-        <Choice at={at}>
+        <Choice at={at} foot={@layouts[at].foot * @zoom}>
           <FlatPattern pattern={choice.pattern} layout={@layouts[at]} zoom={@zoom}/>
         </Choice>
       }
@@ -30,7 +30,7 @@ pub view Choices() {
   </div>
 }
 
-view Choice(at: Size, children: view()) {
+view Choice(at: Size, foot: Flat, children: view()) {
   is_answer = game.attempt.is_solved and at == game.puzzle.answer
   is_miss = game.attempt.misses.has(at)
   verdict = if is_answer { ", right" } else if is_miss { ", wrong" } else { "" }
@@ -44,7 +44,13 @@ view Choice(at: Size, children: view()) {
     on.click={game.choose(at)}
   >
     children()
-    <span class="tag">
+    <span
+      class="tag"
+      style.--frame-width={frame.x}
+      style.--frame-height={frame.y}
+      style.--foot-x={foot.x}
+      style.--foot-y={-foot.y}
+    >
       {game.letter(at)}
       if is_answer { <Icon name={icons.check}/> }
       if is_miss { <Icon name={icons.x}/> }

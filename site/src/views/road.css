@@ -4,7 +4,7 @@
   );
 
   position: relative;
-  container-type: size;
+  container: road / size;
   overflow: clip;
   border-block: 0.7rem solid;
   border-image: repeating-linear-gradient(90deg, #cfc8ba 0 70px, #9d968a 70px 73px) 1 0 / 0.7rem 0;
