@@ -4,7 +4,7 @@ A carton tumbles into the road and shows you all its sides. A steamroller presse
 
 Drag the carton to study it, press **Flatten it!**, and pick a pattern. It folds itself up beside the original, and if it's wrong, the two turn to the corner that gives it away. A slider unfolds it again, so you can see where that corner came from. You get three stars from memory, two after a peek, and one after a miss.
 
-A week has fifteen lunches: cubes, cheese wedges, juice boxes, and two kinds of eight-sided sweets packet. Wrong patterns begin with a picture that was never there, go on to swap two, and end with just one turned. Every carton is dealt afresh, your best stars are kept in the browser, and the link button copies a puzzle for a friend. The help lists the keys, except on a phone.
+A week has fifteen lunches: cubes, cheese wedges, juice boxes, and two kinds of eight-sided sweets packet. Wrong patterns begin with a picture that was never there, go on to swap two, and end with just one turned. In between, a wrong pattern can have two changes. Every carton is dealt afresh, your best stars are kept in the browser, and the link button copies a puzzle for a friend. The help lists the keys, except on a phone.
 
     stet run --watch    # serves it at http://127.0.0.1:8080
     stet test --scripts # needs Node 22.15 or later, and Chromium
@@ -12,6 +12,23 @@ A week has fifteen lunches: cubes, cheese wedges, juice boxes, and two kinds of 
     stet release        # writes the site to site/dist
 
 It's written in Stet, whose pages are experimental. It has only been tried in Chromium.
+
+## Deals and links
+
+A fresh deal settles all of its patterns first, and then draws one by lot to be the lunch.
+
+| Lunches | The patterns on the road |
+|-|-|
+| Monday 1 | Each has a different picture on one face |
+| Tuesday 3, Wednesday 3, Thursday 3, Friday 2 and Friday 3 | Each has one picture a different way round. That can be any picture with a clear top. On a triangle it makes three choices, and otherwise four |
+| The others | Two changes are picked, on separate faces, and a pattern has neither, one, the other or both. Monday 2 shows three of those four |
+
+A link has one of two forms. Lunches are numbered from 1 to 15, and the seed is any 64-bit whole number. The link button copies the form that gives the puzzle on show.
+
+| Link | What it gives |
+|-|-|
+| `?lunch=3&deal=5` | A puzzle as they're dealt now, by the dealer's second edition |
+| `?lunch=3&carton=5` | The puzzle that it always gave, by the first edition. Each wrong pattern has one change, so the answer is usually the pattern most like the others. If a link has both `carton` and `deal`, it's read this way |
 
 ## The rules that it keeps
 
@@ -21,7 +38,7 @@ It's written in Stet, whose pages are experimental. It has only been tried in Ch
 4. Once a round is solved its stars can't change, and a replay never lowers your best. Reloading a link counts as a replay.
 5. A link that has been shared always gives the same puzzle.
 6. In a freshly dealt puzzle, each pattern on the road is equally likely to be the lunch, to someone who sees only the patterns.
-7. For half a second after a player asks for a new carton, Enter and Space don't flatten it. The F key works at once.
+7. For half a second after a player asks for a new carton, by its button, the N key or the menu, Enter and Space don't flatten it. The F key works at once.
 8. No letter, with or without its tick or cross, covers a face, on any screen from 320 by 260 up. Each stays plainly with its own pattern.
 
 ## Limits
@@ -59,17 +76,25 @@ That stops at state/game.stet, the only file that can change the round. It's onl
 
 Stars are only as safe as the browser's storage. A browser that's killed can lose its last minute of saves, and the limits above have two more ways to lose them.
 
+### Rule 6
+
+It's proved that if `with_each_answer` accepts some patterns, it gives one puzzle for each, with that pattern as its answer, and that all of them have the very same patterns in the same order.
+
+It's only tested that a fresh carton is an even draw from those. On 1,000 deals of each lunch, taking the lowest or the highest by each of seven clues, such as a pattern's likeness to the others or its letter, wins within six points of a guess. The draw comes from the seed, so a program that tried all million seeds against the patterns could still find the answer.
+
 ### Only tested
 
-- **Rule 5.** The tests hold a fingerprint of 23 deals of each level, and follow one link to the screen. A change to the dealer or the levels has to leave those as they are.
+- **Rule 5.** The tests hold a fingerprint of 23 deals of each level in each edition, and follow links of both forms to the screen and the clipboard. A change to the dealer or the levels has to leave those as they are.
+- **Rule 7,** for each way of asking, just before the half second is up and just after.
+- **Rule 8,** on seven deals that have every shape among them, at thirteen sizes of screen, with and without the marks and the spare.
 - **That the dealer finds a puzzle,** and makes it by its level's tricks. Checks that refused everything would satisfy the proofs.
 - **That the five solids are the shapes they're meant to be, and printed side out.** Their numbers of rotations and nets are compared with the known ones, such as the cube's 24 and 11. Each rotation is rigid in space, and turns each face by the angle that the rules use.
 - **That a pattern really folds as the rules say.** A second method folds the dealer's patterns in space and tries them against the carton each way round, at every level.
 - **That each picture has just the symmetry in the table,** and looks like no other. site/test/pictures.mjs compares their pixels in Chromium, at all twelve turns. It only runs with `--scripts`.
-- **All that's drawn and said.** Page tests solve each shape from the SVG alone, by noting which pictures meet at which edges. On one deal of every level, they fold each pattern and read back the rings, the outlines, the explanation and the saved stars. Others see every side in the tumble, and interrupt the tumble, the steamroller and the fold.
-- **That the style sheets show what the SVG says,** with no pattern mirrored, cut off or laid over another. That's tried on three shapes, at three sizes of screen. On one deal, every stage's words and controls are found in sight at sixty sizes, from 320 by 260 up. Where room is short, a pattern's letter can cover one of its corners.
-- **That the advice is enough.** On 300 deals of each level, a player who remembers just what they're told to can pick the answer. Each sentence of an explanation is about just one face.
-- **That the original is turned to meet a pattern that folds up facing another way.** The dealer hasn't been seen to make such a pattern, so `line_up` is tried on made-up ones, without the page.
+- **All that's drawn and said.** Page tests solve each shape from the SVG alone, by noting which pictures meet at which edges. On one deal of every level in each edition, and on some with two differences at a corner, they fold each pattern and read back the rings, the outlines, the explanation and the saved stars. Others see every side in the tumble, and interrupt the tumble, the steamroller and the fold.
+- **That the style sheets show what the SVG says,** with no pattern mirrored, cut off or laid over another. That's tried on three shapes, at three sizes of screen. On one deal, every stage's words and controls are found in sight at sixty sizes, from 320 by 260 up.
+- **That the advice is enough.** On 300 deals of each level in each edition, a player who remembers just what they're told to can pick the answer. An explanation has one sentence for each face that differs at its corner.
+- **That the original is turned to meet a pattern that folds up facing another way.** A few deals of Monday 3, Tuesday 2 and Wednesday 2 need that, and a page test reads back one of each. `line_up` is also tried on made-up patterns, at every rotation.
 
 ## The code
 

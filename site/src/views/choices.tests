@@ -26,7 +26,8 @@ test "no letter lies on a face on a phone, before a miss or after" {
   expect_faces_clear(tab)
 }
 
-// After these keys every letter has its tick or its cross, and the spare is out.
+// After these keys the answer has its tick, each letter before it has a cross, and the spare is
+// out.
 const try_all = "f a escape b escape c escape d escape"
 
 fn gap(a: BoundingBox, b: BoundingBox) -> F64 {
