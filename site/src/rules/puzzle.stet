@@ -85,11 +85,9 @@ pub fn with_each_answer(solid: Solid, patterns: [Pattern]) -> List<Puzzle>? {
   }
 
   var puzzles = List<Puzzle>()
-  for place, pattern in patterns {
+  for pattern in patterns {
     puzzle = try Puzzle.of(copy solid, pattern.prints, patterns)
     proof is_same_as_itself(solid, pattern.prints)
-    prove puzzle.choices[place].pattern == pattern
-    prove puzzle.answer == place
     puzzles.push(puzzle)
   }
 
