@@ -2,7 +2,7 @@
 
 A carton tumbles into the road and shows you all its sides. A steamroller presses it open. Which of the flat patterns on the asphalt was your lunch?
 
-Drag the carton to study it, press **Flatten it!**, and pick a pattern. It folds itself up beside the original, and if it's wrong, the two turn to the corner that gives it away. A slider unfolds it again, so you can see where that corner came from. You get three stars from memory, two after a peek, and one after a miss.
+Drag the carton to study it, press **Flatten it!**, and pick a pattern. It folds itself up beside the original, and if it's wrong, the two turn to the corner that gives it away. A slider unfolds it again, so you can see where that corner came from. You get three stars from memory, two after a peek, the scissors or both, and one after a miss.
 
 A week has fifteen lunches: cubes, cheese wedges, juice boxes, and two kinds of eight-sided sweets packet. Wrong patterns begin with a picture that was never there, go on to swap two, and end with just one turned. In between, a wrong pattern can have two changes. Every carton is dealt afresh, your best stars are kept in the browser, and the link button copies a puzzle for a friend. The help lists the keys, except on a phone.
 
@@ -12,6 +12,25 @@ A week has fifteen lunches: cubes, cheese wedges, juice boxes, and two kinds of 
     stet release        # writes the site to site/dist
 
 It's written in Stet, whose pages are experimental. It has only been tried in Chromium.
+
+## The bench
+
+While the patterns lie on the road, **Look closer** (L) opens the bench, for free. It shows one pattern as large as it will go, and the spare if that's out. It opens on the first pattern that's neither missed nor crossed off, or on A if there's none.
+
+| On the bench | Key | What it does |
+|-|-|-|
+| A letter | A to D | Shows that pattern, and chooses nothing |
+| The round arrows | R, Shift+R | Turn it by 30 degrees. It keeps that angle on the bench, but not on the road |
+| Cross off, Restore | X | Dims a pattern that hasn't been folded, here and on the road. It can't be chosen then, and on the road its click or key only restores it |
+| Scissors and tape | S | Takes them up for the rest of the round. They cost the same star as a peek, so they're free after a peek, a miss or the answer. They don't bring out the spare |
+| A cut edge, or Next edge | E, Shift+E | With the scissors, marks that edge and the one that it meets when folded, and names their pictures |
+| Join | J | Tapes those two together, and cuts the first crease on the way from the selected edge's face to the other. That face moves, with all that still hangs on it, and the rest keeps its angle |
+| Undo | U | Takes back this pattern's last join, and leaves it turned as it is |
+| As it fell | I | Restores its first cut and angle. Like Undo, it gives back no star |
+| Fold this one | F | Chooses it |
+| Back to the road | Escape | Leaves the bench |
+
+A pattern keeps its new cut on the road, and folds up from it. Cuts, angles and crossings last through peeks and misses, and a new carton clears them and the scissors. A link has none of them.
 
 ## Deals and links
 
@@ -40,6 +59,10 @@ A link has one of two forms. Lunches are numbered from 1 to 15, and the seed is 
 6. In a freshly dealt puzzle, each pattern on the road is equally likely to be the lunch, to someone who sees only the patterns.
 7. For half a second after a player asks for a new carton, by its button, the N key or the menu, Enter and Space don't flatten it. The F key works at once.
 8. No letter, with or without its tick or cross, covers a face, on any screen from 320 by 260 up. Each stays plainly with its own pattern.
+9. However a pattern is cut and taped, it keeps rule 2, folds into the same carton, and gets the same verdict. Every join works.
+10. Edges that are marked as meeting really meet when the pattern is folded. Without the scissors, none are marked.
+11. Three stars mean no peek, no scissors and no miss. Each button says truly what it will cost.
+12. The bench treats the right pattern just as it treats the others.
 
 ## Limits
 
