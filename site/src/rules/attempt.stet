@@ -5,9 +5,10 @@ pub type Stars = Int where 0 <= it <= 3
 pub type Attempt {
   pub readonly misses: List<Size> = [],
   pub readonly has_peeked: Bool = false,
+  pub readonly has_used_scissors: Bool = false,
   pub readonly is_solved: Bool = false,
 }
-  // Once a puzzle is solved, folding the other patterns or looking at the carton costs nothing.
+  // Once a puzzle is solved, folding, cutting or looking at the carton costs nothing.
   claim every method {
     if old @is_solved { identical(self, old self) }
   }
@@ -18,7 +19,7 @@ pub fn Attempt.choose(edit self, choice: Size, answer: Size) {
   claim @is_solved == (old @is_solved or choice == answer)
   claim if not @is_solved { @misses.has(choice) }
   claim if choice == answer { @misses == old @misses }
-  claim @has_peeked == old @has_peeked
+  claim @has_peeked == old @has_peeked and @has_used_scissors == old @has_used_scissors
 
   if @is_solved { return }
   if choice == answer { @is_solved = true } else { @misses.push_unique(choice) }
@@ -27,18 +28,29 @@ pub fn Attempt.choose(edit self, choice: Size, answer: Size) {
 pub fn Attempt.peek(edit self) {
   claim @is_solved or @has_peeked
   claim @misses == old @misses and @is_solved == old @is_solved
+  claim @has_used_scissors == old @has_used_scissors
 
   if not @is_solved { @has_peeked = true }
+}
+
+pub fn Attempt.use_scissors(edit self) {
+  claim @is_solved or @has_used_scissors
+  claim @misses == old @misses and @is_solved == old @is_solved and @has_peeked == old @has_peeked
+
+  if not @is_solved { @has_used_scissors = true }
 }
 
 // The stars that solving the puzzle earns, or has earned.
 pub fn Attempt.stars(self) -> Stars {
   claim result >= 1
-  claim (result == 3) == (@misses.is_empty() and not @has_peeked)
+  claim (result == 3) == (@misses.is_empty() and not @has_peeked and not @has_used_scissors)
   claim (result == 1) == not @misses.is_empty()
 
-  if not @misses.is_empty() { 1 } else if @has_peeked { 2 } else { 3 }
+  if not @misses.is_empty() { 1 } else if @has_peeked or @has_used_scissors { 2 } else { 3 }
 }
+
+// A peek and the scissors cost the same star, so only the first of them is paid for.
+pub fn Attempt.is_help_free(self) -> Bool { @is_solved or @stars() < 3 }
 
 // Someone who has missed has seen the carton again beside their mistake, so it stays out for free.
 pub fn Attempt.may_see_carton(self) -> Bool {

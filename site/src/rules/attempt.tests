@@ -1,11 +1,12 @@
-// Each letter is a move: p peeks, r chooses the right pattern, and w chooses a wrong one.
+// Each letter is a move: p peeks, s uses the scissors, r chooses the right pattern, and w chooses a
+// wrong one.
 fn stars_after(moves: Str) -> Int {
   var attempt = Attempt()
   for move in moves.chars {
-    if move == 'p' {
-      attempt.peek()
-    } else {
-      attempt.choose(if move == 'r' { 2 } else { 0 }, 2)
+    match move {
+      'p' => attempt.peek()
+      's' => attempt.use_scissors()
+      else => attempt.choose(if move == 'r' { 2 } else { 0 }, 2)
     }
   }
 
@@ -19,4 +20,10 @@ test stars_after {
   "pwwr" => 1
   "rwp"  => 3
   "pw"   => 0
+  "sr"   => 2
+  "spr"  => 2
+  "psr"  => 2
+  "wsr"  => 1
+  "swr"  => 1
+  "rs"   => 3
 }

@@ -6,16 +6,25 @@ import ./levels { LevelNumber }
 // These settle the puzzle that's dealt.
 pub data Order { edition: Edition, number: LevelNumber, seed: Int }
 
-pub type Round { pub readonly order: Order, pub readonly attempt: Attempt }
+pub type Round {
+  pub readonly order: Order,
+  pub readonly attempt: Attempt,
+  pub readonly has_scissors: Bool = false,
+}
+  // Nobody holds the scissors while three stars are still to be won.
+  claim if @has_scissors { @attempt.is_solved or @attempt.stars() < 3 }
+  // Once they're taken up, they stay for the whole round.
+  claim every method { if old @has_scissors { @has_scissors } }
   // An attempt is never carried over to another carton, and a solved one's stars are settled.
   claim every method {
     @order == old @order and if old @attempt.is_solved { @attempt == old @attempt }
   }
-  // A peek or a miss can't be taken back.
+  // A peek, the scissors or a miss can't be taken back.
   claim every method { @attempt.stars() <= old @attempt.stars() }
 
 pub fn Round.new(order: Order) -> Round {
   claim result.order == order and not result.attempt.is_solved and result.attempt.stars() == 3
+  claim not result.has_scissors
 
   Round { order, attempt: Attempt() }
 }
@@ -26,7 +35,25 @@ pub fn Round.peek(edit self) {
     not @attempt.is_solved and @attempt.stars() == min(old @attempt.stars(), 2)
   }
 
+  // It costs what its button says, and doesn't bring the scissors.
+  claim @attempt.stars() == old @attempt.stars() - if old @attempt.is_help_free() { 0 } else { 1 }
+  claim @has_scissors == old @has_scissors
+
   @attempt.peek()
+}
+
+pub fn Round.take_scissors(edit self) {
+  claim @has_scissors and @attempt.is_solved == old @attempt.is_solved
+
+  // They leave two stars on offer at most, and cost what their button says.
+  claim if not @attempt.is_solved { @attempt.stars() == min(old @attempt.stars(), 2) }
+  claim @attempt.stars() == old @attempt.stars() - if old @attempt.is_help_free() { 0 } else { 1 }
+
+  // They don't bring out the spare.
+  claim @attempt.may_see_carton() == old @attempt.may_see_carton()
+
+  @attempt.use_scissors()
+  @has_scissors = true
 }
 
 pub fn Round.choose(edit self, choice: Size, answer: Size) {
@@ -35,6 +62,7 @@ pub fn Round.choose(edit self, choice: Size, answer: Size) {
   // A wrong choice leaves one star on offer, and the right one earns all that were.
   claim if not @attempt.is_solved { @attempt.stars() == 1 }
   claim if choice == answer { @attempt.stars() == old @attempt.stars() }
+  claim @has_scissors == old @has_scissors
 
   @attempt.choose(choice, answer)
 }
