@@ -38,7 +38,7 @@ fn sides_of_panel(net: Net, panel: Size) -> List<(Size, Size)> {
   List.filled_by(net.panels[panel].corners.size, side => (panel, Size(side)))
 }
 
-fn every_net(shape: Shape, first_face: Size = 0) -> List<Net> {
+pub fn every_net(shape: Shape, first_face: Size = 0) -> List<Net> {
   first = Net(shape.solid(), first_face)
   completions(first, sides_of_panel(first, 0))
 }
