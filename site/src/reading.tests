@@ -144,3 +144,23 @@ pub fn open_still(address: Str) -> BrowserTab {
   tab.visit(address)
   tab
 }
+
+pub fn open_after(query: Str, keys: Str) -> BrowserTab {
+  tab = open_still("/?{query}")
+  press_all(tab, keys)
+  tab
+}
+
+pub fn press_all(tab: BrowserTab, keys: Str) {
+  for key in keys.words() { tab.press(key) }
+}
+
+pub fn face_with(tab: BrowserTab, selector: Str, picture: Str) -> DrawnFace {
+  faces_in(tab, selector).first_where(face => face.picture == picture)
+    else panic("{selector} has no {picture}")
+}
+
+// How far a picture is turned clockwise from the way that it was drawn, in degrees.
+pub fn angle(face: DrawnFace) -> Int {
+  (face.matrix[1].atan2(face.matrix[0]) * 360.0 / tau).round().to_int_clamped().floor_mod(360)
+}

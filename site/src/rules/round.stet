@@ -14,7 +14,9 @@ pub type Round {
   // Nobody holds the scissors while three stars are still to be won.
   claim if @has_scissors { @attempt.is_solved or @attempt.stars() < 3 }
   // Once they're taken up, they stay for the whole round.
-  claim every method { if old @has_scissors { @has_scissors } }
+  claim every method {
+    if old @has_scissors { @has_scissors }
+  }
   // An attempt is never carried over to another carton, and a solved one's stars are settled.
   claim every method {
     @order == old @order and if old @attempt.is_solved { @attempt == old @attempt }

@@ -5,6 +5,7 @@ import ../rules/levels { LevelNumber }
 import ../rules/progress { Progress }
 import ../rules/round { Order, Round }
 import ../scene/model { Model }
+import ./bench
 import ./link
 import ./motion { animate }
 import ./refolding
@@ -12,7 +13,7 @@ import ./tumbling
 
 const seed_limit = 1_000_000
 
-pub type Stage = looking | rolling | choosing | comparing(Size)
+pub type Stage = looking | rolling | choosing | at_bench(Size) | comparing(Size)
 
 live saved = storage.slot("lunch-progress", Progress())
 pub live progress = @saved.value
@@ -37,7 +38,12 @@ pub live level = levels.level(@level_number)
 pub live puzzle = deal(@order.edition, @level, @order.seed)
 pub live carton = Model(@level.day.shape)
 
-task open_lunch_box { tumbling.tumble(@carton, is_new: true) }
+task open_lunch_box { unpack() }
+
+fn unpack() {
+  bench.start_afresh()
+  tumbling.tumble(@carton, is_new: true)
+}
 
 fn fresh_round(number: LevelNumber) -> Round {
   Round(Order { edition: latest, number, seed: Random.below(seed_limit) })
@@ -50,7 +56,7 @@ pub fn start(number: LevelNumber) {
   link.forget()
   @round = fresh_round(number)
   (@stage, @rolled, @is_menu_open) = (Stage.looking, 0.0, false)
-  tumbling.tumble(@carton, is_new: true)
+  unpack()
   outlast_double_press()
 }
 
@@ -78,6 +84,8 @@ pub action flatten() {
   await animate(3s, elapsed => @rolled = elapsed.pow(1.25))
   @stage = :choosing
 }
+
+pub fn go_to_bench(at: Size) { @stage = :at_bench(at) }
 
 pub fn peek() { @round.peek() }
 

@@ -2,6 +2,7 @@
 import math { pi }
 import widgets/shortcuts { Command }
 import ../scene/tumble { push }
+import ./bench
 import ./game
 import ./refolding
 import ./tumbling
@@ -12,6 +13,11 @@ pub type Move =
   | flatten
   | peek
   | choose(Size)
+  | open_bench
+  | show(Size)
+  | turn_sheet(at: Size, hours: Int)
+  | lay_as_it_fell(Size)
+  | close_bench
   | go_back
   | go_on
 
@@ -30,6 +36,7 @@ const looking: List<Command<Move>> = [
 ]
 
 const peek = Command { id: Move.peek, label: "Peek", keys: "p" }
+const open_bench = Command { id: Move.open_bench, label: "Look closer", keys: "l" }
 const go_back = Command { id: Move.go_back, label: "Back to the patterns", keys: "escape" }
 const go_on = Command { id: Move.go_on, label: "Next carton", keys: "n" }
 
@@ -39,7 +46,8 @@ pub live commands = {
   var found: List<Command<Move>> = match game.stage {
     :looking => looking + turns
     :rolling => []
-    :choosing => choices() + if game.attempt.may_see_carton() { turns } else { [peek] }
+    :choosing => choices() + [open_bench] + for_spare()
+    :at_bench(at) => on_bench(at) + for_spare()
     :comparing(_) => turns + [go_back]
   }
 
@@ -55,6 +63,27 @@ fn choices() -> List<Command<Move>> {
   })
 }
 
+fn for_spare() -> List<Command<Move>> {
+  if game.attempt.may_see_carton() { turns } else { [peek] }
+}
+
+fn on_bench(at: Size) -> List<Command<Move>> {
+  var found = List.filled_by(bench.sheets.size, other => Command {
+    id: Move.show(other),
+    label: "Show pattern {game.letter(other)}",
+    keys: game.letter(other).lower_ascii(),
+  })
+
+  found.extend([
+    Command { id: :turn_sheet(at, -1), label: "Turn clockwise", keys: "r" },
+    Command { id: :turn_sheet(at, 1), label: "Turn counterclockwise", keys: "shift+r" },
+    Command { id: :lay_as_it_fell(at), label: "As it fell", keys: "i" },
+    Command { id: :choose(at), label: "Fold this one", keys: "f" },
+    Command { id: :close_bench, label: "Back to the road", keys: "escape" },
+  ])
+  found
+}
+
 pub fn press(key: KeyEvent) {
   move = @listener.press(key, @commands) else return
   match move {
@@ -64,6 +93,11 @@ pub fn press(key: KeyEvent) {
     :flatten => game.flatten()
     :peek => game.peek()
     :choose(at) => game.choose(at)
+    :open_bench => bench.open()
+    :show(at) => bench.show(at)
+    :turn_sheet(at, hours) => bench.turn(at, hours)
+    :lay_as_it_fell(at) => bench.lay_as_it_fell(at)
+    :close_bench => bench.close()
     :go_back => game.return_to_patterns()
     :go_on => game.go_on()
   }

@@ -45,7 +45,7 @@ fn Placement.error(self, spot: Spot, seen: BoundingBox) -> F64 {
 }
 
 // Returns the boxes that the drawing's faces take up on the screen.
-fn expect_shown_as_drawn(tab: BrowserTab, selector: Str) -> List<BoundingBox> {
+pub fn expect_shown_as_drawn(tab: BrowserTab, selector: Str) -> List<BoundingBox> {
   faces = faces_in(tab, selector)
   boards = tab.bounding_boxes(css("{selector} .board"))
   pictures = tab.bounding_boxes(css("{selector} use"))

@@ -71,25 +71,24 @@
 .pattern.wrong .tag { color: var(--wrong) }
 
 .spare {
-  flex: 0 0 22%;
   display: flex;
   flex-direction: column;
   align-items: center;
   justify-content: center;
   min-width: 0;
   min-height: 0;
-  border-right: 4px dashed #fffaf055;
   font-size: 0.9rem;
 }
 
+.choices .spare { flex: 0 0 22%; border-right: 4px dashed #fffaf055 }
 .spare svg { width: 100%; min-height: 0 }
 
 @container (aspect-ratio < 1.3) {
   .choices { flex-direction: column; gap: 0.2rem }
   .patterns { grid: repeat(2, minmax(0, 1fr)) / repeat(2, minmax(0, 1fr)); gap: 1.2cqh 0 }
   .pattern-2:last-child { grid-column: span 2; width: 50%; justify-self: center }
-  .spare { flex-basis: 27%; border-right: none; border-bottom: 3px dashed #fffaf055 }
-  .spare span { position: absolute; right: 0.5rem }
+  .choices .spare { flex-basis: 27%; border-right: none; border-bottom: 3px dashed #fffaf055 }
+  .choices .spare span { position: absolute; right: 0.5rem }
 }
 
 /* Where room is short, each letter hangs from its pattern's foot, below all of its faces. */

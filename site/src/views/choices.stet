@@ -30,16 +30,32 @@ pub view Choices() {
   </div>
 }
 
-view Choice(at: Size, foot: Flat, children: view()) {
-  is_answer = game.attempt.is_solved and at == game.puzzle.answer
-  is_miss = game.attempt.misses.has(at)
-  verdict = if is_answer { ", right" } else if is_miss { ", wrong" } else { "" }
+// What a player knows of a pattern.
+table Standing | remark: Str {
+  unknown      | ""
+  right        | ", right"
+  wrong        | ", wrong"
+}
 
+fn standing(at: Size) -> Standing {
+  if game.attempt.is_solved and at == game.puzzle.answer { return :right }
+  if game.attempt.misses.has(at) { :wrong } else { :unknown }
+}
+
+pub fn name_of(at: Size) -> Text { "Pattern {game.letter(at)}{standing(at).remark}" }
+
+pub view Letter(at: Size) {
+  {game.letter(at)}
+  if standing(at) == :right { <Icon name={icons.check}/> }
+  if standing(at) == :wrong { <Icon name={icons.x}/> }
+}
+
+view Choice(at: Size, foot: Flat, children: view()) {
   <button
     class="plain pattern pattern-{at}"
-    class.right={is_answer}
-    class.wrong={is_miss}
-    aria-label="Pattern {game.letter(at)}{verdict}"
+    class.right={standing(at) == :right}
+    class.wrong={standing(at) == :wrong}
+    aria-label={name_of(at)}
     disabled={game.stage != :choosing}
     on.click={game.choose(at)}
   >
@@ -51,9 +67,7 @@ view Choice(at: Size, foot: Flat, children: view()) {
       style.--foot-x={foot.x}
       style.--foot-y={-foot.y}
     >
-      {game.letter(at)}
-      if is_answer { <Icon name={icons.check}/> }
-      if is_miss { <Icon name={icons.x}/> }
+      <Letter at={at}/>
     </span>
   </button>
 }
@@ -68,7 +82,7 @@ view FlatPattern(pattern: Pattern, layout: Layout, zoom: F64) {
 }
 
 // The carton's twin, which was left in the lunch box.
-view Spare() {
+pub view Spare() {
   <Turntable class="spare" on.turn={tumbling.turn(value)}>
     <svg viewBox="-110 -110 220 220" role="img" aria-label="The spare carton">
       <Shadow/>

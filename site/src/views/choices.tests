@@ -1,13 +1,7 @@
 import test_tabs { BoundingBox, BrowserTab, css }
-import ../reading { is_inside, open_still }
+import ../reading { is_inside, open_after }
 
 with test_tabs
-
-fn open_after(query: Str, keys: Str) -> BrowserTab {
-  tab = open_still("/?{query}")
-  for key in keys.words() { tab.press(key) }
-  tab
-}
 
 // This goes by the box round each face, so it asks for a little more room than is needed.
 fn expect_faces_clear(tab: BrowserTab) {

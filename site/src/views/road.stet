@@ -1,6 +1,7 @@
 // The road, and whatever is on it at each stage.
 import ../state/game
 import ./arrival { Arrival }
+import ./bench { Bench }
 import ./choices { Choices }
 import ./comparison { Comparison }
 import ./steamroller { Steamroller }
@@ -17,6 +18,7 @@ pub view Road() {
       if game.stage is :rolling | :choosing {
         <div class.behind-drum={game.stage == :rolling}><Choices/></div>
       }
+      if game.stage is :at_bench(at) { <Bench at={at}/> }
       if game.stage is :comparing(at) { <Comparison at={at} key={at}/> }
       if game.stage is :looking | :rolling {
         <div class.ahead-of-drum={game.stage == :rolling}><Arrival squash={approach}/></div>

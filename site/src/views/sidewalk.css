@@ -1,4 +1,5 @@
 footer {
+  position: relative;
   display: flex;
   align-items: center;
   gap: 0.5rem 1.5rem;
@@ -11,6 +12,7 @@ footer [role="status"] { flex: 1 }
 h2 { margin: 0 0 0.15rem; font-size: 1.35rem; font-weight: 800 }
 footer p { margin: 0; max-width: 44rem }
 .actions { display: flex; flex-wrap: wrap; gap: 0.6rem }
+.closer:has(+ .actions button) { margin-right: -0.9rem }
 .actions:not(:has(button)) { display: none }
 
 @media (max-width: 46rem) {
@@ -25,4 +27,26 @@ footer p { margin: 0; max-width: 44rem }
   footer { flex-direction: row; align-items: center; min-height: 4.6rem; padding-block: 0.3rem }
   h2 { font-size: 1rem }
   footer p { font-size: 0.85rem; line-height: 1.25 }
+}
+
+/* On a small screen "Look closer" sits on the curb, where it takes no room from the patterns. */
+@media (max-width: 46rem), (max-height: 30rem) {
+  footer .actions.closer { position: absolute; top: -1.8rem; right: var(--margin); margin: 0 }
+  .closer button { min-height: 2.1rem; padding-block: 0; font-size: 0.9rem }
+}
+
+/* The bench has three buttons, which keep to one row by wrapping their words. */
+@media (max-width: 60rem) {
+  .by-bench { min-height: 0 }
+  .by-bench .actions { min-width: 18rem; flex-wrap: nowrap; gap: 0.4rem }
+  .by-bench .actions :global(svg) { display: none }
+
+  .by-bench .actions button {
+    flex: 1;
+    width: 0;
+    padding: 0 0.3rem;
+    font-size: 0.8rem;
+    line-height: 1.15;
+    white-space: normal;
+  }
 }

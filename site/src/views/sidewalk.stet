@@ -2,14 +2,24 @@
 import icons { Icon }
 import ../rules/faults { explain, pairings }
 import ../rules/levels { Level, level_count }
+import ../state/bench
 import ../state/game
 import ../state/refolding
 import ../state/tumbling
+import ./choices { name_of }
 import ./stars { StarRow }
 
 pub view Sidewalk() {
-  <footer>
+  <footer class.by-bench={game.stage is :at_bench(_)}>
     <div role="status"><Advice/></div>
+    if game.stage == :choosing {
+      <div class="actions closer">
+        <button id="look-closer" on.click={bench.open()}>
+          <Icon name={icons.search}/>
+          "Look closer"
+        </button>
+      </div>
+    }
     <div class="actions"><Buttons/></div>
   </footer>
 }
@@ -28,6 +38,10 @@ view Advice() {
     :choosing => {
       <h2>"Which one was your lunch?"</h2>
       <p>"Only one of these folds back into the carton. They all lie printed side up."</p>
+    }
+    :at_bench(at) => {
+      <h2>{name_of(at)}</h2>
+      <p>"Turn it any way you like. Nothing is chosen until you fold it."</p>
     }
     :comparing(at) if not refolding.has_closed => <h2>"Folding pattern {game.letter(at)}…"</h2>
     :comparing(at) if at == game.puzzle.answer => {
@@ -74,6 +88,11 @@ view FlattenButton() {
   </button>
 }
 
+view PeekButton() {
+  if game.attempt.may_see_carton() { return }
+  <button on.click={game.peek()}><Icon name={icons.eye}/>"Peek (costs a star)"</button>
+}
+
 view Buttons() {
   match game.stage {
     :looking => {
@@ -85,8 +104,11 @@ view Buttons() {
     }
     :rolling => {}
     :choosing if game.attempt.is_solved => <NextButton/>
-    :choosing => if not game.attempt.may_see_carton() {
-      <button on.click={game.peek()}><Icon name={icons.eye}/>"Peek (costs a star)"</button>
+    :choosing => <PeekButton/>
+    :at_bench(at) => {
+      <button on.click={bench.close()}>"Back to the road"</button>
+      <PeekButton/>
+      <button class="primary" on.click={game.choose(at)}>"Fold this one"</button>
     }
     :comparing(_) if not refolding.has_closed => {}
     :comparing(_) if game.attempt.is_solved => {

@@ -1,0 +1,70 @@
+/* A cutting mat, which covers the road from curb to curb. */
+.bench {
+  --tool: clamp(2rem, min(14cqh, 10.5cqw), 2.9rem);
+  --tools-width: calc(4.7 * var(--tool));
+  --gap: clamp(0.2rem, 1cqmin, 0.5rem);
+  --ring: var(--paint);
+
+  display: grid;
+  grid-template:
+    "mat tools" minmax(min-content, 1fr)
+    "mat spare" minmax(0, auto)
+    / minmax(0, 1fr) var(--tools-width);
+  column-gap: var(--gap);
+  padding: clamp(0.3rem, 2cqmin, 1rem) max(0.3rem, 1.5cqw, 50cqw - 36rem);
+  background:
+    linear-gradient(#ffffff0d 1px, transparent 0) 50% 50% / 2rem 2rem,
+    linear-gradient(90deg, #ffffff0d 1px, transparent 0) 50% 50% / 2rem 2rem,
+    #24413d;
+}
+
+.mat { grid-area: mat; position: relative; margin: 0; padding: 0; outline: none }
+.work { position: absolute; width: 100%; height: 100%; filter: drop-shadow(0 2px 1px #000a) }
+
+.bench > :global(.spare) {
+  grid-area: spare;
+  height: min(100cqh - 4 * var(--tool) - 2.1rem, var(--tools-width));
+  font-size: 0.8rem;
+  white-space: nowrap;
+}
+
+.tools { grid-area: tools; display: flex; flex-wrap: wrap; align-content: center; gap: var(--gap) }
+.tools > *, .tools > .letters { flex: 1 1 calc(4.4 * var(--tool)); display: flex; gap: var(--gap) }
+.tools > .letters { margin: 0; padding: 0; border: none; box-shadow: none; overflow: visible }
+
+.tools :global(button) {
+  flex: 1 1 0;
+  justify-content: center;
+  min-width: 0;
+  height: var(--tool);
+  min-height: 0;
+  margin: 0;
+  padding: 0;
+  border: 2px solid #fffaf066;
+  border-radius: 0.6rem;
+  box-shadow: none;
+  background: #24413d;
+  color: var(--chalk);
+  font-size: max(0.75rem, 0.34 * var(--tool));
+  font-weight: 700;
+  line-height: 1.05;
+}
+
+.tools :global(button:enabled:hover) { border-color: var(--chalk) }
+.tools .turn { flex-grow: 0.5; font-size: calc(0.45 * var(--tool)) }
+.tools :global([role="tab"][aria-selected="true"]) { background: var(--chalk); color: var(--ink) }
+.letter { display: flex; align-items: center; font-size: calc(0.44 * var(--tool)); font-weight: 900 }
+
+@container road (aspect-ratio > 2) {
+  .bench { grid-template: "spare mat tools" minmax(0, 1fr) / auto minmax(0, 1fr) var(--tools-width) }
+  .bench > :global(.spare) { width: min(20cqw, 16rem); height: auto }
+}
+
+@container road (aspect-ratio < 1.2) {
+  .bench {
+    grid-template: "mat mat" minmax(0, 1fr) "tools spare" auto / minmax(0, 1fr) auto;
+    gap: var(--gap) 0;
+  }
+
+  .bench > :global(.spare) { width: min(38cqw, 28cqh); height: auto; margin-left: var(--gap) }
+}

@@ -1,0 +1,104 @@
+import test_tabs { BoundingBox, BrowserTab, css, role }
+import ../reading { angle, face_with, faces_in, letters, meetings, open_after, press_all }
+import ./cardboard { expect_shown_as_drawn }
+
+with test_tabs
+
+// D is right, and on A the fish faces right, as it was drawn.
+pub const cube = "lunch=3&deal=5"
+
+pub fn shows(tab: BrowserTab, letter: Str) -> Bool {
+  tab.is_visible(role(:img, "Pattern {letter} on the bench"))
+}
+
+pub fn has_stars(tab: BrowserTab, count: Int) -> Bool {
+  tab.texts(css("h2")) == ["That's your lunch!"] and tab.count(css("h2 .earned")) == count
+}
+
+fn fish_angle(tab: BrowserTab, selector: Str) -> Int { angle(face_with(tab, selector, "fish")) }
+
+test "the bench shows each pattern as it lies on the road, and a letter chooses nothing" {
+  set_time_limit(120s)
+  tab = open_after("lunch={each(3, 5, 11, 15)}&deal=5", "f")
+  on_the_road = [0, 1, 2, 3].map(at => faces_in(tab, ".pattern-{at}"))
+  tab.click("Look closer")
+  expect shows(tab, "A") and tab.count(css(".pattern, .spare")) == 0
+  for at in reverse 0..4 {
+    tab.click("Pattern {letters[at]}")
+    faces = faces_in(tab, ".work")
+    expect shows(tab, letters[at])
+      and meetings(faces).sorted() == meetings(on_the_road[at]).sorted()
+    expect faces.map(angle).sorted() == on_the_road[at].map(angle).sorted()
+  }
+
+  tab.click("Back to the road")
+  expect tab.count(css(".pattern")) == 4 and tab.count(css(".right, .wrong, .spare")) == 0
+  expect tab.is_focused("Look closer")
+}
+
+test "each pattern keeps its own angle on the bench, and the bench is free" {
+  tab = open_after(cube, "f l")
+  expect fish_angle(tab, ".work") == 0 and tab.is_disabled("As it fell")
+  for _ in 0..3 { tab.click("Turn clockwise") }
+  expect fish_angle(tab, ".work") == 90
+  tab.press("b")
+  expect shows(tab, "B") and fish_angle(tab, ".work") == 270
+  tab.click("Turn counterclockwise")
+  press_all(tab, "shift+r shift+r r")
+  expect fish_angle(tab, ".work") == 210
+  tab.press("a")
+  expect fish_angle(tab, ".work") == 90
+  tab.press("escape")
+  expect fish_angle(tab, ".pattern-0") == 0
+  tab.press("l")
+  expect fish_angle(tab, ".work") == 90
+  tab.click("As it fell")
+  expect fish_angle(tab, ".work") == 0
+  tab.press("b")
+  expect fish_angle(tab, ".work") == 210
+  tab.press("d")
+  tab.click("Fold this one")
+  expect has_stars(tab, 3)
+}
+
+test "the bench opens past a miss, and has the spare once that's out" {
+  tab = open_after(cube, "f l f escape l")
+  expect shows(tab, "B") and tab.is_visible("Pattern A, wrong")
+  (spare, work) = (faces_in(tab, ".spare"), faces_in(tab, ".work"))
+  tab.press("right")
+  expect faces_in(tab, ".spare") != spare and faces_in(tab, ".work") == work
+
+  // On the letters, the same key goes to the next pattern.
+  turned = faces_in(tab, ".spare")
+  tab.press_in("Pattern B", "right")
+  expect shows(tab, "C") and faces_in(tab, ".spare") == turned
+}
+
+test "the bench only opens while the patterns lie on the road" {
+  tab = open_after(cube, each("", "f a"))
+  tab.press("l")
+  expect not tab.is_visible("Look closer") and tab.count(css(".bench")) == 0
+}
+
+fn width_of(boxes: [BoundingBox]) -> F64 {
+  left = boxes.map(box => box.x).min() else panic("there's no box")
+  right = boxes.map(box => box.x + box.width).max() else panic("there's no box")
+  right - left
+}
+
+test "on a phone, a pattern is half as wide again, and whole and clear at each angle" {
+  set_time_limit(120s)
+  tab = open_after("lunch=14&deal=5", each("f", "f p"))
+  tab.resize(390, 750)
+  on_the_road = width_of(tab.bounding_boxes(css(".pattern-0 .board")))
+  tab.click("Look closer")
+  expect width_of(tab.bounding_boxes(css(".work .board"))) >= 1.5 * on_the_road
+  first = fish_angle(tab, ".work")
+  for step in 1..=12 {
+    tab.click("Turn clockwise")
+    expect fish_angle(tab, ".work") == (first + 30 * step) % 360
+    faces = expect_shown_as_drawn(tab, ".work")
+    controls = tab.bounding_boxes(css("button, .spare"))
+    expect faces.size == 8 and not faces.any(face => controls.any(it => it.overlaps(face)))
+  }
+}
