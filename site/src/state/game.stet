@@ -90,6 +90,7 @@ pub fn go_to_bench(at: Size) { @stage = :at_bench(at) }
 pub fn peek() { @round.peek() }
 
 pub fn choose(choice: Size) {
+  if not bench.mark_chosen(choice) { return }
   @round.choose(choice, @puzzle.answer)
   if choice == @puzzle.answer { keep_stars(@round) }
   @stage = :comparing(choice)

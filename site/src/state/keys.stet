@@ -17,6 +17,7 @@ pub type Move =
   | show(Size)
   | turn_sheet(at: Size, hours: Int)
   | lay_as_it_fell(Size)
+  | cross_off_or_restore(Size)
   | close_bench
   | go_back
   | go_on
@@ -58,7 +59,7 @@ pub live commands = {
 fn choices() -> List<Command<Move>> {
   List.filled_by(game.puzzle.choices.size, at => Command {
     id: Move.choose(at),
-    label: "Fold pattern {game.letter(at)}",
+    label: "{if bench.is_crossed_off(at) { "Restore" } else { "Fold" }} pattern {game.letter(at)}",
     keys: game.letter(at).lower_ascii(),
   })
 }
@@ -78,15 +79,27 @@ fn on_bench(at: Size) -> List<Command<Move>> {
     Command { id: :turn_sheet(at, -1), label: "Turn clockwise", keys: "r" },
     Command { id: :turn_sheet(at, 1), label: "Turn counterclockwise", keys: "shift+r" },
     Command { id: :lay_as_it_fell(at), label: "As it fell", keys: "i" },
-    Command { id: :choose(at), label: "Fold this one", keys: "f" },
-    Command { id: :close_bench, label: "Back to the road", keys: "escape" },
   ])
+
+  match bench.sheets[at].mark {
+    :blank => found.push(Command { id: :cross_off_or_restore(at), label: "Cross off", keys: "x" })
+    :crossed_off => found.push(Command { id: :cross_off_or_restore(at), label: "Restore", keys: "x" })
+    :folded => {}
+  }
+
+  if not bench.is_crossed_off(at) {
+    found.push(Command { id: :choose(at), label: "Fold this one", keys: "f" })
+  }
+
+  found.push(Command { id: :close_bench, label: "Back to the road", keys: "escape" })
   found
 }
 
 pub fn press(key: KeyEvent) {
   move = @listener.press(key, @commands) else return
   match move {
+    // A key that's held a little too long mustn't fold the pattern that it has just restored.
+    :choose(_) | :cross_off_or_restore(_) if key.repeat => {}
     :turn(across, down) if game.stage is :comparing(_) => refolding.turn(push(across, down))
     :turn(across, down) => tumbling.turn(push(across, down))
     :tumble => tumbling.tumble(game.carton)
@@ -97,6 +110,7 @@ pub fn press(key: KeyEvent) {
     :show(at) => bench.show(at)
     :turn_sheet(at, hours) => bench.turn(at, hours)
     :lay_as_it_fell(at) => bench.lay_as_it_fell(at)
+    :cross_off_or_restore(at) => bench.cross_off_or_restore(at)
     :close_bench => bench.close()
     :go_back => game.return_to_patterns()
     :go_on => game.go_on()

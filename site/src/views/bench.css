@@ -20,6 +20,7 @@
 
 .mat { grid-area: mat; position: relative; margin: 0; padding: 0; outline: none }
 .work { position: absolute; width: 100%; height: 100%; filter: drop-shadow(0 2px 1px #000a) }
+.crossed-off :global(.face) { opacity: 0.45; filter: grayscale(1) }
 
 .bench > :global(.spare) {
   grid-area: spare;

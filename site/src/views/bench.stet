@@ -29,6 +29,7 @@ view Work(at: Size) {
 
   <svg
     class="work"
+    class.crossed-off={bench.is_crossed_off(at)}
     viewBox={Extent.around(tiles, margin).view_box()}
     role="img"
     aria-label="Pattern {game.letter(at)} on the bench"
@@ -49,6 +50,9 @@ view Tools(at: Size) {
         on.click={bench.turn(at, 1)}
       />
       <TurnButton label="Turn clockwise" icon={icons.rotate_cw} on.click={bench.turn(at, -1)}/>
+      <button disabled={@sheet.mark == :folded} on.click={bench.cross_off_or_restore(at)}>
+        if bench.is_crossed_off(at) { "Restore" } else { "Cross off" }
+      </button>
     </div>
     <div>
       <button disabled={@sheet.is_as_it_fell()} on.click={bench.lay_as_it_fell(at)}>

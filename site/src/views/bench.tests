@@ -102,3 +102,63 @@ test "on a phone, a pattern is half as wide again, and whole and clear at each a
     expect faces.size == 8 and not faces.any(face => controls.any(it => it.overlaps(face)))
   }
 }
+
+test "a pattern that's crossed off is only restored on the road, and the bench opens past it" {
+  tab = open_after(cube, "f l r r r b a")
+  tab.click("Cross off")
+  press_all(tab, "d x escape")
+  expect tab.is_visible("Pattern A, crossed off") and tab.is_visible("Pattern D, crossed off")
+  expect tab.count(css(".pattern.crossed-off")) == 2 and tab.count(css(".wrong, .tag svg")) == 0
+  if each(true, false) { tab.press("d") } else { tab.click("Pattern D, crossed off") }
+  expect tab.is_visible("Pattern D") and tab.is_visible("Which one was your lunch?")
+  tab.press("l")
+  expect shows(tab, "B")
+  tab.press("d")
+  tab.click("Fold this one")
+  expect has_stars(tab, 3)
+}
+
+test "on the bench, a pattern that's crossed off can't be folded until it's restored" {
+  tab = open_after(cube, "f l d x f")
+  expect tab.is_disabled("Fold this one") and tab.count(css(".work.crossed-off")) == 1
+  expect tab.texts(css("h2")) == ["Pattern D, crossed off"]
+  tab.click("Restore")
+  tab.press("f")
+  expect has_stars(tab, 3)
+}
+
+test "the bench opens on A when every pattern is missed or crossed off" {
+  tab = open_after(cube, "f a escape l")
+  expect shows(tab, "B")
+  press_all(tab, "x c x d x escape l")
+  expect shows(tab, "A")
+}
+
+test "a pattern that's been folded can't be crossed off, even if that cost nothing" {
+  tab = open_after(cube, "f a escape d escape b escape l")
+  for key in ["a", "b", "d"] {
+    press_all(tab, "{key} x")
+    expect tab.is_disabled("Cross off")
+  }
+
+  press_all(tab, "c x escape")
+  expect tab.texts(css(".pattern.crossed-off")) == ["C"]
+}
+
+test "a double click or a held key restores a pattern, and doesn't go on to fold it" {
+  tab = open_after(cube, "f l x escape")
+  if each(true, false) {
+    tab.double_click("Pattern A, crossed off")
+  } else {
+    tab.key_down("a")
+    tab.key_repeat("a")
+  }
+
+  expect tab.is_visible("Pattern A") and tab.is_visible("Which one was your lunch?")
+}
+
+test "a double click on another button doesn't reach Fold this one" {
+  tab = open_after(cube, "f p")
+  tab.double_click("Look closer")
+  expect shows(tab, "A")
+}

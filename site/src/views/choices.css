@@ -53,6 +53,16 @@
 
 .wrong .sheet { opacity: 0.4 }
 
+/* A miss keeps its colors and gets a red cross. This one turns gray, and is struck out in chalk. */
+.crossed-off .sheet { opacity: 0.3; filter: grayscale(1) }
+.pattern.crossed-off .tag { border-style: dashed; color: #c9c6bf }
+
+s {
+  padding-inline: 0.1em;
+  background: linear-gradient(to top left, transparent 47%, currentColor 0 53%, transparent 0);
+  text-decoration: none;
+}
+
 .tag {
   display: flex;
   align-items: center;

@@ -5,6 +5,7 @@ import ../rules/puzzle { Pattern }
 import ../scene/folding { Layout, fold, lay_out }
 import ../scene/model { Flat }
 import ../scene/tiles { project }
+import ../state/bench
 import ../state/game
 import ../state/tumbling
 import ./cardboard { Carton, Opened, Shadow }
@@ -33,11 +34,13 @@ pub view Choices() {
 // What a player knows of a pattern.
 table Standing | remark: Str {
   unknown      | ""
+  crossed_off  | ", crossed off"
   right        | ", right"
   wrong        | ", wrong"
 }
 
 fn standing(at: Size) -> Standing {
+  if bench.is_crossed_off(at) { return :crossed_off }
   if game.attempt.is_solved and at == game.puzzle.answer { return :right }
   if game.attempt.misses.has(at) { :wrong } else { :unknown }
 }
@@ -45,19 +48,21 @@ fn standing(at: Size) -> Standing {
 pub fn name_of(at: Size) -> Text { "Pattern {game.letter(at)}{standing(at).remark}" }
 
 pub view Letter(at: Size) {
-  {game.letter(at)}
+  if standing(at) == :crossed_off { <s>{game.letter(at)}</s> } else { {game.letter(at)} }
   if standing(at) == :right { <Icon name={icons.check}/> }
   if standing(at) == :wrong { <Icon name={icons.x}/> }
 }
 
+// The second half of a double click would fold a pattern that the first had only restored.
 view Choice(at: Size, foot: Flat, children: view()) {
   <button
     class="plain pattern pattern-{at}"
     class.right={standing(at) == :right}
     class.wrong={standing(at) == :wrong}
+    class.crossed-off={standing(at) == :crossed_off}
     aria-label={name_of(at)}
     disabled={game.stage != :choosing}
-    on.click={game.choose(at)}
+    on.click={if event.click_count < 2 { game.choose(at) }}
   >
     children()
     <span

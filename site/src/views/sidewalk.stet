@@ -41,7 +41,13 @@ view Advice() {
     }
     :at_bench(at) => {
       <h2>{name_of(at)}</h2>
-      <p>"Turn it any way you like. Nothing is chosen until you fold it."</p>
+      <p>
+        if bench.is_crossed_off(at) {
+          "It can't be folded until you restore it."
+        } else {
+          "Turn it any way you like. Nothing is chosen until you fold it."
+        }
+      </p>
     }
     :comparing(at) if not refolding.has_closed => <h2>"Folding pattern {game.letter(at)}…"</h2>
     :comparing(at) if at == game.puzzle.answer => {
@@ -108,7 +114,9 @@ view Buttons() {
     :at_bench(at) => {
       <button on.click={bench.close()}>"Back to the road"</button>
       <PeekButton/>
-      <button class="primary" on.click={game.choose(at)}>"Fold this one"</button>
+      <button class="primary" disabled={bench.is_crossed_off(at)} on.click={game.choose(at)}>
+        "Fold this one"
+      </button>
     }
     :comparing(_) if not refolding.has_closed => {}
     :comparing(_) if game.attempt.is_solved => {
