@@ -98,7 +98,7 @@ pub table period(picture: Str) -> Int {
 }
 
 // The picture, and the hour on its own clock face toward which a side runs.
-fn bearing(face: DrawnFace, side: Int) -> Text {
+pub fn bearing(face: DrawnFace, side: Int) -> Text {
   along = corner(face, side + 1) - corner(face, side)
   (right, down) = (vec2(face.matrix[0], face.matrix[1]), vec2(face.matrix[2], face.matrix[3]))
   hour = (right.cross(along).atan2(along.cross(down)) * 12.0 / tau).round().to_int_clamped()

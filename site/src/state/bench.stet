@@ -1,10 +1,15 @@
 // The cardboard of each pattern, and what a player can do with it on the bench.
+import ../rules/cutting { cut_edges }
 import ../rules/sheet { Sheet }
 import ./game
 
 pub var sheets = List<Sheet>()
 
+// The cut edge that's selected, on the pattern that's on the bench.
+pub var selected: Size? = none
+
 pub fn start_afresh() {
+  put_down()
   @sheets = game.puzzle.choices.map(choice => Sheet(choice.pattern.net))
 }
 
@@ -17,7 +22,12 @@ pub fn open() {
   show(in_play.first() else 0)
 }
 
-pub fn show(at: Size) { game.go_to_bench(at) }
+pub fn show(at: Size) {
+  if game.stage != :at_bench(at) { put_down() }
+  game.go_to_bench(at)
+}
+
+fn put_down() { @selected = none }
 
 pub fn close() {
   game.return_to_patterns()
@@ -27,7 +37,21 @@ pub fn close() {
 // Hours go counterclockwise.
 pub fn turn(at: Size, hours: Int) { @sheets[at].turn_by(hours) }
 
-pub fn lay_as_it_fell(at: Size) { @sheets[at].lay_as_it_fell() }
+pub fn select(edge: Size?) {
+  if game.has_scissors { @selected = edge }
+}
+
+// Steps go clockwise round the pattern.
+pub fn select_next(at: Size, steps: Int) {
+  edges = cut_edges(@sheets[at].cut().net)
+  place = edges.find_where(edge => edge == @selected).map(it => it + steps) else 0
+  select(edges[place.floor_mod(edges.size)])
+}
+
+pub fn lay_as_it_fell(at: Size) {
+  put_down()
+  @sheets[at].lay_as_it_fell()
+}
 
 pub fn cross_off_or_restore(at: Size) { @sheets[at].cross_off_or_restore() }
 

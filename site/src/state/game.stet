@@ -33,6 +33,7 @@ pub var is_menu_open = false
 
 pub live order = @round.order
 pub live attempt = @round.attempt
+pub live has_scissors = @round.has_scissors
 pub live level_number = @order.number
 pub live level = levels.level(@level_number)
 pub live puzzle = deal(@order.edition, @level, @order.seed)
@@ -88,6 +89,11 @@ pub action flatten() {
 pub fn go_to_bench(at: Size) { @stage = :at_bench(at) }
 
 pub fn peek() { @round.peek() }
+
+pub fn take_scissors() { @round.take_scissors() }
+
+// What a button says of a peek or the scissors.
+pub live price_of_help = if @attempt.is_help_free() { "free" } else { "costs a star" }
 
 pub fn choose(choice: Size) {
   if not bench.mark_chosen(choice) { return }

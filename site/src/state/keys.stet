@@ -16,6 +16,8 @@ pub type Move =
   | open_bench
   | show(Size)
   | turn_sheet(at: Size, hours: Int)
+  | take_scissors
+  | select_next(at: Size, steps: Int)
   | lay_as_it_fell(Size)
   | cross_off_or_restore(Size)
   | close_bench
@@ -36,7 +38,6 @@ const looking: List<Command<Move>> = [
   Command { id: :flatten, label: "Flatten it", keys: "f" },
 ]
 
-const peek = Command { id: Move.peek, label: "Peek", keys: "p" }
 const open_bench = Command { id: Move.open_bench, label: "Look closer", keys: "l" }
 const go_back = Command { id: Move.go_back, label: "Back to the patterns", keys: "escape" }
 const go_on = Command { id: Move.go_on, label: "Next carton", keys: "n" }
@@ -65,6 +66,7 @@ fn choices() -> List<Command<Move>> {
 }
 
 fn for_spare() -> List<Command<Move>> {
+  peek = Command { id: Move.peek, label: "Peek ({game.price_of_help})", keys: "p" }
   if game.attempt.may_see_carton() { turns } else { [peek] }
 }
 
@@ -81,9 +83,11 @@ fn on_bench(at: Size) -> List<Command<Move>> {
     Command { id: :lay_as_it_fell(at), label: "As it fell", keys: "i" },
   ])
 
+  found.append(for_scissors(at))
   match bench.sheets[at].mark {
     :blank => found.push(Command { id: :cross_off_or_restore(at), label: "Cross off", keys: "x" })
-    :crossed_off => found.push(Command { id: :cross_off_or_restore(at), label: "Restore", keys: "x" })
+    :crossed_off =>
+      found.push(Command { id: :cross_off_or_restore(at), label: "Restore", keys: "x" })
     :folded => {}
   }
 
@@ -93,6 +97,18 @@ fn on_bench(at: Size) -> List<Command<Move>> {
 
   found.push(Command { id: :close_bench, label: "Back to the road", keys: "escape" })
   found
+}
+
+fn for_scissors(at: Size) -> List<Command<Move>> {
+  if not game.has_scissors {
+    label = "Scissors and tape ({game.price_of_help})"
+    return [Command { id: :take_scissors, label, keys: "s" }]
+  }
+
+  [
+    Command { id: :select_next(at, 1), label: "Next edge", keys: "e" },
+    Command { id: :select_next(at, -1), label: "Previous edge", keys: "shift+e" },
+  ]
 }
 
 pub fn press(key: KeyEvent) {
@@ -109,6 +125,8 @@ pub fn press(key: KeyEvent) {
     :open_bench => bench.open()
     :show(at) => bench.show(at)
     :turn_sheet(at, hours) => bench.turn(at, hours)
+    :take_scissors => game.take_scissors()
+    :select_next(at, steps) => bench.select_next(at, steps)
     :lay_as_it_fell(at) => bench.lay_as_it_fell(at)
     :cross_off_or_restore(at) => bench.cross_off_or_restore(at)
     :close_bench => bench.close()

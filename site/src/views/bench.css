@@ -19,8 +19,17 @@
 }
 
 .mat { grid-area: mat; position: relative; margin: 0; padding: 0; outline: none }
-.work { position: absolute; width: 100%; height: 100%; filter: drop-shadow(0 2px 1px #000a) }
+.work { position: absolute; inset: 0 }
+.work svg { display: block; width: 100%; height: 100%; filter: drop-shadow(0 2px 1px #000a) }
 .crossed-off :global(.face) { opacity: 0.45; filter: grayscale(1) }
+.cutting { cursor: pointer; touch-action: manipulation; -webkit-tap-highlight-color: transparent }
+
+/* A cut edge shows the bare cardboard. */
+.cut { stroke: #c99f6b; stroke-width: 3; stroke-linecap: round }
+
+.mark { stroke: var(--ink); stroke-width: 12; stroke-linecap: round }
+.mark polyline + polyline { stroke: var(--paint); stroke-width: 7.5 }
+.partner polyline + polyline { stroke-dasharray: 0 10 }
 
 .bench > :global(.spare) {
   grid-area: spare;
@@ -46,15 +55,22 @@
   box-shadow: none;
   background: #24413d;
   color: var(--chalk);
-  font-size: max(0.75rem, 0.34 * var(--tool));
+  font-size: max(0.75rem, 0.32 * var(--tool));
   font-weight: 700;
   line-height: 1.05;
 }
 
 .tools :global(button:enabled:hover) { border-color: var(--chalk) }
+.tools .scissors { gap: 0.3rem; padding-inline: 0.2rem; white-space: normal }
 .tools .turn { flex-grow: 0.5; font-size: calc(0.45 * var(--tool)) }
 .tools :global([role="tab"][aria-selected="true"]) { background: var(--chalk); color: var(--ink) }
 .letter { display: flex; align-items: center; font-size: calc(0.44 * var(--tool)); font-weight: 900 }
+
+/* Under the tools on a low screen, the spare needs all of the height that's left. */
+@container road (1.2 <= aspect-ratio <= 2) and (height < 22rem) {
+  .bench > :global(.spare) { flex-direction: row; white-space: normal }
+  .bench > :global(.spare svg) { flex: none; width: 65%; height: 100% }
+}
 
 @container road (aspect-ratio > 2) {
   .bench { grid-template: "spare mat tools" minmax(0, 1fr) / auto minmax(0, 1fr) var(--tools-width) }

@@ -1,8 +1,11 @@
 // One pattern, close up, with the tools to work on it.
 import icons { Icon }
+import vectors { vec2 }
 import widgets/tabs
-import ../scene/spreading { Extent, spin_on_bench, spread }
-import ../scene/tiles { project }
+import ../rules/cutting { cut_edges, partner }
+import ../rules/rotations { Side }
+import ../scene/spreading { Extent, distance_to, line_of, spin_on_bench, spread }
+import ../scene/tiles { Tile, points, project }
 import ../state/bench
 import ../state/game
 import ./cardboard { Opened, carton_zoom }
@@ -10,6 +13,9 @@ import ./choices { Letter, Spare, frame, name_of }
 
 // This leaves room for the marks on an edge.
 const margin = 8.0
+
+// An edge is too thin for a finger, so a press selects the nearest within this many pixels.
+const reach = 44.0
 
 pub view Bench(at: Size) {
   <div class="bench">
@@ -23,19 +29,52 @@ view Work(at: Size) {
   live sheet = bench.sheets[at]
   live cut = @sheet.cut()
   live spin = spin_on_bench(game.carton, @sheet, frame)
+  live prints = game.puzzle.choices[at].pattern.prints
+  live tiles = project(spread(game.carton, @cut, @spin), @prints, carton_zoom)
+  live extent = Extent.around(@tiles, margin)
 
-  prints = game.puzzle.choices[at].pattern.prints
-  tiles = project(spread(game.carton, @cut, @spin), prints, carton_zoom)
+  fn select_near(press: PointerEvent) {
+    element = vec2(press.width, press.height)
+    spot = @extent.spot_under(vec2(press.x, press.y), element)
+    found = cut_edges(@cut.net)
+      .map(edge => (edge, distance_to(@cut.net.solid.sides[edge], @tiles, spot)))
+      .filter(it => it.1 * @extent.pixels_per_unit(element) <= reach)
+    bench.select(found.min_by(it => it.1).map(it => it.0))
+  }
 
-  <svg
+  solid = game.puzzle.solid
+
+  // The keys and "Next edge" select edges without a pointer.
+  <div
     class="work"
     class.crossed-off={bench.is_crossed_off(at)}
-    viewBox={Extent.around(tiles, margin).view_box()}
-    role="img"
-    aria-label="Pattern {game.letter(at)} on the bench"
+    class.cutting={game.has_scissors}
+    role="presentation"
+    on.click={select_near(event)}
   >
-    <Opened net={@cut.net} tiles={tiles}/>
-  </svg>
+    <svg viewBox={@extent.view_box()} role="img" aria-label="Pattern {game.letter(at)} on the bench">
+      <Opened net={@cut.net} tiles={@tiles}/>
+      for edge in cut_edges(@cut.net) if game.has_scissors {
+        <polyline class="cut" points={points_of(solid.sides[edge], @tiles)}/>
+      }
+      if bench.selected is some(edge) {
+        <EdgeMark class="partner" line={points_of(partner(solid, edge), @tiles)}/>
+        <EdgeMark class="selected" line={points_of(solid.sides[edge], @tiles)}/>
+      }
+    </svg>
+  </div>
+}
+
+fn points_of(side: Side, tiles: [Tile]) -> Text {
+  (from, to) = line_of(side, tiles)
+  points([from, to])
+}
+
+view EdgeMark(line: Str, ...g) {
+  <g ... class="mark">
+    <polyline points={line}/>
+    <polyline points={line}/>
+  </g>
 }
 
 view Tools(at: Size) {
@@ -53,6 +92,22 @@ view Tools(at: Size) {
       <button disabled={@sheet.mark == :folded} on.click={bench.cross_off_or_restore(at)}>
         if bench.is_crossed_off(at) { "Restore" } else { "Cross off" }
       </button>
+    </div>
+    <div>
+      if game.has_scissors {
+        <button id="next-edge" on.click={bench.select_next(at, 1)}>"Next edge"</button>
+      } else {
+        <button
+          class="scissors"
+          on.click={
+            game.take_scissors()
+            Window.focus("next-edge")
+          }
+        >
+          <Icon name={icons.scissors}/>
+          "Scissors and tape ({game.price_of_help})"
+        </button>
+      }
     </div>
     <div>
       <button disabled={@sheet.is_as_it_fell()} on.click={bench.lay_as_it_fell(at)}>

@@ -6,7 +6,7 @@ import ../reading { faces_in, letters, meetings, name_among, unmatched }
 with test_tabs
 
 // Turns the carton until each of its edges has been seen.
-fn study(tab: BrowserTab, edge_count: Int) -> Set<Text> {
+pub fn study(tab: BrowserTab, edge_count: Int) -> Set<Text> {
   var seen = Set<Text>()
   for step in 0..80 {
     if seen.size == 2 * edge_count { return seen }

@@ -38,6 +38,7 @@ footer p { margin: 0; max-width: 44rem }
 /* The bench has three buttons, which keep to one row by wrapping their words. */
 @media (max-width: 60rem) {
   .by-bench { min-height: 0 }
+  .by-bench p { min-height: 2lh }
   .by-bench .actions { min-width: 18rem; flex-wrap: nowrap; gap: 0.4rem }
   .by-bench .actions :global(svg) { display: none }
 

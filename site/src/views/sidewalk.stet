@@ -1,5 +1,6 @@
 // What the game says at each stage, and the buttons that go with it.
 import icons { Icon }
+import ../rules/cutting { partner }
 import ../rules/faults { explain, pairings }
 import ../rules/levels { Level, level_count }
 import ../state/bench
@@ -41,13 +42,7 @@ view Advice() {
     }
     :at_bench(at) => {
       <h2>{name_of(at)}</h2>
-      <p>
-        if bench.is_crossed_off(at) {
-          "It can't be folded until you restore it."
-        } else {
-          "Turn it any way you like. Nothing is chosen until you fold it."
-        }
-      </p>
+      <p>{bench_advice(at)}</p>
     }
     :comparing(at) if not refolding.has_closed => <h2>"Folding pattern {game.letter(at)}…"</h2>
     :comparing(at) if at == game.puzzle.answer => {
@@ -58,6 +53,22 @@ view Advice() {
       <h2>"Pattern {game.letter(at)} is someone else's lunch"</h2>
       <p>{explain(pairings(game.puzzle, game.puzzle.choices[at]))}</p>
     }
+  }
+}
+
+fn bench_advice(at: Size) -> Text {
+  if bench.selected is some(edge) {
+    (solid, prints) = (game.puzzle.solid, game.puzzle.choices[at].pattern.prints)
+    (here, there) =
+      (prints[solid.sides[edge].face].picture, prints[partner(solid, edge).face].picture)
+    other = if here == there { "other " } else { "" }
+    "The {here.noun} and the {other}{there.noun} meet at the marked edges."
+  } else if bench.is_crossed_off(at) {
+    "It can't be folded until you restore it."
+  } else if game.has_scissors {
+    "Select any cut edge, to see which edge it meets."
+  } else {
+    "Turn it as you like. Nothing is chosen until you fold it."
   }
 }
 
@@ -96,7 +107,7 @@ view FlattenButton() {
 
 view PeekButton() {
   if game.attempt.may_see_carton() { return }
-  <button on.click={game.peek()}><Icon name={icons.eye}/>"Peek (costs a star)"</button>
+  <button on.click={game.peek()}><Icon name={icons.eye}/>"Peek ({game.price_of_help})"</button>
 }
 
 view Buttons() {

@@ -1,0 +1,49 @@
+import random
+import ../rules/cutting { cut_edges, partner }
+import ../rules/dealer { deal }
+import ../rules/levels { level }
+import ../rules/puzzle { Pattern }
+import ../rules/sheet { join_at_random }
+import ./tiles { project }
+
+// A pattern of each shape in turn.
+fn dealt(seed: Int) -> (Model, Pattern) {
+  chosen = level(each(1, 4, 7, 10, 13))
+  (Model(chosen.day.shape), deal(:second, chosen, seed).choices[0].pattern)
+}
+
+test "however it's cut, each edge and its partner come together as a pattern folds" (seed: Int) {
+  (carton, pattern) = dealt(seed)
+  var rng = random.new(seed), sheet = Sheet(pattern.net)
+  for _ in 0..10 {
+    join_at_random(edit sheet, edit rng)
+    folded = fold(carton, sheet.cut().net, 1.0)
+    for edge in cut_edges(sheet.cut().net) {
+      (side, other) = (carton.solid.sides[edge], partner(carton.solid, edge))
+      (from, to) = ends(folded[side.face].corners(), side.number)
+      (start, end) = ends(folded[other.face].corners(), other.number)
+      expect (from - end).length() + (to - start).length() < 1e-6
+    }
+
+    for face, facet in folded {
+      for i, corner in facet.corners() {
+        expect (corner - carton.facets[face].corners()[i]).length() < 1e-6
+      }
+    }
+  }
+}
+
+test "however it's cut, a spot just inside an edge is nearest to that edge" (seed: Int) {
+  (carton, pattern) = dealt(seed)
+  var rng = random.new(seed), sheet = Sheet(pattern.net)
+  for _ in 0..10 { join_at_random(edit sheet, edit rng) }
+  spin = spin_on_bench(carton, sheet, Flat { x: 3.0, y: 4.0 })
+  tiles = project(spread(carton, sheet.cut(), spin), pattern.prints, 100.0)
+  sides = cut_edges(sheet.cut().net).map(edge => carton.solid.sides[edge])
+  for side in sides {
+    (from, to) = line_of(side, tiles)
+    (inside, _) = line_of(carton.solid.sides[carton.solid.sides[side.next].next], tiles)
+    spot = from.mix(to, 0.5).mix(inside, 0.05)
+    expect sides.min_by(it => distance_to(it, tiles, spot)) == side
+  }
+}
