@@ -4,6 +4,7 @@ import ../rules/dealer { deal }
 import ../rules/levels { level }
 import ../rules/puzzle { Pattern }
 import ../rules/sheet { join_at_random }
+import ./model { Vector }
 import ./tiles { project }
 
 // A pattern of each shape in turn.
@@ -45,5 +46,28 @@ test "however it's cut, a spot just inside an edge is nearest to that edge" (see
     (inside, _) = line_of(carton.solid.sides[carton.solid.sides[side.next].next], tiles)
     spot = from.mix(to, 0.5).mix(inside, 0.05)
     expect sides.min_by(it => distance_to(it, tiles, spot)) == side
+  }
+}
+
+fn corners_from(facets: [Facet], face: Size, origin: Size) -> List<Vector> {
+  facets[face].corners().map(corner => corner - facets[origin].pose.at)
+}
+
+test "a join moves the selected face, and leaves its partner at just the same angle" (seed: Int) {
+  (carton, pattern) = dealt(seed)
+  var rng = random.new(seed), sheet = Sheet(pattern.net)
+  spin = spin_on_bench(carton, sheet, Flat { x: 3.0, y: 4.0 })
+  for _ in 0..50 {
+    before = spread(carton, sheet.cut(), spin)
+    join_at_random(edit sheet, edit rng)
+    after = spread(carton, sheet.cut(), spin)
+    edge = sheet.joins[sheet.joins.size - 1].edge
+    (face, other) = (carton.solid.sides[edge].face, partner(carton.solid, edge).face)
+    [moves, stays] = [face, other].map(it => {
+      (was, now) = (corners_from(before, it, other), corners_from(after, it, other))
+      (was[0] - now[0]).length() + (was[1] - now[1]).length()
+    }) else panic("there are two")
+
+    expect moves > 0.1 and stays < 1e-6
   }
 }

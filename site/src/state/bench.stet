@@ -1,5 +1,6 @@
 // The cardboard of each pattern, and what a player can do with it on the bench.
 import ../rules/cutting { cut_edges }
+import ../rules/net { Net }
 import ../rules/sheet { Sheet }
 import ./game
 
@@ -12,6 +13,9 @@ pub fn start_afresh() {
   put_down()
   @sheets = game.puzzle.choices.map(choice => Sheet(choice.pattern.net))
 }
+
+// A pattern's net, as it's cut now.
+pub fn net(at: Size) -> Net { @sheets[at].cut().net }
 
 pub fn is_crossed_off(at: Size) -> Bool { @sheets[at].mark == :crossed_off }
 
@@ -26,6 +30,9 @@ pub fn show(at: Size) {
   if game.stage != :at_bench(at) { put_down() }
   game.go_to_bench(at)
 }
+
+// No edge is marked or joined unless the scissors have been taken up.
+tested claim game.has_scissors or (@selected is none and @sheets.all(sheet => sheet.joins.is_empty()))
 
 fn put_down() { @selected = none }
 
@@ -43,9 +50,20 @@ pub fn select(edge: Size?) {
 
 // Steps go clockwise round the pattern.
 pub fn select_next(at: Size, steps: Int) {
-  edges = cut_edges(@sheets[at].cut().net)
+  edges = cut_edges(net(at))
   place = edges.find_where(edge => edge == @selected).map(it => it + steps) else 0
   select(edges[place.floor_mod(edges.size)])
+}
+
+pub fn join(at: Size) {
+  edge = @selected else return
+  put_down()
+  @sheets[at].join(edge)
+}
+
+pub fn undo(at: Size) {
+  put_down()
+  _ = @sheets[at].undo()
 }
 
 pub fn lay_as_it_fell(at: Size) {

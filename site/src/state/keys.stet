@@ -18,6 +18,8 @@ pub type Move =
   | turn_sheet(at: Size, hours: Int)
   | take_scissors
   | select_next(at: Size, steps: Int)
+  | join(Size)
+  | undo(Size)
   | lay_as_it_fell(Size)
   | cross_off_or_restore(Size)
   | close_bench
@@ -105,10 +107,17 @@ fn for_scissors(at: Size) -> List<Command<Move>> {
     return [Command { id: :take_scissors, label, keys: "s" }]
   }
 
-  [
+  var found: List<Command<Move>> = [
     Command { id: :select_next(at, 1), label: "Next edge", keys: "e" },
     Command { id: :select_next(at, -1), label: "Previous edge", keys: "shift+e" },
   ]
+
+  if bench.selected is not none { found.push(Command { id: :join(at), label: "Join", keys: "j" }) }
+  if not bench.sheets[at].joins.is_empty() {
+    found.push(Command { id: :undo(at), label: "Undo", keys: "u" })
+  }
+
+  found
 }
 
 pub fn press(key: KeyEvent) {
@@ -127,6 +136,8 @@ pub fn press(key: KeyEvent) {
     :turn_sheet(at, hours) => bench.turn(at, hours)
     :take_scissors => game.take_scissors()
     :select_next(at, steps) => bench.select_next(at, steps)
+    :join(at) => bench.join(at)
+    :undo(at) => bench.undo(at)
     :lay_as_it_fell(at) => bench.lay_as_it_fell(at)
     :cross_off_or_restore(at) => bench.cross_off_or_restore(at)
     :close_bench => bench.close()

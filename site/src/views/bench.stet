@@ -96,6 +96,15 @@ view Tools(at: Size) {
     <div>
       if game.has_scissors {
         <button id="next-edge" on.click={bench.select_next(at, 1)}>"Next edge"</button>
+        <button
+          disabled={bench.selected is none}
+          on.click={
+            bench.join(at)
+            Window.focus("next-edge")
+          }
+        >
+          "Join"
+        </button>
       } else {
         <button
           class="scissors"
@@ -110,6 +119,7 @@ view Tools(at: Size) {
       }
     </div>
     <div>
+      <button disabled={@sheet.joins.is_empty()} on.click={bench.undo(at)}>"Undo"</button>
       <button disabled={@sheet.is_as_it_fell()} on.click={bench.lay_as_it_fell(at)}>
         "As it fell"
       </button>

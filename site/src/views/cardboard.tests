@@ -67,7 +67,7 @@ pub fn expect_shown_as_drawn(tab: BrowserTab, selector: Str) -> List<BoundingBox
   boards
 }
 
-fn expect_side_by_side(tab: BrowserTab, selectors: [Str]) {
+pub fn expect_side_by_side(tab: BrowserTab, selectors: [Str]) {
   drawings = selectors.map(selector => expect_shown_as_drawn(tab, selector))
   for at, drawing in drawings {
     expect not drawings[..at].flatten().any(a => drawing.any(b => a.overlaps(b)))

@@ -1,7 +1,8 @@
 // The flat patterns on the asphalt.
 import icons { Icon }
 import vectors { vec2 }
-import ../rules/puzzle { Pattern }
+import ../rules/net { Net }
+import ../rules/pictures { Print }
 import ../scene/folding { Layout, fold, lay_out }
 import ../scene/model { Flat }
 import ../scene/tiles { project }
@@ -14,7 +15,7 @@ import ./turntable { Turntable }
 pub const frame: Flat = vec2(300.0, 390.0)
 
 pub view Choices() {
-  live layouts = game.puzzle.choices.map(choice => lay_out(game.carton, choice.pattern.net, frame))
+  live layouts = bench.sheets.map(sheet => lay_out(game.carton, sheet.cut().net, frame))
 
   // The patterns all come from cartons of one size, so they share a zoom.
   live zoom = @layouts.map(layout => layout.zoom_for(frame)).min() else 1.0
@@ -24,7 +25,7 @@ pub view Choices() {
     <div class="patterns" role="group" aria-label="Flat patterns">
       for at, choice in game.puzzle.choices key at {
         <Choice at={at} foot={@layouts[at].foot * @zoom}>
-          <FlatPattern pattern={choice.pattern} layout={@layouts[at]} zoom={@zoom}/>
+          <FlatPattern net={bench.net(at)} prints={choice.pattern.prints} layout={@layouts[at]} zoom={@zoom}/>
         </Choice>
       }
     </div>
@@ -77,12 +78,12 @@ view Choice(at: Size, foot: Flat, children: view()) {
   </button>
 }
 
-view FlatPattern(pattern: Pattern, layout: Layout, zoom: F64) {
-  facets = fold(game.carton, pattern.net, 0.0).map(facet => facet.spun(layout.spin))
+view FlatPattern(net: Net, prints: [Print], layout: Layout, zoom: F64) {
+  facets = fold(game.carton, net, 0.0).map(facet => facet.spun(layout.spin))
   corner = vec2(layout.middle.x, -layout.middle.y) * zoom - frame / 2.0
 
   <svg class="sheet" viewBox="{corner.x} {corner.y} {frame.x} {frame.y}" aria-hidden="true">
-    <Opened net={pattern.net} tiles={project(facets, pattern.prints, zoom)}/>
+    <Opened net={net} tiles={project(facets, prints, zoom)}/>
   </svg>
 }
 

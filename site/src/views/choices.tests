@@ -4,7 +4,7 @@ import ../reading { is_inside, open_after }
 with test_tabs
 
 // This goes by the box round each face, so it asks for a little more room than is needed.
-fn expect_faces_clear(tab: BrowserTab) {
+pub fn expect_faces_clear(tab: BrowserTab) {
   faces = tab.bounding_boxes(css(".board"))
   for tag in tab.bounding_boxes(css(".tag")) { expect not faces.any(face => face.overlaps(tag)) }
 }
@@ -32,7 +32,7 @@ fn gap(a: BoundingBox, b: BoundingBox) -> F64 {
 
 // Each letter is on the road, clear of the others, and twice as far from any other drawing as from
 // its own pattern.
-fn expect_letters_at_home(tab: BrowserTab) {
+pub fn expect_letters_at_home(tab: BrowserTab) {
   (tags, road) = (tab.bounding_boxes(css(".tag")), tab.bounding_box(css(".road")))
   all_faces = tab.bounding_boxes(css(".board"))
   flat_faces = tab.bounding_boxes(css(".pattern .board"))

@@ -1,11 +1,13 @@
 // A chosen pattern, which folds itself up beside the original.
 import math { pi }
 import ../rules/faults { Pairing, pairings }
+import ../rules/net { Net }
 import ../rules/puzzle { Choice }
 import ../scene/folding { fold, lay_out }
 import ../scene/lineup { corner_view, line_up }
 import ../scene/model { Spin, no_spin, rightward, spin_about }
 import ../scene/tiles { Tile, points, project }
+import ../state/bench
 import ../state/game
 import ../state/motion { ease }
 import ../state/refolding
@@ -35,7 +37,7 @@ pub view Comparison(at: Size) {
         }
       </p>
       <figure class="refolded">
-        <Refolded choice={@choice} faults={@faults} viewpoint={@viewpoint}/>
+        <Refolded choice={@choice} net={bench.net(at)} faults={@faults} viewpoint={@viewpoint}/>
         <figcaption>"Pattern {game.letter(at)}"</figcaption>
       </figure>
     </Turntable>
@@ -75,22 +77,23 @@ view Original(choice: Choice, viewpoint: Spin) {
   </svg>
 }
 
-view Refolded(choice: Choice, faults: [Pairing], viewpoint: Spin) {
-  live flat = lay_out(game.carton, choice.pattern.net, frame).spin
+// The verdict is the choice's, and the net is its cardboard as the player has cut it.
+view Refolded(choice: Choice, net: Net, faults: [Pairing], viewpoint: Spin) {
+  live flat = lay_out(game.carton, net, frame).spin
 
   // It tips back as it folds, to show the flaps moving, and turns to the corner as they close.
   progress = refolding.percent / 100.0
   closed = ease(progress / 0.8)
   tip = spin_about(rightward, -0.7 * (ease(progress) * pi).sin())
   spin = refolding.spin.times(tip).times(@flat.slerp(viewpoint, ease((progress - 0.4) / 0.6)))
-  facets = fold(game.carton, choice.pattern.net, closed).map(facet => facet.spun(spin))
+  facets = fold(game.carton, net, closed).map(facet => facet.spun(spin))
   reach = facets.flat_map(facet => facet.corners()).map(corner => corner.length()).max() else 1.0
   tiles = project(facets, choice.pattern.prints, carton_zoom * min(1.0, 1.12 / reach))
 
   <svg viewBox="-110 -110 220 220" role="img" aria-label="The chosen pattern">
     <g opacity={closed * closed}><Shadow/></g>
     <Opened
-      net={choice.pattern.net}
+      net={net}
       tiles={tiles.filter(tile => tile.is_face_up or closed < 1.0)}
       has_creases={closed < 0.1}
     />

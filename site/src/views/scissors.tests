@@ -55,6 +55,10 @@ fn marked(tab: BrowserTab, faces: [DrawnFace], mark: Str) -> (DrawnFace, Int) {
   panic("the mark is on no face's side")
 }
 
+pub fn corners_under(tab: BrowserTab, mark: Str) -> Int {
+  marked(tab, faces_in(tab, ".work"), mark).0.corners.size / 2
+}
+
 // The picture with this mark, and which way the marked edge is from it.
 pub fn where_marked(tab: BrowserTab, mark: Str) -> (Text, Way) {
   (face, side) = marked(tab, faces_in(tab, ".work"), mark)
