@@ -5,7 +5,6 @@ import ../rules/levels { level }
 import ../rules/puzzle { Pattern }
 import ../rules/sheet { join_at_random }
 import ./model { Vector }
-import ./tiles { project }
 
 // A pattern of each shape in turn.
 fn dealt(seed: Int) -> (Model, Pattern) {
@@ -69,5 +68,33 @@ test "a join moves the selected face, and leaves its partner at just the same an
     }) else panic("there are two")
 
     expect moves > 0.1 and stays < 1e-6
+  }
+}
+
+test "a flap goes from the one cut to the other, and is always in sight" (seed: Int) {
+  (carton, pattern) = dealt(seed)
+  var rng = random.new(seed), sheet = Sheet(pattern.net)
+  spin = spin_on_bench(carton, sheet, Flat { x: 3.0, y: 4.0 })
+  for _ in 0..5 { join_at_random(edit sheet, edit rng) }
+  (earlier, last) = (sheet.joins[3].cut, sheet.joins[4])
+  (from, to) = each((earlier, last.cut), (last.cut, earlier))
+  (before, after) = (spread(carton, from, spin), spread(carton, to, spin))
+  [start, end] = [0.0, 1.0].map(progress => {
+    swing(carton, to, Flap { from, edge: last.edge, progress }, spin)
+  }) else panic("there are two")
+
+  for face in 0..after.size {
+    for i, corner in corners_from(before, face, 0) {
+      expect (corners_from(start, face, 0)[i] - corner).xy().length() < 1e-6
+      expect (end[face].corners()[i] - after[face].corners()[i]).xy().length() < 1e-6
+    }
+  }
+
+  for tenths in 0..=10 {
+    flap = Flap { from, edge: last.edge, progress: F64(tenths) / 10.0 }
+    CloseUp { tiles, extent } = close_up(carton, to, flap, spin, pattern.prints, 100.0)
+    corners = tiles.flat_map(tile => tile.corners)
+    expect corners.all(it => it.max(extent.low) == it and it.min(extent.high) == it)
+    expect tiles.any(tile => is_lifted(tile) and tile.face == carton.solid.sides[last.edge].face)
   }
 }

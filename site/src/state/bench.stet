@@ -1,13 +1,18 @@
 // The cardboard of each pattern, and what a player can do with it on the bench.
 import ../rules/cutting { cut_edges }
 import ../rules/net { Net }
-import ../rules/sheet { Sheet }
+import ../rules/sheet { Cut, Sheet }
+import ../scene/spreading { Flap }
 import ./game
+import ./motion { animate, ease }
 
 pub var sheets = List<Sheet>()
 
 // The cut edge that's selected, on the pattern that's on the bench.
 pub var selected: Size? = none
+
+// This is only for show. The sheet has its new cut from the moment that the flap sets off.
+pub var flap: Flap? = none
 
 pub fn start_afresh() {
   put_down()
@@ -34,7 +39,17 @@ pub fn show(at: Size) {
 // No edge is marked or joined unless the scissors have been taken up.
 tested claim game.has_scissors or (@selected is none and @sheets.all(sheet => sheet.joins.is_empty()))
 
-fn put_down() { @selected = none }
+fn put_down() {
+  move_flap.stop()
+  (@selected, @flap) = (none, none)
+}
+
+action move_flap(from: Cut, edge: Size) {
+  restart if running
+
+  await animate(700ms, progress => @flap = Flap { from, edge, progress: ease(progress) })
+  @flap = none
+}
 
 pub fn close() {
   game.return_to_patterns()
@@ -58,12 +73,15 @@ pub fn select_next(at: Size, steps: Int) {
 pub fn join(at: Size) {
   edge = @selected else return
   put_down()
+  before = @sheets[at].cut()
   @sheets[at].join(edge)
+  move_flap(before, edge)
 }
 
 pub fn undo(at: Size) {
   put_down()
-  _ = @sheets[at].undo()
+  before = @sheets[at].cut()
+  if @sheets[at].undo() is some(edge) { move_flap(before, edge) }
 }
 
 pub fn lay_as_it_fell(at: Size) {

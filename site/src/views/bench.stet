@@ -3,16 +3,14 @@ import icons { Icon }
 import vectors { vec2 }
 import widgets/tabs
 import ../rules/cutting { cut_edges, partner }
+import ../rules/net { Net }
 import ../rules/rotations { Side }
-import ../scene/spreading { Extent, distance_to, line_of, spin_on_bench, spread }
-import ../scene/tiles { Tile, points, project }
+import ../scene/spreading { close_up, distance_to, is_lifted, line_of, spin_on_bench }
+import ../scene/tiles { Tile, points }
 import ../state/bench
 import ../state/game
 import ./cardboard { Opened, carton_zoom }
 import ./choices { Letter, Spare, frame, name_of }
-
-// This leaves room for the marks on an edge.
-const margin = 8.0
 
 // An edge is too thin for a finger, so a press selects the nearest within this many pixels.
 const reach = 44.0
@@ -30,8 +28,9 @@ view Work(at: Size) {
   live cut = @sheet.cut()
   live spin = spin_on_bench(game.carton, @sheet, frame)
   live prints = game.puzzle.choices[at].pattern.prints
-  live tiles = project(spread(game.carton, @cut, @spin), @prints, carton_zoom)
-  live extent = Extent.around(@tiles, margin)
+  live shown = close_up(game.carton, @cut, bench.flap, @spin, @prints, carton_zoom)
+  live tiles = @shown.tiles
+  live extent = @shown.extent
 
   fn select_near(press: PointerEvent) {
     element = vec2(press.width, press.height)
@@ -53,16 +52,24 @@ view Work(at: Size) {
     on.click={select_near(event)}
   >
     <svg viewBox={@extent.view_box()} role="img" aria-label="Pattern {game.letter(at)} on the bench">
-      <Opened net={@cut.net} tiles={@tiles}/>
-      for edge in cut_edges(@cut.net) if game.has_scissors {
-        <polyline class="cut" points={points_of(solid.sides[edge], @tiles)}/>
-      }
+      <Layer net={@cut.net} tiles={@tiles.filter(tile => not is_lifted(tile))}/>
+      <Layer net={@cut.net} tiles={@tiles.filter(is_lifted)}/>
       if bench.selected is some(edge) {
         <EdgeMark class="partner" line={points_of(partner(solid, edge), @tiles)}/>
         <EdgeMark class="selected" line={points_of(solid.sides[edge], @tiles)}/>
       }
     </svg>
   </div>
+}
+
+view Layer(net: Net, tiles: [Tile]) {
+  <Opened net={net} tiles={tiles}/>
+  for edge in cut_edges(net) if game.has_scissors {
+    side = net.solid.sides[edge]
+    if tiles.any(tile => tile.face == side.face) {
+      <polyline class="cut" points={points_of(side, tiles)}/>
+    }
+  }
 }
 
 fn points_of(side: Side, tiles: [Tile]) -> Text {

@@ -1,4 +1,4 @@
-import test_tabs { BrowserTab, css }
+import test_tabs { BrowserTab, css, wait }
 import vectors { Vec2, vec2 }
 import ../reading { angle, face_with, faces_in, meetings, open_after, press_all }
 import ./bench { cube, has_stars, shows }
@@ -186,4 +186,34 @@ test "a join after the puzzle is solved leaves its three stars" {
   expect has_stars(tab, 3)
   tab.click("Monday 3")
   expect tab.is_visible("Monday 3, 3 stars")
+}
+
+// On D, the fish slides down over the other faces.
+test "a flap is seen to move, there and back" {
+  tab = open_after(cube, "f l s d")
+  tab.set_reduced_motion(false)
+  click_edge(tab, "fish", :up)
+  for key in ["j", "u"] {
+    start = places(tab, "pear")
+    tab.press(key)
+    wait(350ms)
+    midway = places(tab, "pear")
+    expect midway.last()?.picture == "fish" and moved(start, midway) == ["fish"]
+    wait(500ms)
+    expect moved(midway, places(tab, "pear")) == ["fish"]
+    expect moved(start, places(tab, "pear")) == ["fish"]
+  }
+}
+
+test "whatever interrupts a flap, the page ends as if it had waited" {
+  set_time_limit(120s)
+  keys = each("u", "i", "r", "e j", "b", "b d", "escape l d", "f escape l d", "p")
+  hasty = open_after(cube, "f l s d")
+  hasty.set_reduced_motion(false)
+  press_all(hasty, "e j")
+  wait(200ms)
+  press_all(hasty, keys)
+  wait(1s)
+  patient = open_after(cube, "f l s d e j {keys}")
+  expect faces_in(hasty, ".work") == faces_in(patient, ".work")
 }
