@@ -162,3 +162,36 @@ test "a double click on another button doesn't reach Fold this one" {
   tab.double_click("Look closer")
   expect shows(tab, "A")
 }
+
+test "the bench says and offers the same for the right pattern as for the others" {
+  set_time_limit(120s)
+  tab = open_after(cube, "f l")
+  for keys in ["", "r", "s", "e j", "x", "x", "u", "p", "i"] {
+    seen = letters.map(letter => {
+      press_all(tab, "{letter.lower_ascii()} {keys}")
+      screen = tab.screen().replace(", on]", "]").replace(", crossed off]", "]")
+      (
+        screen.replace("Pattern {letter} on", "It on").replace("\nPattern {letter}", "\nIt"),
+        tab.count(css(".bench *")) - tab.count(css(".bench s")),
+      )
+    })
+
+    expect seen.all(it => it == seen[0])
+  }
+}
+
+test "the help explains the bench, and lists its keys there" {
+  tab = open_after(cube, "f l")
+  tab.click("How to play")
+  for words in [
+    "cut edge",
+    "Show pattern B",
+    "Turn clockwise",
+    "Scissors and tape (costs a star)",
+  ] {
+    expect tab.has_text(role(:dialog), words)
+  }
+
+  tab.press("escape")
+  expect not tab.is_visible(role(:dialog)) and shows(tab, "A")
+}

@@ -20,9 +20,21 @@ pub view Help(on.close) {
       "It helps to remember edges: the carrot's tip points at the pear, say. Some pictures look the "
       "same when they're turned, and those turns never count against a pattern."
     </p>
+    <p>
+      <strong>"Look closer"</strong>
+      " puts a pattern on the bench, for free. There you can turn it, or cross it off, and only "
+      "“Fold this one” chooses it. A pattern that's crossed off is restored by a click on the road."
+    </p>
+    <p>
+      "With the bench's "
+      <strong>"scissors and tape"</strong>
+      ", select any cut edge to see the edge that it meets. “Join” tapes the two together, and cuts "
+      "an old crease to let the selected face move. It still folds into the same carton. “Undo” "
+      "takes back a join, and “As it fell” all of them and the angle, but neither gives back a star."
+    </p>
     <ul>
       <li><StarRow earned={3}/>"Right first time, from memory"</li>
-      <li><StarRow earned={2}/>"Right first time, after a peek"</li>
+      <li><StarRow earned={2}/>"Right first time, after a peek, the scissors or both"</li>
       <li><StarRow earned={1}/>"Right in the end"</li>
     </ul>
     if not keys.commands.is_empty() {
