@@ -19,10 +19,12 @@ test "Flatten it! fits on a narrow phone" {
 }
 
 // What's drawn on the road, which cuts off anything that doesn't fit.
-const on_the_road = "figure svg, figcaption, .controls > *, .tag, .spare > *"
+const on_the_road =
+  "figure svg, figcaption, .controls > *, .tag, .spare > *, .work .board, .tools button"
 
 // Any two of these would hide each other.
-const kept_apart = "figure svg, figcaption, .controls > *, header > *, footer p, .actions > *"
+const kept_apart = "figure svg, figcaption, .controls > *, header > *, footer p, .actions > *, "
+  + ".work, .tools button, .spare"
 
 fn boxes_of(tab: BrowserTab, selector: Str) -> List<BoundingBox> {
   if tab.count(css(selector)) == 0 { [] } else { tab.bounding_boxes(css(selector)) }
@@ -39,10 +41,20 @@ fn expect_all_in_sight(tab: BrowserTab, width: Int) {
   boxes = boxes_of(tab, kept_apart)
   for at, box in boxes { expect not boxes[..at].any(other => other.overlaps(box)) }
   expect boxes_of(tab, "figure svg").all(box => box.width >= 100.0)
+
+  // The bench has room for its pattern, its spare, and the words on its buttons.
+  expect boxes_of(tab, ".work").all(box => min(box.width, box.height) >= 125.0)
+  expect boxes_of(tab, ".bench .spare svg").all(box => min(box.width, box.height) >= 60.0)
+  if tab.count(css(".bench")) > 0 {
+    expect not tab.overflows_horizontally(css(".tools button, .actions button"))
+  }
 }
 
-// The keys that lead to each stage: looking, choosing, a miss, the spare, a win and what's after.
-const stages: List<Text> = ["", "f", "f a", "f a escape", "f b", "f b escape"]
+// The keys that lead to each stage: looking, choosing, a miss, the spare, a win and what's after,
+// and the bench with none of its extras and with all.
+const stages: List<Text> = [
+  "", "f", "f a", "f a escape", "f b", "f b escape", "f l", "f a escape l x s e",
+]
 
 // Wednesday has the longest name, and pattern B is right.
 fn open_after(keys: Str) -> BrowserTab {

@@ -3,6 +3,7 @@
   --tool: clamp(2rem, min(14cqh, 10.5cqw), 2.9rem);
   --tools-width: calc(4.7 * var(--tool));
   --gap: clamp(0.2rem, 1cqmin, 0.5rem);
+  --edge: clamp(0.3rem, 2cqmin, 1rem);
   --ring: var(--paint);
 
   display: grid;
@@ -11,14 +12,15 @@
     "mat spare" minmax(0, auto)
     / minmax(0, 1fr) var(--tools-width);
   column-gap: var(--gap);
-  padding: clamp(0.3rem, 2cqmin, 1rem) max(0.3rem, 1.5cqw, 50cqw - 36rem);
+  padding: var(--edge) max(0.3rem, 1.5cqw, 50cqw - 36rem);
   background:
     linear-gradient(#ffffff0d 1px, transparent 0) 50% 50% / 2rem 2rem,
     linear-gradient(90deg, #ffffff0d 1px, transparent 0) 50% 50% / 2rem 2rem,
     #24413d;
 }
 
-.mat { grid-area: mat; position: relative; margin: 0; padding: 0; outline: none }
+.mat { grid-area: mat; position: relative; margin: 0; padding: 0; border-radius: 1.2rem }
+.mat:focus-visible { outline: 2px dashed #fffaf044; outline-offset: -2px }
 .work { position: absolute; inset: 0 }
 .work svg { display: block; width: 100%; height: 100%; filter: drop-shadow(0 2px 1px #000a) }
 .crossed-off :global(.face) { opacity: 0.45; filter: grayscale(1) }
@@ -33,7 +35,7 @@
 
 .bench > :global(.spare) {
   grid-area: spare;
-  height: min(100cqh - 4 * var(--tool) - 2.1rem, var(--tools-width));
+  height: min(100cqh - 4 * (var(--tool) + var(--gap)) - 2 * var(--edge), var(--tools-width));
   font-size: 0.8rem;
   white-space: nowrap;
 }
@@ -61,7 +63,7 @@
 }
 
 .tools :global(button:enabled:hover) { border-color: var(--chalk) }
-.tools .scissors { gap: 0.3rem; padding-inline: 0.2rem; white-space: normal }
+.tools .scissors { gap: 0.3rem; padding-inline: calc(var(--tool) - 1.85rem); white-space: normal }
 .tools .turn { flex-grow: 0.5; font-size: calc(0.45 * var(--tool)) }
 .tools :global([role="tab"][aria-selected="true"]) { background: var(--chalk); color: var(--ink) }
 .letter { display: flex; align-items: center; font-size: calc(0.44 * var(--tool)); font-weight: 900 }

@@ -51,7 +51,11 @@ view Work(at: Size) {
     role="presentation"
     on.click={select_near(event)}
   >
-    <svg viewBox={@extent.view_box()} role="img" aria-label="Pattern {game.letter(at)} on the bench">
+    <svg
+      viewBox={@extent.view_box()}
+      role="img"
+      aria-label="Pattern {game.letter(at)} on the bench"
+    >
       <Layer net={@cut.net} tiles={@tiles.filter(tile => not is_lifted(tile))}/>
       <Layer net={@cut.net} tiles={@tiles.filter(is_lifted)}/>
       if bench.selected is some(edge) {

@@ -25,7 +25,12 @@ pub view Choices() {
     <div class="patterns" role="group" aria-label="Flat patterns">
       for at, choice in game.puzzle.choices key at {
         <Choice at={at} foot={@layouts[at].foot * @zoom}>
-          <FlatPattern net={bench.net(at)} prints={choice.pattern.prints} layout={@layouts[at]} zoom={@zoom}/>
+          <FlatPattern
+            net={bench.net(at)}
+            prints={choice.pattern.prints}
+            layout={@layouts[at]}
+            zoom={@zoom}
+          />
         </Choice>
       }
     </div>

@@ -1,5 +1,5 @@
 import test_tabs { BoundingBox, BrowserTab, css }
-import ../reading { is_inside, open_after }
+import ../reading { is_inside, open_after, press_all }
 
 with test_tabs
 
@@ -56,6 +56,27 @@ test "on every shape and screen, each letter is off the faces and plainly with i
     tab.resize(width, height)
     expect_faces_clear(tab)
     expect_letters_at_home(tab)
+  }
+}
+
+test "patterns that have been cut anew are whole and apart, with their letters off the faces" {
+  set_time_limit(5m)
+  tab = open_after("lunch={each(3, 5, 9, 11, 15)}&deal=1", "f l s")
+  for letter in ["a", "b", "c", "d"] {
+    press_all(tab, "{letter} e j e e j shift+e shift+e j e e e e j")
+  }
+
+  press_all(tab, "escape {each("", try_all)}")
+  for (width, height) in screens {
+    tab.resize(width, height)
+    expect_faces_clear(tab)
+    expect_letters_at_home(tab)
+    (faces, road) = (tab.bounding_boxes(css(".pattern .board")), tab.bounding_box(css(".road")))
+    patterns = faces.chunks(faces.size / 4)
+    for at, own in patterns {
+      expect own.all(face => is_inside(face, road))
+      expect not faces[..at * own.size].any(other => own.any(face => face.overlaps(other)))
+    }
   }
 }
 

@@ -1,7 +1,7 @@
 // A player who solves puzzles from the drawings alone, by noting which pictures meet at which
 // edges.
 import test_tabs { BrowserTab, css, open_tab, role, wait }
-import ../reading { faces_in, letters, meetings, name_among, unmatched }
+import ../reading { faces_in, letters, meetings, name_among, open_after, unmatched }
 
 with test_tabs
 
@@ -96,13 +96,20 @@ test "nothing goes wrong when someone presses things at random" {
   expect tab.count(css(".road")) == 1
 }
 
+test "nothing goes wrong when someone presses things at random on the bench" {
+  set_time_limit(120s)
+  tab = open_after("lunch={each(5, 15)}&deal=5", "f l s e j e")
+  tab.run_random_steps(60)
+  expect tab.count(css(".road")) == 1
+}
+
 test "every stage fits on a phone without scrolling" {
   set_time_limit(120s)
   tab = open_tab("/?lunch=9&carton=5")
   (width, height) = each((360, 700), (800, 380))
   tab.resize(width, height)
   tab.set_frame_rate(5)
-  for key in ["t", "f", "p", "a"] {
+  for key in ["t", "f", "l", "s", "e", "escape", "p", "l", "escape", "a"] {
     tab.press(key)
     wait(4s)
     expect not tab.overflows_horizontally(css("html"))

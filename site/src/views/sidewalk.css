@@ -50,4 +50,6 @@ footer p { margin: 0; max-width: 44rem }
     line-height: 1.15;
     white-space: normal;
   }
+
+  .by-bench .actions .peek { flex: 1.4 }
 }
