@@ -30,7 +30,9 @@ While the patterns lie on the road, **Look closer** (L) opens the bench, for fre
 | Fold this one | F | Chooses it |
 | Back to the road | Escape | Leaves the bench |
 
-A pattern keeps its new cut on the road, and folds up from it. Cuts, angles and crossings last through peeks and misses, and a new carton clears them and the scissors. A link has none of them.
+A pattern keeps its new cut on the road, and folds up from it. Cuts, angles and crossings last through peeks and misses, and a new carton clears them and the scissors. A link has none of them. The patterns on the road share one scale, so a straggling cut makes them all smaller.
+
+A click or a tap selects the nearest cut edge within 44 pixels, and one that's farther off selects none. The selected edge gets a solid mark, and its partner a dotted one. A double click or a held key restores a crossed-off pattern, and doesn't go on to fold it.
 
 ## Deals and links
 
@@ -86,16 +88,18 @@ The dealer proposes puzzles at random, and **rules 1 to 3 are checked on every d
 
 These proofs take each picture's symmetry from the table in pictures.stet, and take a face's sides to be at evenly spaced angles. They can't tell a solid's inside from its outside. They stop at the puzzle's data, and say nothing of what's drawn.
 
-### Rule 4
+### Rules 4 and 11
 
 It's proved that:
 
 - No move in a round changes its carton, wins back a star, or changes the stars once it's solved.
-- A peek leaves at most two stars on offer, and a miss leaves one. The right choice earns all that are left, and the rules allow no second look at the carton while three are still to be won.
+- Three stars are on offer just when there's been no peek, no scissors and no miss. The scissors can't be held then, unless the puzzle is solved. Once taken up they stay, and they don't bring out the spare.
+- A peek or the scissors cost nothing when `is_help_free` says so, and otherwise one star. That the buttons' words follow it is only tested.
+- A peek or the scissors leave at most two stars on offer, and a miss leaves one. The right choice earns all that are left, and the rules allow no second look at the carton while three are still to be won.
 - Crediting a solved round sets its own level's best to the greater of the two, and leaves the other levels alone. An unsolved round earns nothing.
 - No handler on the page saves anything except through `keep_stars`, or calls `Round.new` or `Attempt.new` except through `fresh_round`. The compiler checks these. Today a round can't be made without those two, but nothing stops the rules' own files from adding another way.
 
-That stops at state/game.stet, the only file that can change the round. It's only tested that `keep_stars` just credits the round, that `fresh_round` draws a new seed, that a choice is judged against the puzzle's own answer, and that the file never puts an earlier round back. Page tests keep score beside the page through peeks, misses and replays, in two tabs, and with storage that's full.
+That stops at state/game.stet, the only file that can change the round. It's only tested that `keep_stars` just credits the round, that `fresh_round` draws a new seed, that a choice is judged against the puzzle's own answer, and that the file never puts an earlier round back. Page tests keep score beside the page through peeks, misses and replays, in two tabs, and with storage that's full. Others mix in the scissors, and every page test checks after each event that no edge is selected or joined without them.
 
 Stars are only as safe as the browser's storage. A browser that's killed can lose its last minute of saves, and the limits above have two more ways to lose them.
 
@@ -105,11 +109,24 @@ It's proved that if `with_each_answer` accepts some patterns, it gives one puzzl
 
 It's only tested that a fresh carton is an even draw from those. On 1,000 deals of each lunch, taking the lowest or the highest by each of seven clues, such as a pattern's likeness to the others or its letter, wins within six points of a guess. The draw comes from the seed, so a program that tried all million seeds against the patterns could still find the answer.
 
+### Rules 9 and 10
+
+A join opens the net out afresh, so **rule 2 is checked on every join,** as it is on a deal. It's proved that:
+
+- Each cut that a pattern has, or can go back to, is a net of the solid that was dealt, with every face. So all that's proved above of a pattern's panels and creases holds for it. The bench keeps no pictures or verdicts, and those still come from the puzzle.
+- An edge's partner is on another face, and runs between the same two corners of the carton.
+- A join adds one step for Undo, which takes back just the last. "As it fell" gives the net that was dealt, unturned. None of those changes a crossing.
+- Choosing a sheet that's crossed off only restores it, and one that's been folded is never crossed off.
+
+It's only tested that a join succeeds and cuts the right crease. That's tried on every cut edge of all 9,327 ways to cut the five shapes, against a plain model. On deals of every lunch in both editions, fifty joins at random keep each pattern's count of cut edges and its verdict. Other tests fold new cuts in space, and see each edge come to its partner. On one deal of each shape, a page test reads every pair of marks on the right pattern, and finds that edge on the carton as it's drawn.
+
 ### Only tested
 
 - **Rule 5.** The tests hold a fingerprint of 23 deals of each level in each edition, and follow links of both forms to the screen and the clipboard. A change to the dealer or the levels has to leave those as they are.
 - **Rule 7,** for each way of asking, just before the half second is up and just after.
-- **Rule 8,** on seven deals that have every shape among them, at thirteen sizes of screen, with and without the marks and the spare.
+- **Rule 8,** on seven deals that have every shape among them, at thirteen sizes of screen, with and without the marks and the spare. Five more have every pattern cut anew.
+- **Rule 12.** On one deal, each pattern gets the same words and buttons after the same moves.
+- **The bench's drawing:** that the faces which stay keep their angle, that a flap goes from the one cut to the other, and that a tube is whole at twelve angles, with each edge open to a tap and to the keys. That a crossing looks unlike a miss was checked by eye.
 - **That the dealer finds a puzzle,** and makes it by its level's tricks. Checks that refused everything would satisfy the proofs.
 - **That the five solids are the shapes they're meant to be, and printed side out.** Their numbers of rotations and nets are compared with the known ones, such as the cube's 24 and 11. Each rotation is rigid in space, and turns each face by the angle that the rules use.
 - **That a pattern really folds as the rules say.** A second method folds the dealer's patterns in space and tries them against the carton each way round, at every level.
@@ -123,9 +140,9 @@ It's only tested that a fresh carton is an even draw from those. On 1,000 deals 
 
 | Folder in site/src | What it has |
 |-|-|
-| rules/ | Solids, nets, puzzles, the dealer and the stars, with all of the claims but the three in app.stet. Start at puzzle.stet |
-| scene/ | Tumbling, folding and projecting, in floats |
+| rules/ | Solids, nets, cutting, puzzles, the dealer and the stars, with all of the claims but three in app.stet and a tested one in state/bench.stet. Start at puzzle.stet |
+| scene/ | Tumbling, folding, spreading out on the bench and projecting, in floats |
 | state/ | The page's vars and animations, the keys and the link |
 | views/ | The HTML and SVG, with their style sheets beside them |
 
-It uses Stet's look, dialogs, toasts, tooltips, shortcuts, icons and gestures. The week's menu is a list of buttons, and nothing here is a table to sort or a picture to pan, so the other parts don't fit. The street has its own colors, which stay the same in dark mode.
+It uses Stet's look, dialogs, tabs, toasts, tooltips, shortcuts, icons and gestures. The week's menu is a list of buttons, and nothing here is a table to sort, so most other parts don't fit. The bench leaves extra/zoomable, since its pattern has to stay whole, and extra/undo, which keeps its earlier steps where a claim can't reach them. The street has its own colors, which stay the same in dark mode.
