@@ -118,7 +118,7 @@ A join opens the net out afresh, so **rule 2 is checked on every join,** as it i
 - A join adds one step for Undo, which takes back just the last. "As it fell" gives the net that was dealt, unturned. None of those changes a crossing.
 - Choosing a sheet that's crossed off only restores it, and one that's been folded is never crossed off.
 
-It's only tested that a join succeeds and cuts the right crease. That's tried on every cut edge of all 9,327 ways to cut the five shapes, against a plain model. On deals of every lunch in both editions, fifty joins at random keep each pattern's count of cut edges and its verdict. Other tests fold new cuts in space, and see each edge come to its partner. On one deal of each shape, a page test reads every pair of marks on the right pattern, and finds that edge on the carton as it's drawn.
+It's only tested that a join succeeds and cuts the right crease. That's tried on every cut edge of all 9,327 ways to cut the five shapes, against a plain model. On deals of every lunch in both editions, fifty joins at random keep each pattern's count of cut edges and its verdict. Other tests fold new cuts in space, and see each edge come to its partner. On one deal of each shape, a page test reads every pair of marks on the right pattern, and finds that edge on the carton as it's drawn. Another folds new cuts beside untouched ones, and compares their words, rings and faces.
 
 ### Only tested
 

@@ -3,7 +3,7 @@ import math { tau }
 import test_tabs { BrowserTab, css }
 import ../reading {
   DrawnFace, are_near, attribute_of, faces_in, letters, meetings, name_among, numbers, open_still,
-  period,
+  open_after, period, press_all,
 }
 import ../rules/dealer { Edition, deal }
 import ../rules/faults { pairings }
@@ -135,4 +135,32 @@ test "the original is turned to meet a pattern that's most like it another way u
   (number, seed) = each((3, 36), (5, 34), (8, 31))
   expect deal(:second, level(number), seed).choices.any(choice => choice.rotation[0] != 0)
   fold_every_pattern(:second, number, seed)
+}
+
+// The words, the rings and the faces of a pattern that has just folded up.
+fn verdict_on(tab: BrowserTab, key: Str) -> (List<Text>, List<List<F64>>, List<DrawnFace>) {
+  tab.press(key)
+  (
+    tab.texts(css("h2, footer p, .sign")),
+    read_all(tab, ".refolded", ".ring", "transform"),
+    faces_in(tab, ".refolded"),
+  )
+}
+
+test "a pattern that's been cut anew gets the verdict that it would have had, and unfolds to its cut" {
+  set_time_limit(5m)
+  query = "lunch={each(3, 5, 9, 11, 15)}&{each("carton", "deal")}=8"
+  (untouched, recut) = (open_after(query, "f"), open_after(query, "f"))
+  for key in ["a", "b", "c"] {
+    press_all(recut, "l s {key} e j e e j shift+e shift+e j r")
+    cut = meetings(faces_in(recut, ".work")).sorted()
+    recut.press("escape")
+    (wanted, found) = (verdict_on(untouched, key), verdict_on(recut, key))
+    expect found.0 == wanted.0 and are_near(found.1.flatten(), wanted.1.flatten())
+    expect found.2.size == wanted.2.size
+    for face in found.2 { expect remark(face, beside(face, wanted.2), found.2) is none }
+    recut.type("Fold", "0")
+    expect meetings(faces_in(recut, ".refolded")).sorted() == cut
+    for tab in [untouched, recut] { tab.press("escape") }
+  }
 }
