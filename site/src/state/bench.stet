@@ -37,7 +37,8 @@ pub fn show(at: Size) {
 }
 
 // No edge is marked or joined unless the scissors have been taken up.
-tested claim game.has_scissors or (@selected is none and @sheets.all(sheet => sheet.joins.is_empty()))
+tested claim game.has_scissors
+  or (@selected is none and @sheets.all(sheet => sheet.joins.is_empty()))
 
 fn put_down() {
   move_flap.stop()

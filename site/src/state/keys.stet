@@ -112,7 +112,10 @@ fn for_scissors(at: Size) -> List<Command<Move>> {
     Command { id: :select_next(at, -1), label: "Previous edge", keys: "shift+e" },
   ]
 
-  if bench.selected is not none { found.push(Command { id: :join(at), label: "Join", keys: "j" }) }
+  if bench.selected is not none {
+    found.push(Command { id: :join(at), label: "Join", keys: "j" })
+  }
+
   if not bench.sheets[at].joins.is_empty() {
     found.push(Command { id: :undo(at), label: "Undo", keys: "u" })
   }

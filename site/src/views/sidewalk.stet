@@ -107,7 +107,9 @@ view FlattenButton() {
 
 view PeekButton() {
   if game.attempt.may_see_carton() { return }
-  <button class="peek" on.click={game.peek()}><Icon name={icons.eye}/>"Peek ({game.price_of_help})"</button>
+  <button class="peek" on.click={game.peek()}>
+    <Icon name={icons.eye}/>"Peek ({game.price_of_help})"
+  </button>
 }
 
 view Buttons() {
