@@ -99,7 +99,7 @@ It's proved that:
 - Crediting a solved round sets its own level's best to the greater of the two, and leaves the other levels alone. An unsolved round earns nothing.
 - No handler on the page saves anything except through `keep_stars`, or calls `Round.new` or `Attempt.new` except through `fresh_round`. The compiler checks these. Today a round can't be made without those two, but nothing stops the rules' own files from adding another way.
 
-That stops at state/game.stet, the only file that can change the round. It's only tested that `keep_stars` just credits the round, that `fresh_round` draws a new seed, that a choice is judged against the puzzle's own answer, and that the file never puts an earlier round back. Page tests keep score beside the page through peeks, misses and replays, in two tabs, and with storage that's full. Others mix in the scissors, and every page test checks after each event that no edge is selected or joined without them.
+That stops at state/game.stet, the only file that can change the round. It's only tested that `keep_stars` just credits the round, that `fresh_round` draws a new seed, that a choice is judged against the puzzle's own answer, and that the file never puts an earlier round back. Page tests keep score beside the page through peeks, misses and replays, in two tabs, and with storage that's full. Others mix in the scissors, and a tested claim checks as they run that no edge is selected or joined without them.
 
 Stars are only as safe as the browser's storage. A browser that's killed can lose its last minute of saves, and the limits above have two more ways to lose them.
 
