@@ -4,7 +4,7 @@ A carton tumbles into the road and shows you all its sides. A steamroller presse
 
 Drag the carton to study it, press **Flatten it!**, and pick a pattern. It folds itself up beside the original, and if it's wrong, the two turn to the corner that gives it away. A slider unfolds it again, so you can see where that corner came from. You get three stars from memory, two after a peek, the scissors or both, and one after a miss.
 
-A week has fifteen lunches: cubes, cheese wedges, juice boxes, and two kinds of eight-sided sweets packet. Wrong patterns begin with a picture that was never there, go on to swap two, and end with just one turned. In between, a wrong pattern can have two changes. Every carton is dealt afresh, your best stars are kept in the browser, and the link button copies a puzzle for a friend. The help lists the keys, except on a phone.
+A week has fifteen lunches: cubes, cheese wedges, juice boxes, and two kinds of eight-sided sweets packet. Wrong patterns begin with a picture that was never there, go on to swap two, and end with just one turned. In between, a wrong pattern can have two changes. Each new carton is dealt afresh, and an unfinished carton waits for you if the page is closed. Your best stars are kept in the browser, and the link button copies a puzzle for a friend. The help lists the keys, except on a phone.
 
     stet run --watch    # serves it at http://127.0.0.1:8080
     stet test --scripts # needs Node 22.15 or later, and Chromium
@@ -33,6 +33,16 @@ While the patterns lie on the road, **Look closer** (L) opens the bench, for fre
 A pattern keeps its new cut on the road, and folds up from it. Cuts, angles and crossings last through peeks and misses, and a new carton clears them and the scissors. A link has none of them. The patterns on the road share one scale, so a straggling cut makes them all smaller.
 
 A click or a tap selects the nearest cut edge within 44 pixels, and one that's farther off selects none. The selected edge gets a solid mark, and its partner a dotted one. A double click or a held key restores a crossed-off pattern, and doesn't go on to fold it.
+
+## The carton that waits
+
+The last carton that was freshly dealt in this browser is kept until it's solved. It comes back when the page opens with no link, or with one that names no puzzle, and tumbles in again under "Your lunch is still here". Nothing is added to the address.
+
+- **It's the same round.** Its peek, its scissors and its misses come back with it. Cuts, angles and crossings don't.
+- **Once it's been flattened, seeing it again is a peek,** as rule 11 requires. That leaves two stars at most and brings out the spare, and the page says so. Before it's flattened, coming back is free.
+- **Only one is kept.** "Next carton" and the menu deal afresh, and the latest deal in any tab takes its place. Tabs that have the kept carton share its round, so a peek or a miss in one counts in all.
+- **A link's puzzle isn't kept,** and playing it leaves the kept carton alone, even if they're the same puzzle.
+- **If it can't be read,** the page deals afresh. If the browser won't store it, play goes on with no error, and nothing is kept, so that an older carton or a lost star can't come back. The page still says when stars couldn't be saved.
 
 ## Deals and links
 
@@ -65,6 +75,8 @@ A link has one of two forms. Lunches are numbered from 1 to 15, and the seed is 
 10. Edges that are marked as meeting really meet when the pattern is folded. Without the scissors, none are marked.
 11. Three stars mean no peek, no scissors and no miss. Each button says truly what it will cost.
 12. The bench treats the right pattern just as it treats the others.
+13. A carton that comes back is the very puzzle that was left, and coming back wins back no star.
+14. Keeping a carton, or failing to, never loses saved stars.
 
 ## Limits
 
