@@ -5,6 +5,7 @@ import ./rules/attempt { Attempt }
 import ./rules/levels { helping }
 import ./rules/round { Round }
 import ./state/game
+import ./state/kept
 import ./state/keys
 import ./state/link
 import ./views/art { Gallery }
@@ -13,11 +14,12 @@ import ./views/menu { Menu }
 import ./views/road { Road }
 import ./views/sidewalk { Sidewalk }
 
-// No handler goes round the rules for stars. Nothing is saved but by crediting a round, and once
-// the page has opened, a new round can only be had with a carton that's dealt afresh.
-claim never uses Storage.set except [game.keep_stars]
-claim never uses Round.new except [game.round, game.fresh_round]
-claim never uses Attempt.new except [game.round, game.fresh_round]
+// No handler goes round the rules for stars. Nothing is saved but a round's credit and the kept
+// carton, and once the page has opened, a new round can only be had with a carton that's dealt
+// afresh.
+claim never uses Storage.set except [game.keep_stars, kept.write]
+claim never uses Round.new except [game.lunch, game.fresh_lunch]
+claim never uses Attempt.new except [game.lunch, game.fresh_lunch]
 
 var is_help_open = false
 

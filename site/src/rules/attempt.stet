@@ -1,19 +1,25 @@
 // How a player has got on with one puzzle.
+import json { Json }
 
 pub type Stars = Int where 0 <= it <= 3
 
+// No field has a default, so a saved attempt that has lost one can't pass for a clean one.
 pub type Attempt {
-  pub readonly misses: List<Size> = [],
-  pub readonly has_peeked: Bool = false,
-  pub readonly has_used_scissors: Bool = false,
-  pub readonly is_solved: Bool = false,
+  pub readonly misses: List<Size>,
+  pub readonly has_peeked: Bool,
+  pub readonly has_used_scissors: Bool,
+  pub readonly is_solved: Bool,
 }
   // Once a puzzle is solved, folding, cutting or looking at the carton costs nothing.
   claim every method {
     if old @is_solved { identical(self, old self) }
   }
 
-pub fn Attempt.new() -> Attempt { Attempt {} }
+pub Attempt is Json
+
+pub fn Attempt.new() -> Attempt {
+  Attempt { misses: [], has_peeked: false, has_used_scissors: false, is_solved: false }
+}
 
 pub fn Attempt.choose(edit self, choice: Size, answer: Size) {
   claim @is_solved == (old @is_solved or choice == answer)

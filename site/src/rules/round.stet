@@ -1,15 +1,16 @@
 // One puzzle's turn in the road: which carton it is, and how the player has got on with it.
+import json { Json }
 import ./attempt { Attempt }
 import ./dealer { Edition }
 import ./levels { LevelNumber }
 
 // These settle the puzzle that's dealt.
-pub data Order { edition: Edition, number: LevelNumber, seed: Int }
+pub data Order is Json { edition: Edition, number: LevelNumber, seed: Int }
 
 pub type Round {
   pub readonly order: Order,
   pub readonly attempt: Attempt,
-  pub readonly has_scissors: Bool = false,
+  pub readonly has_scissors: Bool,
 }
   // Nobody holds the scissors while three stars are still to be won.
   claim if @has_scissors { @attempt.is_solved or @attempt.stars() < 3 }
@@ -24,11 +25,13 @@ pub type Round {
   // A peek, the scissors or a miss can't be taken back.
   claim every method { @attempt.stars() <= old @attempt.stars() }
 
+pub Round is Json { is_saved = true }
+
 pub fn Round.new(order: Order) -> Round {
   claim result.order == order and not result.attempt.is_solved and result.attempt.stars() == 3
   claim not result.has_scissors
 
-  Round { order, attempt: Attempt() }
+  Round { order, attempt: Attempt(), has_scissors: false }
 }
 
 pub fn Round.peek(edit self) {

@@ -6,6 +6,7 @@ import ../rules/progress { Progress }
 import ../rules/round { Order, Round }
 import ../scene/model { Model }
 import ./bench
+import ./kept
 import ./link
 import ./motion { animate }
 import ./refolding
@@ -18,10 +19,17 @@ pub type Stage = looking | rolling | choosing | at_bench(Size) | comparing(Size)
 live saved = storage.slot("lunch-progress", Progress())
 pub live progress = @saved.value
 
-var round = if link.requested() is some(shared) {
-  Round(shared)
-} else {
-  fresh_round(@progress.first_unsolved() else 1)
+// Where the carton in the road came from.
+pub type Origin = linked | dealt | brought_back
+
+data Lunch { origin: Origin, round: Round }
+
+var lunch = first_lunch()
+
+fn first_lunch() -> Lunch {
+  if link.requested() is some(shared) { return Lunch { origin: :linked, round: Round(shared) } }
+  if kept.read() is some(round) { return Lunch { origin: :brought_back, round } }
+  fresh_lunch(@progress.first_unsolved() else 1)
 }
 
 pub var stage = Stage.looking
@@ -31,9 +39,10 @@ pub var rolled = 0.0
 
 pub var is_menu_open = false
 
-pub live order = @round.order
-pub live attempt = @round.attempt
-pub live has_scissors = @round.has_scissors
+pub live origin = @lunch.origin
+pub live order = @lunch.round.order
+pub live attempt = @lunch.round.attempt
+pub live has_scissors = @lunch.round.has_scissors
 pub live level_number = @order.number
 pub live level = levels.level(@level_number)
 pub live puzzle = deal(@order.edition, @level, @order.seed)
@@ -42,12 +51,20 @@ pub live carton = Model(@level.day.shape)
 task open_lunch_box { unpack() }
 
 fn unpack() {
+  if @origin == :dealt { kept.write(@lunch.round) }
   bench.start_afresh()
   tumbling.tumble(@carton, is_new: true)
 }
 
-fn fresh_round(number: LevelNumber) -> Round {
-  Round(Order { edition: latest, number, seed: Random.below(seed_limit) })
+fn fresh_lunch(number: LevelNumber) -> Lunch {
+  round = Round(Order { edition: latest, number, seed: Random.below(seed_limit) })
+  Lunch { origin: :dealt, round }
+}
+
+// Makes a move in the round, and saves it if this is the carton that's kept.
+fn make_move(move: fn(edit Round)) {
+  move(edit @lunch.round)
+  if @origin != :linked and kept.read()?.order == @order { kept.write(@lunch.round) }
 }
 
 // Drops whatever was going on, and throws a fresh carton into the road.
@@ -55,7 +72,7 @@ pub fn start(number: LevelNumber) {
   flatten.stop()
   refolding.refold.stop()
   link.forget()
-  @round = fresh_round(number)
+  @lunch = fresh_lunch(number)
   (@stage, @rolled, @is_menu_open) = (Stage.looking, 0.0, false)
   unpack()
   outlast_double_press()
@@ -88,17 +105,18 @@ pub action flatten() {
 
 pub fn go_to_bench(at: Size) { @stage = :at_bench(at) }
 
-pub fn peek() { @round.peek() }
+pub fn peek() { make_move(round => round.peek()) }
 
-pub fn take_scissors() { @round.take_scissors() }
+pub fn take_scissors() { make_move(round => round.take_scissors()) }
 
 // What a button says of a peek or the scissors.
 pub live price_of_help = if @attempt.is_help_free() { "free" } else { "costs a star" }
 
 pub fn choose(choice: Size) {
   if not bench.mark_chosen(choice) { return }
-  @round.choose(choice, @puzzle.answer)
-  if choice == @puzzle.answer { keep_stars(@round) }
+  answer = @puzzle.answer
+  make_move(round => round.choose(choice, answer))
+  if choice == answer { keep_stars(@lunch.round) }
   @stage = :comparing(choice)
   refolding.refold()
 }

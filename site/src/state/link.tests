@@ -26,7 +26,7 @@ test "a link is forgotten once the player moves on" {
   tab.click("Friday 3")
   tab.click("Monday 2, 0 stars")
   tab.reload()
-  expect tab.is_visible("Monday 1")
+  expect tab.is_visible("Monday 2")
 }
 
 test "a broken link starts an ordinary game" {
@@ -65,9 +65,9 @@ test "a link that was shared long ago still gives the same puzzle" {
 }
 
 // A puzzle as it's drawn: the carton from several sides, each pattern, and the letters that win.
-data Seen { carton: List<List<DrawnFace>>, patterns: List<List<DrawnFace>>, right: List<Text> }
+pub data Seen { carton: List<List<DrawnFace>>, patterns: List<List<DrawnFace>>, right: List<Text> }
 
-fn play_through(tab: BrowserTab) -> Seen {
+pub fn play_through(tab: BrowserTab) -> Seen {
   tab.set_frame_rate(4)
   wait(20s)
   carton = List.filled_by(8, step => {
@@ -92,7 +92,7 @@ fn play_through(tab: BrowserTab) -> Seen {
   Seen { carton, patterns, right }
 }
 
-fn copy_query(tab: BrowserTab) -> Text {
+pub fn copy_query(tab: BrowserTab) -> Text {
   tab.click("Copy a link to this carton")
   (_, some(query)) = (tab.copied() else "").cut('?') else panic("the link has no query")
   query

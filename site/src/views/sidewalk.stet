@@ -28,7 +28,11 @@ pub view Sidewalk() {
 view Advice() {
   match game.stage {
     :looking => {
-      <h2>"Study this {game.level.day.shape.title.lower_ascii()}"</h2>
+      if game.origin == :brought_back {
+        <h2>"Your lunch is still here"</h2>
+      } else {
+        <h2>"Study this {game.level.day.shape.title.lower_ascii()}"</h2>
+      }
       <p>"{what_to_notice(game.level)} Drag to turn it."</p>
     }
     :rolling => <h2>"Stand well back…"</h2>

@@ -1,0 +1,19 @@
+// The one unfinished carton that waits in the browser. It isn't in a slot, since a slot can't be
+// emptied, and one that fails to save leaves its old value to come back.
+import json
+import ../rules/round { Round }
+
+const storage_key = "lunch-carton"
+
+// This is none if no carton is waiting, or if it can't be read.
+pub fn read() -> Round? {
+  round = try json.try_decode<Round>(try Storage.get(:local, storage_key))
+  if round.attempt.is_solved { none } else { round }
+}
+
+// Puts this round in place of the one that was waiting. If it's solved or won't fit, none waits.
+pub fn write(round: Round) {
+  if round.attempt.is_solved or not Storage.set(:local, storage_key, json.encode(round)) {
+    _ = Storage.set(:local, storage_key, none)
+  }
+}

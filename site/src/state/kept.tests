@@ -1,0 +1,196 @@
+import test_tabs { BrowserTab, css, open_blank_tab, open_tab, role, wait }
+import ../reading { open_still, press_all }
+import ../rules/dealer { deal }
+import ../rules/levels { LevelNumber, level }
+import ./link { copy_query, play_through }
+
+with test_tabs
+
+const still_here = "Your lunch is still here"
+
+fn heading(tab: BrowserTab) -> Text { tab.texts(css("footer h2")).join("") }
+
+fn open_menu(tab: BrowserTab) { tab.click(css("header [aria-haspopup]")) }
+
+// Picks a lunch from the menu, and returns its link's query.
+fn pick(tab: BrowserTab, lunch: Str) -> Text {
+  open_menu(tab)
+  tab.click("{lunch}, 0 stars")
+  copy_query(tab)
+}
+
+fn menu_has(tab: BrowserTab, label: Str) -> Bool {
+  open_menu(tab)
+  is_there = tab.is_visible(label)
+  tab.click("Close")
+  is_there
+}
+
+fn is_back(tab: BrowserTab, query: Str) -> Bool {
+  heading(tab) == still_here and copy_query(tab) == query
+}
+
+// The keys for the right pattern and a wrong one, in the puzzle that the link button gives.
+fn right_and_wrong(tab: BrowserTab) -> (Text, Text) {
+  [number, seed] = copy_query(tab).split('&').filter_map(part => part.cut('=').1?.to_int())
+    else panic("the link names no puzzle")
+  answer = deal(:second, level(LevelNumber(number)), seed).answer
+  ("{Char('a' + answer)}", if answer == 0 { "b" } else { "a" })
+}
+
+// Flattens the carton and folds the right pattern. It returns the stars that are shown.
+fn solve(tab: BrowserTab) -> Int {
+  press_all(tab, "f {right_and_wrong(tab).0}")
+  tab.count(css("h2 .earned"))
+}
+
+test "an unflattened carton comes back as the same puzzle, and still earns three stars" {
+  set_time_limit(120s)
+  tab = open_still("/")
+  expect tab.is_visible("Monday 1") and heading(tab) == "Study this snack cube"
+  query = copy_query(tab)
+  for _ in 0..2 {
+    tab.reload()
+    expect is_back(tab, query) and tab.address() == "/"
+  }
+
+  expect solve(tab) == 3
+}
+
+test "a carton that comes back is drawn just as its link is in another browser" {
+  set_time_limit(120s)
+  tab = open_tab("/")
+  query = if each(false, true) { pick(tab, "Friday 3") } else { copy_query(tab) }
+  tab.reload()
+  expect play_through(tab) == play_through(open_tab("/?{query}", browser: "friend"))
+}
+
+test "a carton outlasts its tab, until the menu deals another" {
+  closed = open_tab("/")
+  query = pick(closed, "Friday 2")
+  wait(500ms)
+  closed.close()
+  wait(48h)
+  tab = open_tab("/")
+  expect tab.is_visible("Friday 2") and is_back(tab, query)
+  another = pick(tab, "Friday 2")
+  expect another != query and heading(tab) == "Study this sweets tube"
+  tab.reload()
+  expect is_back(tab, another)
+}
+
+test "once the kept carton is solved, the page opens on a fresh one" {
+  tab = open_still("/")
+  if each(false, true) { tab.reload() }
+  expect solve(tab) == 3
+  press_all(tab, "escape l s")
+  tab.reload()
+  expect tab.is_visible("Monday 2") and heading(tab) == "Study this snack cube"
+  expect menu_has(tab, "Monday 1, 3 stars")
+}
+
+test "a link leaves the kept carton alone, until Next carton deals afresh" {
+  set_time_limit(120s)
+  tab = open_still("/")
+  query = pick(tab, "Friday 2")
+  tab.visit("/?lunch=3&deal=5")
+  expect heading(tab) == "Study this snack cube"
+  press_all(tab, "f d")
+  expect tab.has_text(role(:status), "That's your lunch!")
+  for address in ["/", "/?lunch=99&deal=5"] {
+    tab.visit(address)
+    expect is_back(tab, query) and tab.address() == address
+  }
+
+  tab.visit("/?lunch=3&deal=5")
+  press_all(tab, "f d")
+  tab.click("Next carton")
+  next = copy_query(tab)
+  tab.reload()
+  expect tab.is_visible("Tuesday 1") and is_back(tab, next)
+}
+
+test "so does the kept carton's own link" {
+  tab = open_still("/")
+  query = copy_query(tab)
+  tab.visit("/?{query}")
+  expect heading(tab) == "Study this snack cube"
+  (right, wrong) = right_and_wrong(tab)
+  press_all(tab, "f {wrong} escape {right}")
+  tab.visit("/")
+  expect is_back(tab, query) and solve(tab) == 3
+}
+
+test "the latest deal in any tab is kept, whatever is played in the others" {
+  set_time_limit(120s)
+  (first, second) = (open_still("/"), open_still("/"))
+  _ = pick(first, "Tuesday 1")
+  query = pick(second, "Wednesday 1")
+  expect solve(first) == 3
+  third = open_still("/")
+  expect third.is_visible("Wednesday 1") and is_back(third, query)
+  expect menu_has(third, "Tuesday 1, 3 stars")
+}
+
+test "a damaged carton is dealt afresh, and the stars from before cartons were kept stay" {
+  set_time_limit(120s)
+  stars = `{"best":[3,2,1,0,0,0,0,0,0,0,0,0,0,0,0]}`
+  tab = open_blank_tab()
+  tab.store(:local, "lunch-progress", stars)
+  tab.visit("/")
+  expect tab.is_visible("Tuesday 1") and heading(tab) == "Study this cheese wedge"
+  whole = tab.stored(:local, "lunch-carton") else panic("no carton was kept")
+  for damaged in [
+    "",
+    "sandwich",
+    "\{}",
+    "null",
+    whole[..whole.size - 1],
+    whole.replace(`"number":4`, `"number":16`),
+    whole.replace("second", "third"),
+    whole.replace("seed", "weed"),
+    whole.replace("misses", "kisses"),
+    whole.replace(`"has_scissors":false`, `"has_scissors":true`),
+    whole.replace(`"is_solved":false`, `"is_solved":true`),
+  ] {
+    tab.store(:local, "lunch-carton", damaged)
+    tab.reload()
+    expect tab.is_visible("Tuesday 1") and heading(tab) == "Study this cheese wedge"
+    expect tab.stored(:local, "lunch-progress") == stars
+  }
+
+  expect menu_has(tab, "6 of 45 stars. Pick any lunch for a fresh carton.")
+  query = copy_query(tab)
+  tab.reload()
+  expect is_back(tab, query)
+}
+
+// The page has always said this when it couldn't save stars.
+const not_saved = "Your changes couldn't be saved on this device."
+
+test "with storage full, play goes on, and only unsaved stars are remarked on" {
+  tab = open_blank_tab()
+  tab.set_reduced_motion(true)
+  tab.set_storage_full(true)
+  tab.visit("/")
+  (right, _) = right_and_wrong(tab)
+  press_all(tab, "f p")
+  expect not tab.is_visible(not_saved)
+  tab.press(right)
+  expect tab.count(css("h2 .earned")) == 2 and tab.is_visible(not_saved)
+  tab.click("Next carton")
+  expect tab.is_visible("Monday 2") and heading(tab) == "Study this snack cube"
+}
+
+test "if storage fills up, neither an older carton nor a solved one comes back, and stars stay" {
+  tab = open_still("/")
+  expect solve(tab) == 3
+  query = pick(tab, "Friday 2")
+  tab.set_storage_full(true)
+  tab.reload()
+  expect is_back(tab, query)
+  if each(false, true) { _ = solve(tab) } else { _ = pick(tab, "Tuesday 1") }
+  tab.reload()
+  expect tab.is_visible("Monday 2") and heading(tab) == "Study this snack cube"
+  expect menu_has(tab, "Monday 1, 3 stars")
+}
