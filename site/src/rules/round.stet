@@ -11,12 +11,17 @@ pub type Round {
   pub readonly order: Order,
   pub readonly attempt: Attempt,
   pub readonly has_scissors: Bool,
+  pub readonly is_flattened: Bool,
 }
   // Nobody holds the scissors while three stars are still to be won.
   claim if @has_scissors { @attempt.is_solved or @attempt.stars() < 3 }
   // Once they're taken up, they stay for the whole round.
   claim every method {
     if old @has_scissors { @has_scissors }
+  }
+  // Nor can the patterns go back to being unseen.
+  claim every method {
+    if old @is_flattened { @is_flattened }
   }
   // An attempt is never carried over to another carton, and a solved one's stars are settled.
   claim every method {
@@ -29,9 +34,27 @@ pub Round is Json { is_saved = true }
 
 pub fn Round.new(order: Order) -> Round {
   claim result.order == order and not result.attempt.is_solved and result.attempt.stars() == 3
-  claim not result.has_scissors
+  claim not result.has_scissors and not result.is_flattened
 
-  Round { order, attempt: Attempt(), has_scissors: false }
+  Round { order, attempt: Attempt(), has_scissors: false, is_flattened: false }
+}
+
+pub fn Round.flatten(edit self) {
+  claim identical(self, Round { ..old self, is_flattened: true })
+
+  @is_flattened = true
+}
+
+// The carton is studied once more. For someone who has seen its patterns, that's a peek.
+pub fn Round.look_again(edit self) {
+  claim if not @is_flattened { identical(self, old self) }
+  claim if @is_flattened and not @attempt.is_solved {
+    @attempt.stars() == min(old @attempt.stars(), 2)
+  }
+  claim @attempt.misses == old @attempt.misses and @attempt.is_solved == old @attempt.is_solved
+  claim @has_scissors == old @has_scissors and @is_flattened == old @is_flattened
+
+  if @is_flattened { @attempt.peek() }
 }
 
 pub fn Round.peek(edit self) {

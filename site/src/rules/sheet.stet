@@ -97,6 +97,13 @@ pub fn Sheet.cross_off_or_restore(edit self) {
   }
 }
 
+// For a pattern that was folded before this sheet was laid out.
+pub fn Sheet.mark_folded(edit self) {
+  claim identical(self, Sheet { ..old self, mark: :folded })
+
+  @mark = :folded
+}
+
 // Returns false for a pattern that's crossed off, which is only restored.
 pub fn Sheet.choose(edit self) -> Bool {
   claim result == (old @mark != :crossed_off)

@@ -17,6 +17,14 @@ pub var flap: Flap? = none
 pub fn start_afresh() {
   put_down()
   @sheets = game.puzzle.choices.map(choice => Sheet(choice.pattern.net))
+  mark_misses()
+}
+
+// A carton that comes back brings its misses, and those can't be crossed off.
+fn mark_misses() {
+  for at in 0..@sheets.size {
+    if game.attempt.misses.has(at) { @sheets[at].mark_folded() }
+  }
 }
 
 // A pattern's net, as it's cut now.

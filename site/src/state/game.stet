@@ -43,6 +43,7 @@ pub live origin = @lunch.origin
 pub live order = @lunch.round.order
 pub live attempt = @lunch.round.attempt
 pub live has_scissors = @lunch.round.has_scissors
+pub live is_flattened = @lunch.round.is_flattened
 pub live level_number = @order.number
 pub live level = levels.level(@level_number)
 pub live puzzle = deal(@order.edition, @level, @order.seed)
@@ -51,7 +52,12 @@ pub live carton = Model(@level.day.shape)
 task open_lunch_box { unpack() }
 
 fn unpack() {
-  if @origin == :dealt { kept.write(@lunch.round) }
+  match @origin {
+    :linked => {}
+    :dealt => kept.write(@lunch.round)
+    :brought_back => make_move(round => round.look_again())
+  }
+
   bench.start_afresh()
   tumbling.tumble(@carton, is_new: true)
 }
@@ -64,7 +70,15 @@ fn fresh_lunch(number: LevelNumber) -> Lunch {
 // Makes a move in the round, and saves it if this is the carton that's kept.
 fn make_move(move: fn(edit Round)) {
   move(edit @lunch.round)
-  if @origin != :linked and kept.read()?.order == @order { kept.write(@lunch.round) }
+  waiting = kept_round() else return
+  if waiting != @lunch.round { kept.write(@lunch.round) }
+}
+
+// What's saved of this round. It's none for a link, and once it's solved or a later deal is kept.
+fn kept_round() -> Round? {
+  if @origin == :linked { return none }
+  waiting = try kept.read()
+  if waiting.order == @order { waiting } else { none }
 }
 
 // Drops whatever was going on, and throws a fresh carton into the road.
@@ -97,6 +111,7 @@ pub fn show_menu(is_open: Bool) { @is_menu_open = is_open }
 pub action flatten() {
   skip if running
 
+  make_move(round => round.flatten())
   tumbling.settle()
   @stage = :rolling
   await animate(3s, elapsed => @rolled = elapsed.pow(1.25))

@@ -1,5 +1,5 @@
 import test_tabs { BrowserTab, css, open_blank_tab, open_tab, role, wait }
-import ../reading { open_still, press_all }
+import ../reading { faces_in, open_still, press_all }
 import ../rules/dealer { deal }
 import ../rules/levels { LevelNumber, level }
 import ./link { copy_query, play_through }
@@ -163,6 +163,74 @@ test "a damaged carton is dealt afresh, and the stars from before cartons were k
   query = copy_query(tab)
   tab.reload()
   expect is_back(tab, query)
+}
+
+test "a carton's return is free until it's flattened, and then it's a peek, however often" {
+  set_time_limit(120s)
+  (keys, is_peek) = each(("t", false), ("f", true), ("f p", true), ("f l s", true))
+  tab = open_still("/")
+  query = copy_query(tab)
+  press_all(tab, keys)
+  for _ in 0..2 {
+    tab.reload()
+    expect is_back(tab, query) and tab.is_visible(role(:img, "The carton"))
+    expect tab.has_text(role(:status), "This second look counts as a peek.") == is_peek
+  }
+
+  tab.press("f")
+  expect tab.is_visible(role(:img, "The spare carton")) == is_peek
+  expect tab.is_visible("Peek (costs a star)") != is_peek
+  tab.press("l")
+  expect tab.is_visible("Next edge") == keys.ends_with("s")
+  expect tab.is_visible("Scissors and tape (free)") == (is_peek and not keys.ends_with("s"))
+  tab.press("escape")
+  expect solve(tab) == if is_peek { 2 } else { 3 }
+}
+
+test "a reload while the steamroller is uncovering the patterns is a peek too" {
+  tab = open_tab("/")
+  tab.press("f")
+  wait(2s)
+  expect heading(tab) == "Stand well back…"
+  tab.reload()
+  expect tab.has_text(role(:status), "This second look counts as a peek.")
+}
+
+test "a miss comes back with its carton, can't be crossed off, and leaves one star" {
+  tab = open_still("/")
+  (_, wrong) = right_and_wrong(tab)
+  press_all(tab, "f {wrong}")
+  tab.reload()
+  tab.press("f")
+  expect tab.is_visible("Pattern {wrong.upper_ascii()}, wrong") and tab.count(css(".wrong")) == 1
+  press_all(tab, "l {wrong}")
+  expect tab.is_disabled("Cross off")
+  tab.press("escape")
+  expect solve(tab) == 1 and menu_has(tab, "Monday 1, 1 star")
+}
+
+test "cuts, angles and crossings don't come back" {
+  tab = open_still("/")
+  press_all(tab, "f p")
+  on_road = faces_in(tab, ".pattern-0")
+  tab.press("l")
+  on_bench = faces_in(tab, ".work")
+  press_all(tab, "s e j r x")
+  expect faces_in(tab, ".work") != on_bench and heading(tab) == "Pattern A, crossed off"
+  tab.reload()
+  tab.press("f")
+  expect faces_in(tab, ".pattern-0") == on_road
+  tab.press("l")
+  expect faces_in(tab, ".work") == on_bench and heading(tab) == "Pattern A"
+}
+
+test "a miss that couldn't be kept isn't undone by a reload" {
+  tab = open_still("/")
+  query = copy_query(tab)
+  tab.set_storage_full(true)
+  press_all(tab, "f {right_and_wrong(tab).1}")
+  tab.reload()
+  expect heading(tab) == "Study this snack cube" and copy_query(tab) != query
 }
 
 // The page has always said this when it couldn't save stars.

@@ -33,7 +33,10 @@ view Advice() {
       } else {
         <h2>"Study this {game.level.day.shape.title.lower_ascii()}"</h2>
       }
-      <p>"{what_to_notice(game.level)} Drag to turn it."</p>
+      <p>
+        "{what_to_notice(game.level)} Drag to turn it."
+        if game.is_flattened { " This second look counts as a peek." }
+      </p>
     }
     :rolling => <h2>"Stand well back…"</h2>
     :choosing if game.attempt.is_solved => {
