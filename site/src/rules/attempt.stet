@@ -46,6 +46,17 @@ pub fn Attempt.use_scissors(edit self) {
   if not @is_solved { @has_used_scissors = true }
 }
 
+// Takes on the misses and the help that the same puzzle has had elsewhere.
+pub fn Attempt.catch_up(edit self, other: Attempt) {
+  claim @is_solved == old @is_solved
+  claim if not @is_solved { @stars() == min(old @stars(), other.stars()) }
+
+  if @is_solved { return }
+  @misses.append(other.misses.filter(miss => not @misses.has(miss)))
+  @has_peeked = @has_peeked or other.has_peeked
+  @has_used_scissors = @has_used_scissors or other.has_used_scissors
+}
+
 // The stars that solving the puzzle earns, or has earned.
 pub fn Attempt.stars(self) -> Stars {
   claim result >= 1

@@ -39,9 +39,15 @@ pub fn Round.new(order: Order) -> Round {
   Round { order, attempt: Attempt(), has_scissors: false, is_flattened: false }
 }
 
+// If another tab has flattened it already, the carton has been on show here beside its patterns.
 pub fn Round.flatten(edit self) {
-  claim identical(self, Round { ..old self, is_flattened: true })
+  claim @is_flattened
+  claim if not old @is_flattened { identical(self, Round { ..old self, is_flattened: true }) }
+  claim if old @is_flattened and not @attempt.is_solved {
+    @attempt.stars() == min(old @attempt.stars(), 2)
+  }
 
+  @look_again()
   @is_flattened = true
 }
 
@@ -55,6 +61,21 @@ pub fn Round.look_again(edit self) {
   claim @has_scissors == old @has_scissors and @is_flattened == old @is_flattened
 
   if @is_flattened { @attempt.peek() }
+}
+
+// Takes on all that's been spent on this round in another tab.
+pub fn Round.catch_up(edit self, other: Round) {
+  require other.order == @order and not other.attempt.is_solved
+  claim @attempt.is_solved == old @attempt.is_solved
+  claim if not @attempt.is_solved {
+    @attempt.stars() == min(old @attempt.stars(), other.attempt.stars())
+  }
+  claim @has_scissors == (old @has_scissors or other.has_scissors)
+  claim @is_flattened == (old @is_flattened or other.is_flattened)
+
+  @attempt.catch_up(other.attempt)
+  @has_scissors = @has_scissors or other.has_scissors
+  @is_flattened = @is_flattened or other.is_flattened
 }
 
 pub fn Round.peek(edit self) {

@@ -20,8 +20,8 @@ pub fn start_afresh() {
   mark_misses()
 }
 
-// A carton that comes back brings its misses, and those can't be crossed off.
-fn mark_misses() {
+// A miss from before a reload, or from another tab, can't be crossed off either.
+pub fn mark_misses() {
   for at in 0..@sheets.size {
     if game.attempt.misses.has(at) { @sheets[at].mark_folded() }
   }

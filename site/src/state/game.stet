@@ -69,9 +69,19 @@ fn fresh_lunch(number: LevelNumber) -> Lunch {
 
 // Makes a move in the round, and saves it if this is the carton that's kept.
 fn make_move(move: fn(edit Round)) {
+  // A tab that was asleep hasn't heard of the others' moves.
+  catch_up()
   move(edit @lunch.round)
   waiting = kept_round() else return
   if waiting != @lunch.round { kept.write(@lunch.round) }
+}
+
+live other_tabs = storage.watch(kept.storage_key, on.outside_change: catch_up())
+
+// Tabs that have the kept carton are all playing one round.
+fn catch_up() {
+  @lunch.round.catch_up(kept_round() else return)
+  bench.mark_misses()
 }
 
 // What's saved of this round. It's none for a link, and once it's solved or a later deal is kept.

@@ -3,7 +3,7 @@
 import json
 import ../rules/round { Round }
 
-const storage_key = "lunch-carton"
+pub const storage_key = "lunch-carton"
 
 // This is none if no carton is waiting, or if it can't be read.
 pub fn read() -> Round? {

@@ -1,4 +1,4 @@
-import test_tabs { BrowserTab, css, open_blank_tab, open_tab, role, wait }
+import test_tabs { BrowserTab, becomes_true, css, open_blank_tab, open_tab, role, wait }
 import ../reading { faces_in, open_still, press_all }
 import ../rules/dealer { deal }
 import ../rules/levels { LevelNumber, level }
@@ -231,6 +231,50 @@ test "a miss that couldn't be kept isn't undone by a reload" {
   press_all(tab, "f {right_and_wrong(tab).1}")
   tab.reload()
   expect heading(tab) == "Study this snack cube" and copy_query(tab) != query
+}
+
+test "two tabs on the kept carton share its peek, scissors and misses" {
+  set_time_limit(120s)
+  (first, second) = (open_still("/"), open_still("/"))
+  (right, wrong) = right_and_wrong(first)
+  first.press("f")
+  expect first.is_visible("Peek (costs a star)")
+  expect becomes_true(2s, () => second.has_text(role(:status), "counts as a peek"))
+  second.press("f")
+  expect becomes_true(2s, () => first.is_visible(role(:img, "The spare carton")))
+  press_all(first, "l {wrong} x")
+  press_all(second, "l s escape {wrong}")
+  expect becomes_true(2s, () => heading(first) == "Pattern {wrong.upper_ascii()}, wrong")
+  expect first.is_disabled("Cross off") and first.is_visible("Next edge")
+  press_all(first, "escape {right}")
+  expect first.count(css("h2 .earned")) == 1
+
+  // The tab that's left behind neither brings the carton back nor earns more for it.
+  press_all(second, "escape {wrong}")
+  expect open_still("/").is_visible("Monday 2")
+  press_all(second, "escape {right}")
+  expect menu_has(second, "Monday 1, 1 star")
+}
+
+test "opening another tab on a flattened carton is a peek in the first too" {
+  first = open_still("/")
+  first.press("f")
+  open_still("/").close()
+  expect solve(first) == 2
+}
+
+test "a tab that slept through a miss neither saves over it nor earns more than a star" {
+  tab = open_still("/")
+  (_, wrong) = right_and_wrong(tab)
+  clean = tab.stored(:local, "lunch-carton") else panic("no carton was kept")
+  missed = clean.replace(`"misses":[]`, "\"misses\":[{wrong[0] - 'a'}]")
+  tab.store(:local, "lunch-carton", missed, is_heard: false)
+  if each(false, true) {
+    press_all(tab, "f p")
+    tab.reload()
+  }
+
+  expect solve(tab) == 1
 }
 
 // The page has always said this when it couldn't save stars.
