@@ -65,13 +65,28 @@ fn open_after(keys: Str) -> BrowserTab {
 
 test "at every stage and size, each word and control is in sight" {
   set_time_limit(5m)
-  tab = open_after(each(stages))
+  expect_in_sight_at_every_size(open_after(each(stages)))
+}
+
+fn expect_in_sight_at_every_size(tab: BrowserTab) {
   for width in [320, 360, 420, 480, 570, 640, 730, 800, 1000, 1400] {
     for height in [260, 360, 470, 550, 620, 900] {
       tab.resize(width, height)
       expect_all_in_sight(tab, width)
     }
   }
+}
+
+// Wednesday 2 has the longest advice.
+test "so is all that's said of a carton that comes back" {
+  set_time_limit(120s)
+  tab = open_still("/")
+  tab.click("Monday 1")
+  tab.click("Wednesday 2, 0 stars")
+  tab.press("f")
+  tab.reload()
+  expect tab.has_text(css("footer"), "This second look counts as a peek.")
+  expect_in_sight_at_every_size(tab)
 }
 
 test "a small or zoomed window says all that a large one does" {

@@ -277,6 +277,12 @@ test "a tab that slept through a miss neither saves over it nor earns more than 
   expect solve(tab) == 1
 }
 
+test "the help says that a carton waits" {
+  tab = open_tab("/")
+  tab.click("How to play")
+  expect tab.has_text(role(:dialog), "An unfinished carton waits for you")
+}
+
 // The page has always said this when it couldn't save stars.
 const not_saved = "Your changes couldn't be saved on this device."
 

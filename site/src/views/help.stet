@@ -32,6 +32,11 @@ pub view Help(on.close) {
       "an old crease to let the selected face move. It still folds into the same carton. “Undo” "
       "takes back a join, and “As it fell” all of them and the angle, but neither gives back a star."
     </p>
+    <p>
+      "An unfinished carton waits for you, even if you close the page, unless it came from a link. "
+      "It keeps your peek, scissors and misses. Once you've flattened it, seeing it tumble in again "
+      "counts as a peek."
+    </p>
     <ul>
       <li><StarRow earned={3}/>"Right first time, from memory"</li>
       <li><StarRow earned={2}/>"Right first time, after a peek, the scissors or both"</li>
