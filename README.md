@@ -81,6 +81,7 @@ A link has one of two forms. Lunches are numbered from 1 to 15, and the seed is 
 ## Limits
 
 - A reloaded link is a replay, and can earn full stars.
+- Tabs share a round only while its carton is kept. A tab that still shows it after it's been solved or replaced plays on alone, with the peeks and misses that it had heard of. And a second tab that was opened before the carton was flattened costs nothing until it's flattened there too.
 - Saved stars can be lost in two rare ways. If two tabs save in the same few milliseconds, one result is lost. If any part of the saved stars can't be read, all are set aside and the player isn't told.
 - The game needs sight. The patterns have no spoken description.
 
@@ -109,9 +110,10 @@ It's proved that:
 - A peek or the scissors cost nothing when `is_help_free` says so, and otherwise one star. That the buttons' words follow it is only tested.
 - A peek or the scissors leave at most two stars on offer, and a miss leaves one. The right choice earns all that are left, and the rules allow no second look at the carton while three are still to be won.
 - Crediting a solved round sets its own level's best to the greater of the two, and leaves the other levels alone. An unsolved round earns nothing.
-- No handler on the page saves anything except through `keep_stars`, or calls `Round.new` or `Attempt.new` except through `fresh_round`. The compiler checks these. Today a round can't be made without those two, but nothing stops the rules' own files from adding another way.
+- Looking again at a flattened carton, or flattening it a second time, leaves at most two stars on offer and costs nothing more. Before it's flattened, looking again changes nothing, and flattening is free. An unsolved round that catches up with another tab's has the lower of their stars.
+- No handler on the page saves anything except through `keep_stars` or `kept.write`, calls `Round.new` or `Attempt.new` except through `fresh_lunch`, or calls `kept.read` except through `kept_round`. The compiler checks these. Today a round can't be made without those three calls, but nothing stops a file from adding another way, such as reading one from JSON.
 
-That stops at state/game.stet, the only file that can change the round. It's only tested that `keep_stars` just credits the round, that `fresh_round` draws a new seed, that a choice is judged against the puzzle's own answer, and that the file never puts an earlier round back. Page tests keep score beside the page through peeks, misses and replays, in two tabs, and with storage that's full. Others mix in the scissors, and a tested claim checks as they run that no edge is selected or joined without them.
+That stops at state/game.stet, the only file that can change the round. It's only tested that `keep_stars` just credits the round, that `fresh_lunch` draws a new seed, that a carton which comes back is charged for its second look, that each move in it is saved and reaches the other tabs, that a choice is judged against the puzzle's own answer, and that the file never puts an earlier round back. Page tests keep score beside the page through peeks, misses and replays, in two tabs, and with storage that's full. Others mix in the scissors, and a tested claim checks as they run that no edge is selected or joined without them.
 
 Stars are only as safe as the browser's storage. A browser that's killed can lose its last minute of saves, and the limits above have two more ways to lose them.
 
@@ -131,6 +133,12 @@ A join opens the net out afresh, so **rule 2 is checked on every join,** as it i
 - Choosing a sheet that's crossed off only restores it, and one that's been folded is never crossed off.
 
 It's only tested that a join succeeds and cuts the right crease. That's tried on every cut edge of all 9,327 ways to cut the five shapes, against a plain model. On deals of every lunch in both editions, fifty joins at random keep each pattern's count of cut edges and its verdict. Other tests fold new cuts in space, and see each edge come to its partner. On one deal of each shape, a page test reads every pair of marks on the right pattern, and finds that edge on the carton as it's drawn. Another folds new cuts beside untouched ones, and compares their words, rings and faces.
+
+### Rules 13 and 14
+
+It's proved that whatever `kept.write` saves reads back as the very round that it was given, with its edition, lunch, seed, peek, scissors and misses, and that it writes and removes only its own key, which isn't the stars'. A round that's read back is never a solved one.
+
+It's only tested which carton is kept and when it comes back: after a reload or a closed tab, beside links, in several tabs, and with storage that's damaged or full. That the same edition, lunch and seed give the same puzzle is rule 5, which is only tested too. Damage that leaves a well-formed round, such as a changed digit in the seed, isn't noticed.
 
 ### Only tested
 
@@ -152,9 +160,9 @@ It's only tested that a join succeeds and cuts the right crease. That's tried on
 
 | Folder in site/src | What it has |
 |-|-|
-| rules/ | Solids, nets, cutting, puzzles, the dealer and the stars, with all of the claims but three in app.stet and a tested one in state/bench.stet. Start at puzzle.stet |
+| rules/ | Solids, nets, cutting, puzzles, the dealer and the stars, with all of the claims but four in app.stet, three in state/kept.stet and a tested one in state/bench.stet. Start at puzzle.stet |
 | scene/ | Tumbling, folding, spreading out on the bench and projecting, in floats |
-| state/ | The page's vars and animations, the keys and the link |
+| state/ | The page's vars and animations, the keys, the link and the kept carton |
 | views/ | The HTML and SVG, with their style sheets beside them |
 
 It uses Stet's look, dialogs, tabs, toasts, tooltips, shortcuts, icons and gestures. The week's menu is a list of buttons, and nothing here is a table to sort, so most other parts don't fit. The bench leaves extra/zoomable, since its pattern has to stay whole, and extra/undo, which keeps its earlier steps where a claim can't reach them. The street has its own colors, which stay the same in dark mode.

@@ -20,6 +20,7 @@ import ./views/sidewalk { Sidewalk }
 claim never uses Storage.set except [game.keep_stars, kept.write]
 claim never uses Round.new except [game.lunch, game.fresh_lunch]
 claim never uses Attempt.new except [game.lunch, game.fresh_lunch]
+claim never uses kept.read except [game.lunch, game.kept_round]
 
 var is_help_open = false
 

@@ -57,6 +57,7 @@ pub fn Round.look_again(edit self) {
   claim if @is_flattened and not @attempt.is_solved {
     @attempt.stars() == min(old @attempt.stars(), 2)
   }
+
   claim @attempt.misses == old @attempt.misses and @attempt.is_solved == old @attempt.is_solved
   claim @has_scissors == old @has_scissors and @is_flattened == old @is_flattened
 
@@ -70,6 +71,7 @@ pub fn Round.catch_up(edit self, other: Round) {
   claim if not @attempt.is_solved {
     @attempt.stars() == min(old @attempt.stars(), other.attempt.stars())
   }
+
   claim @has_scissors == (old @has_scissors or other.has_scissors)
   claim @is_flattened == (old @is_flattened or other.is_flattened)
 

@@ -7,12 +7,22 @@ pub const storage_key = "lunch-carton"
 
 // This is none if no carton is waiting, or if it can't be read.
 pub fn read() -> Round? {
+  claim if result is some(round) { not round.attempt.is_solved }
+
   round = try json.try_decode<Round>(try Storage.get(:local, storage_key))
   if round.attempt.is_solved { none } else { round }
 }
 
 // Puts this round in place of the one that was waiting. If it's solved or won't fit, none waits.
 pub fn write(round: Round) {
+  // The stars are under another key, so they're never written over or removed.
+  claim before Storage.set(_, key, _) { key == "lunch-carton" }
+
+  // What's saved reads back as this very round.
+  claim before Storage.set(_, _, text) {
+    if text is some(saved) { json.spells(saved, round) }
+  }
+
   if round.attempt.is_solved or not Storage.set(:local, storage_key, json.encode(round)) {
     _ = Storage.set(:local, storage_key, none)
   }

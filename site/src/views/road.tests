@@ -103,6 +103,14 @@ test "nothing goes wrong when someone presses things at random on the bench" {
   expect tab.count(css(".road")) == 1
 }
 
+test "nothing goes wrong when someone presses things at random on a carton that has come back" {
+  set_time_limit(120s)
+  tab = open_after("", "f p l s")
+  tab.reload()
+  tab.run_random_steps(60)
+  expect tab.count(css(".road")) == 1
+}
+
 test "every stage fits on a phone without scrolling" {
   set_time_limit(120s)
   tab = open_tab("/?lunch=9&carton=5")
