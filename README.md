@@ -81,64 +81,74 @@ A link has one of two forms. Lunches are numbered from 1 to 15, and the seed is 
 ## Limits
 
 - A reloaded link is a replay, and can earn full stars.
-- Tabs share a round only while its carton is kept. A tab that still shows it after it's been solved or replaced plays on alone, with the peeks and misses that it had heard of. And a second tab that was opened before the carton was flattened costs nothing until it's flattened there too.
+- Tabs share a round only while its carton is kept. A tab that still shows it after it's been solved or replaced plays on alone, with the peeks and misses that it had heard of, and so can earn more stars for it. So can an earlier page that the Back button brings back. And a second tab that was opened before the carton was flattened costs nothing until it's flattened there too.
 - Saved stars can be lost in two rare ways. If two tabs save in the same few milliseconds, one result is lost. If any part of the saved stars can't be read, all are set aside and the player isn't told.
 - The game needs sight. The patterns have no spoken description.
 
 ## What's proved, and what's only tested
 
+The proofs are about puzzles, rounds and patterns as data. That the page draws them truly, and that each button and key makes the right move, is only tested.
+
 ### Rules 1 to 3
 
-The dealer proposes puzzles at random, and **rules 1 to 3 are checked on every deal.** Each solid is checked as it's made, too: its faces' outlines have to be convex, and each edge has to join just two of them, which agree on its length. What's proved is that no puzzle can be made without passing those checks, and that these are true of one that does:
+The dealer proposes puzzles at random, and **rules 1 to 3 are checked on every deal.** Each shape is checked too, to see that its faces are convex and fit together. It's proved that no puzzle can skip those checks, and that in one which passes:
 
-- The sides on which cartons are compared are exactly the sides of the faces from which patterns are cut, with their true lengths and neighbors. Each crease joins two sides that are glued together on the carton.
-- A solid's list of rotations has every way to move it that keeps its edges' lengths, joins and order, and nothing else. A carton always matches itself.
-- The carton and each pattern have exactly one print for each face.
-- Under those rotations, the answer's pictures match the carton's, and no other choice's do. There's at least one other choice.
-- A pattern's panels are the true size of their faces' outlines, and never their mirror images. Each but the first is creased to an earlier one along an edge that they share on the carton, each face comes once, and a straight line separates any two. This is in whole numbers, with no tolerance.
-- A wrong choice's giveaway corner matches the original under no rotation.
-- The rotation that's kept with a choice, for lining it up, is one of the solid's. The answer matches the carton under it, and a wrong choice has a face at its giveaway corner that doesn't.
+- One pattern matches the carton, and no other does, however it's turned. There's at least one other.
+- Every way to turn the shape is tried, and no mirror image is. A carton always matches itself.
+- The carton and each pattern have one picture for each face.
+- A pattern has each face once, at its true size and never mirrored. No two overlap, even slightly.
+- A pattern is in one piece, and each crease joins two edges that meet on the carton.
+- A wrong pattern's giveaway corner is nowhere on the original.
+- When a pattern is lined up with the original, the right one matches all over, and a wrong one has a face that differs at its giveaway corner.
 
-These proofs take each picture's symmetry from the table in pictures.stet, and take a face's sides to be at evenly spaced angles. They can't tell a solid's inside from its outside. They stop at the puzzle's data, and say nothing of what's drawn.
+These proofs take each picture's symmetry from the table in pictures.stet, and take a face's sides to be at evenly spaced angles. They can't tell a shape's inside from its outside.
 
 ### Rules 4 and 11
 
-It's proved that:
+A round is one go at one carton. These are proved of a round as one page holds it, so they don't rule out the limits above, where two pages hold the same carton:
 
-- No move in a round changes its carton, wins back a star, or changes the stars once it's solved.
-- Three stars are on offer just when there's been no peek, no scissors and no miss. The scissors can't be held then, unless the puzzle is solved. Once taken up they stay, and they don't bring out the spare.
-- A peek or the scissors cost nothing when `is_help_free` says so, and otherwise one star. That the buttons' words follow it is only tested.
-- A peek or the scissors leave at most two stars on offer, and a miss leaves one. The right choice earns all that are left, and the rules allow no second look at the carton while three are still to be won.
-- Crediting a solved round sets its own level's best to the greater of the two, and leaves the other levels alone. An unsolved round earns nothing.
-- Looking again at a flattened carton, or flattening it a second time, leaves at most two stars on offer and costs nothing more. Before it's flattened, looking again changes nothing, and flattening is free. An unsolved round that catches up with another tab's has the lower of their stars.
-- No handler on the page saves anything except through `keep_stars` or `kept.write`, calls `Round.new` or `Attempt.new` except through `fresh_lunch`, or calls `kept.read` except through `kept_round`. The compiler checks these. Today a round can't be made without those three calls, but nothing stops a file from adding another way, such as reading one from JSON.
+- No move changes its carton, wins back a star, or changes the stars once it's solved.
+- Three stars are on offer just when there's been no peek, no scissors and no miss. While they are, the spare and the scissors aren't allowed.
+- A peek or the scissors cost one star if three are on offer, and otherwise nothing. A miss leaves one star, and the right choice earns all that are left.
+- The scissors stay once they're taken up, and don't bring out the spare.
+- Looking again at a flattened carton, or flattening it again, costs the same as a peek. Looking again before that is free, and so is the first flattening.
+- An unsolved round that hears of another tab's moves takes the lower of their stars.
+- Adding a solved round to your stars keeps the better score for that lunch, and leaves the other lunches alone. An unsolved round adds nothing.
 
-That stops at state/game.stet, the only file that can change the round. It's only tested that `keep_stars` just credits the round, that `fresh_lunch` draws a new seed, that a carton which comes back is charged for its second look, that each move in it is saved and reaches the other tabs, that a choice is judged against the puzzle's own answer, and that the file never puts an earlier round back. Page tests keep score beside the page through peeks, misses and replays, in two tabs, and with storage that's full. Others mix in the scissors, and a tested claim checks as they run that no edge is selected or joined without them.
+The compiler also checks that only two functions save anything, one for the stars and one for the kept carton, and that once the page is open, only a fresh deal starts a new round. It wouldn't notice a round that new code read from JSON.
+
+It's only tested that the page puts these rules to use, in state/game.stet. That means judging a choice by the puzzle's own answer, saving the stars that were earned, charging for a flattened carton's return, passing each move to the other tabs, drawing a new seed for each deal, and never putting an earlier round back. It's also only tested that each button gives the right price, and that no edge is selected or joined without the scissors. Page tests keep score through peeks, misses and replays, in two tabs, and with storage that's full.
 
 Stars are only as safe as the browser's storage. A browser that's killed can lose its last minute of saves, and the limits above have two more ways to lose them.
 
 ### Rule 6
 
-It's proved that if `with_each_answer` accepts some patterns, it gives one puzzle for each, with that pattern as its answer, and that all of them have the very same patterns in the same order.
+For a fresh carton, the dealer makes one puzzle for each pattern, and draws one of them. It's proved that each pattern is the answer to just one of those puzzles, and that they all have the same patterns in the same order.
 
-It's only tested that a fresh carton is an even draw from those. On 1,000 deals of each lunch, taking the lowest or the highest by each of seven clues, such as a pattern's likeness to the others or its letter, wins within six points of a guess. The draw comes from the seed, so a program that tried all million seeds against the patterns could still find the answer.
+It's only tested that the draw is even. On 1,000 deals of each lunch, taking the lowest or the highest by each of seven clues, such as a pattern's likeness to the others or its letter, wins within six points of a guess. The draw comes from the seed, so a program that tried all million seeds against the patterns could still find the answer.
 
 ### Rules 9 and 10
 
 A join opens the net out afresh, so **rule 2 is checked on every join,** as it is on a deal. It's proved that:
 
-- Each cut that a pattern has, or can go back to, is a net of the solid that was dealt, with every face. So all that's proved above of a pattern's panels and creases holds for it. The bench keeps no pictures or verdicts, and those still come from the puzzle.
-- An edge's partner is on another face, and runs between the same two corners of the carton.
-- A join adds one step for Undo, which takes back just the last. "As it fell" gives the net that was dealt, unturned. None of those changes a crossing.
-- Choosing a sheet that's crossed off only restores it, and one that's been folded is never crossed off.
+- However a pattern is cut, it's still a pattern of the same shape: in one piece, with each face once and no overlaps.
+- The edge that's paired with a selected one is on another face, and runs between the same two corners of the carton.
+- A join adds one step to the pattern's history, and Undo removes just the last. "As it fell" gives the first cut, unturned. None of those changes a crossing.
+- Choosing a pattern that's crossed off restores it, and one that's been folded is never crossed off.
 
-It's only tested that a join succeeds and cuts the right crease. That's tried on every cut edge of all 9,327 ways to cut the five shapes, against a plain model. On deals of every lunch in both editions, fifty joins at random keep each pattern's count of cut edges and its verdict. Other tests fold new cuts in space, and see each edge come to its partner. On one deal of each shape, a page test reads every pair of marks on the right pattern, and finds that edge on the carton as it's drawn. Another folds new cuts beside untouched ones, and compares their words, rings and faces.
+It's only tested that the page shows the latest cut, that a new cut keeps its pictures and its verdict, and that a pattern isn't folded as it's restored.
+
+It's also only tested that a join succeeds and cuts the right crease. That's tried on every cut edge of all 9,327 ways to cut the five shapes, against a plain model. On deals of every lunch in both editions, fifty joins at random keep each pattern's count of cut edges and its verdict. Other tests fold new cuts in space, and see each edge come to its partner. On one deal of each shape, a page test reads every pair of marks on the right pattern, and finds that edge on the carton as it's drawn. Another folds new cuts beside untouched ones, and compares their words, rings and faces.
 
 ### Rules 13 and 14
 
-It's proved that whatever `kept.write` saves reads back as the very round that it was given, with its edition, lunch, seed, peek, scissors and misses, and that it writes and removes only its own key, which isn't the stars'. A round that's read back is never a solved one.
+It's proved that:
 
-It's only tested which carton is kept and when it comes back: after a reload or a closed tab, beside links, in several tabs, and with storage that's damaged or full. That the same edition, lunch and seed give the same puzzle is rule 5, which is only tested too. Damage that leaves a well-formed round, such as a changed digit in the seed, isn't noticed.
+- Whatever is saved of a carton is a true record of its round, with its edition, lunch, seed, peek, scissors and misses.
+- Keeping a carton, or failing to, writes and removes nothing but that record, which is stored apart from the stars.
+- A record that's marked as solved is never brought back.
+
+**That the carton comes back, and as it was left, is only tested.** The proofs would still hold if nothing were saved, or if the page changed the record as it read it. The tests try a reload, a closed tab, a solved carton, links, several tabs, and storage that's damaged or full. That the same edition, lunch and seed give the same puzzle is rule 5, which is only tested too. Damage that leaves a well-formed round, such as a changed digit in the seed, isn't noticed.
 
 ### Only tested
 
@@ -152,7 +162,7 @@ It's only tested which carton is kept and when it comes back: after a reload or 
 - **That a pattern really folds as the rules say.** A second method folds the dealer's patterns in space and tries them against the carton each way round, at every level.
 - **That each picture has just the symmetry in the table,** and looks like no other. site/test/pictures.mjs compares their pixels in Chromium, at all twelve turns. It only runs with `--scripts`.
 - **All that's drawn and said.** Page tests solve each shape from the SVG alone, by noting which pictures meet at which edges. On one deal of every level in each edition, and on some with two differences at a corner, they fold each pattern and read back the rings, the outlines, the explanation and the saved stars. Others see every side in the tumble, and interrupt the tumble, the steamroller and the fold.
-- **That the style sheets show what the SVG says,** with no pattern mirrored, cut off or laid over another. That's tried on three shapes, at three sizes of screen. On one deal, every stage's words and controls are found in sight at sixty sizes, from 320 by 260 up.
+- **That the style sheets show what the SVG says,** with no pattern mirrored, cut off or laid over another. That's tried on three shapes, at three sizes of screen. On one deal, every stage's words and controls are found on the page at sixty sizes, from 320 by 260 up, though on a short screen it takes scrolling to see them all.
 - **That the advice is enough.** On 300 deals of each level in each edition, a player who remembers just what they're told to can pick the answer. An explanation has one sentence for each face that differs at its corner.
 - **That the original is turned to meet a pattern that folds up facing another way.** A few deals of Monday 3, Tuesday 2 and Wednesday 2 need that, and a page test reads back one of each. `line_up` is also tried on made-up patterns, at every rotation.
 
