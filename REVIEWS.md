@@ -33,3 +33,40 @@ README.md names each of these, so none is counted as a bug.
 4. **One bad number sets all the stars aside, without a word.** With fourteen 3s and a 4 saved, the page opened on Monday 1, and solving it left three stars in all. The old text stays under `lunch-progress.unread`, which the page never offers.
 5. **Two tabs that solve different lunches in the same millisecond lose one result.** That happened in ten tries of ten by a script, and is hardly possible by hand.
 6. **With storage full, solving shows "Your changes couldn't be saved on this device."** It's true of the stars, and play goes on. The ticket's case 7 says "Nothing fails".
+
+## 2027-01-09, at 5d8f385
+
+A second look at the same code, where the review above didn't look. It found one more small bug, and one more gap. No stars were lost, and nothing panicked. The bug and the gaps above are still open.
+
+### What was tried
+
+All but the first were on the built site, in Chromium.
+
+- **Rare deals.** A scratch test made 600,000 deals, over every lunch in both editions, and five random joins on each pattern. None hung or panicked. Where a lunch only turns a picture, each explanation named just one turned picture.
+- **Rule 8,** on 126 deals at 3,150 random sizes from 320 by 260 up, with and without new cuts, misses and the spare. No letter covered a face or lay nearer another pattern. No pattern was cut off, or lay under "Look closer" or another's button.
+- **The bench.** 900 random clicks on turned and recut patterns each selected the nearest edge, or none if it was out of reach, to within five pixels. A thousand joins didn't slow it, and a thousand undos gave back the first drawing.
+- **Interruptions.** 4,700 random steps with the animations running, among them keys in the middle of a drag, two fingers, cancelled touches and resizing. A drag that ends outside the road or under a dialog doesn't stick, and a tap that closes the help doesn't reach a pattern.
+- **Stars** survive closing or reloading the instant after the answer, and solving on an old page that the Back button brings back.
+- **Links** with seeds at both ends of 64 bits, and either side of 2^53, are copied exactly.
+- **By eye:** half-folded patterns from five sides, dark mode, forced colors and large text.
+
+### The bug
+
+**If the browser won't copy a long link, the notice runs off the screen and can't be closed by mouse or touch.**
+
+- *Input.* Deny the site the clipboard. On a touch screen of 360 by 640, open `?lunch=14&deal=9223372036854775807`, flatten the carton and press the link button. An ordinary six-digit deal does the same if the site's own address is long: one of 47 characters did, and one of 34 didn't.
+- *Right answer.* The notice shows the whole link, since that's now the only way to get it, and can be closed, since it lies over the patterns and never goes by itself.
+- *What it did.* The link ran out of the notice and off the right of the screen, and so did the × button. The notice hid most of patterns A and B. With the long address, it outlasted a tap, swipes left and up, half a minute and a new carton. Each press of the link button adds another below it. The × is off the screen at 1280 by 800 too, though Tab and Enter reach it there.
+
+### A gap for the owner to decide
+
+README.md's rules allow this, so it isn't counted as a bug. It follows the six above.
+
+7. **A carton's own link gives away its answer for free.** Flatten a fresh Monday 1, copy its link, and open that in another tab. Miss there, and then solve it for one star. The first tab hasn't heard of the miss, and the same letter there saves three stars. Rule 11 says that three stars mean no peek and no miss, but the ticket says that a link leaves the kept carton alone.
+
+### Noticed, and not counted
+
+- On a phone, "Peek (costs a star)" takes the place of "Back to the road". A second tap there is ignored after 460 ms, and costs a star after 520.
+- With forced colors, a crossed-off letter loses its stroke, so the bench's row of letters doesn't show which are crossed off. In the light scheme, the menu's number for the present lunch can't be read.
+- With the browser's text at 24 pixels on a screen 390 wide, the help button and "Fold this one" run off the right, and the menu's buttons cover the ends of the days' names.
+- On a Russian keyboard layout, the key in F's place doesn't flatten the carton. With Caps Lock or Dvorak, F works.
