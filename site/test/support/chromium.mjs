@@ -5,6 +5,7 @@ import { mkdtemp, readFile, rm } from "node:fs/promises";
 import { createServer } from "node:http";
 import { tmpdir } from "node:os";
 import { extname, join } from "node:path";
+import { setTimeout as sleep } from "node:timers/promises";
 
 const types = { ".html": "text/html", ".js": "text/javascript", ".svg": "image/svg+xml" };
 
@@ -65,8 +66,29 @@ async function openPage(send, origin) {
   }
 
   async function waitFor(selector) {
-    while (!await run(wanted => document.querySelector(wanted) !== null, selector)) {
-      await new Promise(resolve => setTimeout(resolve, 50));
+    while (!await run(wanted => document.querySelector(wanted) !== null, selector)) await sleep(20);
+  }
+
+  // Waits until the page has drawn all that has happened so far.
+  const settle = () => run(async () => {
+    for (let frame = 0; frame < 2; frame++) await new Promise(requestAnimationFrame);
+  });
+
+  // Takes a step that leaves this page, and waits for the next one.
+  async function leave(step) {
+    await run(() => addEventListener("pagehide", () => window.isLeaving = false));
+    await run(() => window.isLeaving = true);
+    await step();
+    const hasArrived = () => !window.isLeaving && document.querySelector(".road") !== null;
+    while (!await run(hasArrived).catch(() => false)) await sleep(20);
+    await settle();
+  }
+
+  async function press(keys) {
+    for (const key of keys.split(" ")) {
+      await command("Input.dispatchKeyEvent", { type: "keyDown", key });
+      await command("Input.dispatchKeyEvent", { type: "keyUp", key });
+      await settle();
     }
   }
 
@@ -79,7 +101,9 @@ async function openPage(send, origin) {
     run,
     click,
     waitFor,
-    visit: address => command("Page.navigate", { url: origin + address }),
+    press,
+    visit: address => leave(() => command("Page.navigate", { url: origin + address })),
+    back: () => leave(() => run(() => history.back())),
     screenshot: async () => (await command("Page.captureScreenshot")).data,
   };
 }
