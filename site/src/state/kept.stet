@@ -23,6 +23,9 @@ pub fn write(round: Round) {
     if text is some(saved) { json.spells(saved, round) }
   }
 
+  // Other pages may still show this round, so it's only forgotten if it couldn't be saved.
+  claim before Storage.set(_, _, text) { text is not none or Storage.set returned false }
+
   if round.attempt.is_solved or not Storage.set(:local, storage_key, json.encode(round)) {
     _ = Storage.set(:local, storage_key, none)
   }

@@ -31,7 +31,7 @@ fn is_back(tab: BrowserTab, query: Str) -> Bool {
 }
 
 // The keys for the right pattern and a wrong one, in the puzzle that the link button gives.
-fn right_and_wrong(tab: BrowserTab) -> (Text, Text) {
+pub fn right_and_wrong(tab: BrowserTab) -> (Text, Text) {
   [number, seed] = copy_query(tab).split('&').filter_map(part => part.cut('=').1?.to_int())
     else panic("the link names no puzzle")
   answer = deal(:second, level(LevelNumber(number)), seed).answer
