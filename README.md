@@ -36,11 +36,12 @@ A click or a tap selects the nearest cut edge within 44 pixels, and one that's f
 
 ## The carton that waits
 
-The last carton that was freshly dealt in this browser is kept until it's solved. It comes back when the page opens with no link, or with one that names no puzzle, and tumbles in again under "Your lunch is still here". Nothing is added to the address.
+The last carton that was freshly dealt in this browser is kept. Until it's solved, it comes back when the page opens with no link, or with one that names no puzzle, and tumbles in again under "Your lunch is still here". Nothing is added to the address.
 
 - **It's the same round.** Its peek, its scissors and its misses come back with it. Cuts, angles and crossings don't.
 - **Once it's been flattened, seeing it again is a peek,** as rule 11 requires. That leaves two stars at most and brings out the spare, and the page says so. Before it's flattened, coming back is free.
-- **Only one is kept.** "Next carton" and the menu deal afresh, and the latest deal in any tab takes its place. Tabs that have the kept carton share its round, so a peek or a miss in one counts in all.
+- **Only one is kept.** "Next carton" and the menu deal afresh, and the latest deal in any tab takes its place.
+- **Pages that have the kept carton share its round,** whether they're other tabs or ones that Back brings back. A peek or a miss in one counts in all, and once it's solved in one it's solved in all, for the same stars.
 - **A link's puzzle isn't kept,** and playing it leaves the kept carton alone, even if they're the same puzzle.
 - **If it can't be read,** the page deals afresh. If the browser won't store it, play goes on with no error, and nothing is kept, so that an older carton or a lost star can't come back. The page still says when stars couldn't be saved.
 
@@ -66,7 +67,7 @@ A link has one of two forms. Lunches are numbered from 1 to 15, and the seed is 
 1. Exactly one choice folds into the carton, allowing for every rotation of the solid and any symmetry in its pictures. A mirror image is a different carton.
 2. Each pattern is one connected piece, with every face once and no overlaps.
 3. Each wrong pattern has a corner that's nowhere on the original.
-4. Once a round is solved its stars can't change, and a replay never lowers your best. Reloading a link counts as a replay.
+4. Once a round is solved its stars can't change, on any page that shares it, and a replay never lowers your best. Reloading a link counts as a replay.
 5. A link that has been shared always gives the same puzzle.
 6. In a freshly dealt puzzle, each pattern on the road is equally likely to be the lunch, to someone who sees only the patterns.
 7. For half a second after a player asks for a new carton, by its button, the N key or the menu, Enter and Space don't flatten it. The F key works at once.
@@ -81,7 +82,8 @@ A link has one of two forms. Lunches are numbered from 1 to 15, and the seed is 
 ## Limits
 
 - A reloaded link is a replay, and can earn full stars.
-- Tabs share a round only while its carton is kept. A tab that still shows it after it's been solved or replaced plays on alone, with the peeks and misses that it had heard of, and so can earn more stars for it. So can an earlier page that the Back button brings back. And a second tab that was opened before the carton was flattened costs nothing until it's flattened there too.
+- Pages share a round only while it's the one that's kept, solved or not. Once another carton has been dealt, a page that still shows the old one plays on alone, with what it had heard of, and so can earn more stars for it. Opening the page with no link deals one, if the last was solved. Pages play alone too if the browser won't store the round.
+- A second tab that was opened before the carton was flattened costs nothing until it's flattened there too.
 - Saved stars can be lost in two rare ways. If two tabs save in the same few milliseconds, one result is lost. If any part of the saved stars can't be read, all are set aside and the player isn't told.
 - The game needs sight. The patterns have no spoken description.
 
@@ -112,7 +114,7 @@ A round is one go at one carton. These are proved of a round as one page holds i
 - A peek or the scissors cost one star if three are on offer, and otherwise nothing. A miss leaves one star, and the right choice earns all that are left.
 - The scissors stay once they're taken up, and don't bring out the spare.
 - Looking again at a flattened carton, or flattening it again, costs the same as a peek. Looking again before that is free, and so is the first flattening.
-- An unsolved round that hears of another tab's moves takes the lower of their stars.
+- An unsolved round that hears of another page's moves takes the lower of their stars, and is solved if the other is.
 - Adding a solved round to your stars keeps the better score for that lunch, and leaves the other lunches alone. An unsolved round adds nothing.
 
 The compiler also checks that only two functions save anything, one for the stars and one for the kept carton, and that once the page is open, only a fresh deal starts a new round. It wouldn't notice a round that new code read from JSON.
@@ -146,7 +148,8 @@ It's proved that:
 
 - Whatever is saved of a carton is a true record of its round, with its edition, lunch, seed, peek, scissors and misses.
 - Keeping a carton, or failing to, writes and removes nothing but that record, which is stored apart from the stars.
-- A record that's marked as solved is never brought back.
+- The record is only removed after a save has failed, so solving a round doesn't erase it.
+- A record that's marked as solved is never picked to come back when the page opens.
 
 **That the carton comes back, and as it was left, is only tested.** The proofs would still hold if nothing were saved, or if the page changed the record as it read it. The tests try a reload, a closed tab, a solved carton, links, several tabs, and storage that's damaged or full. That the same edition, lunch and seed give the same puzzle is rule 5, which is only tested too. Damage that leaves a well-formed round, such as a changed digit in the seed, isn't noticed.
 

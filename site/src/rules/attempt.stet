@@ -46,15 +46,16 @@ pub fn Attempt.use_scissors(edit self) {
   if not @is_solved { @has_used_scissors = true }
 }
 
-// Takes on the misses and the help that the same puzzle has had elsewhere.
+// Takes on the misses, the help and the answer that the same puzzle has had elsewhere.
 pub fn Attempt.catch_up(edit self, other: Attempt) {
-  claim @is_solved == old @is_solved
-  claim if not @is_solved { @stars() == min(old @stars(), other.stars()) }
+  claim @is_solved == (old @is_solved or other.is_solved)
+  claim if not old @is_solved { @stars() == min(old @stars(), other.stars()) }
 
   if @is_solved { return }
   @misses.append(other.misses.filter(miss => not @misses.has(miss)))
   @has_peeked = @has_peeked or other.has_peeked
   @has_used_scissors = @has_used_scissors or other.has_used_scissors
+  @is_solved = other.is_solved
 }
 
 // The stars that solving the puzzle earns, or has earned.

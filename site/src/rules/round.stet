@@ -64,11 +64,11 @@ pub fn Round.look_again(edit self) {
   if @is_flattened { @attempt.peek() }
 }
 
-// Takes on all that's been spent on this round in another tab.
+// Takes on all that's been done in this round on another page. Solving it there settles it here.
 pub fn Round.catch_up(edit self, other: Round) {
-  require other.order == @order and not other.attempt.is_solved
-  claim @attempt.is_solved == old @attempt.is_solved
-  claim if not @attempt.is_solved {
+  require other.order == @order
+  claim @attempt.is_solved == (old @attempt.is_solved or other.attempt.is_solved)
+  claim if not old @attempt.is_solved {
     @attempt.stars() == min(old @attempt.stars(), other.attempt.stars())
   }
 

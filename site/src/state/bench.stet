@@ -17,14 +17,16 @@ pub var flap: Flap? = none
 pub fn start_afresh() {
   put_down()
   @sheets = game.puzzle.choices.map(choice => Sheet(choice.pattern.net))
-  mark_misses()
+  mark_folded()
 }
 
-// A miss from before a reload, or from another tab, can't be crossed off either.
-pub fn mark_misses() {
+// A pattern that was folded before a reload, or in another tab, can't be crossed off either.
+pub fn mark_folded() {
   for at in 0..@sheets.size {
     if game.attempt.misses.has(at) { @sheets[at].mark_folded() }
   }
+
+  if game.attempt.is_solved { @sheets[game.puzzle.answer].mark_folded() }
 }
 
 // A pattern's net, as it's cut now.

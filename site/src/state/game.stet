@@ -28,7 +28,7 @@ var lunch = first_lunch()
 
 fn first_lunch() -> Lunch {
   if link.requested() is some(shared) { return Lunch { origin: :linked, round: Round(shared) } }
-  if kept.read() is some(round) { return Lunch { origin: :brought_back, round } }
+  if kept.unfinished() is some(round) { return Lunch { origin: :brought_back, round } }
   fresh_lunch(@progress.first_unsolved() else 1)
 }
 
@@ -72,8 +72,8 @@ fn make_move(move: fn(edit Round)) {
   // A tab that was asleep hasn't heard of the others' moves.
   catch_up()
   move(edit @lunch.round)
-  waiting = kept_round() else return
-  if waiting != @lunch.round { kept.write(@lunch.round) }
+  as_kept = kept_round() else return
+  if as_kept != @lunch.round { kept.write(@lunch.round) }
 }
 
 live other_tabs = storage.watch(kept.storage_key, on.outside_change: catch_up())
@@ -81,14 +81,14 @@ live other_tabs = storage.watch(kept.storage_key, on.outside_change: catch_up())
 // Tabs that have the kept carton are all playing one round.
 fn catch_up() {
   @lunch.round.catch_up(kept_round() else return)
-  bench.mark_misses()
+  bench.mark_folded()
 }
 
-// What's saved of this round. It's none for a link, and once it's solved or a later deal is kept.
+// What's saved of this round. It's none for a link, and once a later deal is kept.
 fn kept_round() -> Round? {
   if @origin == :linked { return none }
-  waiting = try kept.read()
-  if waiting.order == @order { waiting } else { none }
+  round = try kept.read()
+  if round.order == @order { round } else { none }
 }
 
 // Drops whatever was going on, and throws a fresh carton into the road.

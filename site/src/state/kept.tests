@@ -256,6 +256,17 @@ test "two tabs on the kept carton share its peek, scissors and misses" {
   expect menu_has(second, "Monday 1, 1 star")
 }
 
+test "a round that's solved in another tab is finished here too, even if its answer was crossed off" {
+  (first, second) = (open_still("/"), open_still("/"))
+  (right, wrong) = right_and_wrong(first)
+  press_all(first, "f l {right} x escape")
+  press_all(second, "f {wrong} escape {right}")
+  expect becomes_true(2s, () => heading(first) == "It was pattern {right.upper_ascii()}")
+  expect first.is_visible("Pattern {right.upper_ascii()}, right")
+    and first.is_visible("Next carton")
+  expect solve(first) == 1
+}
+
 test "opening another tab on a flattened carton is a peek in the first too" {
   first = open_still("/")
   first.press("f")

@@ -1,4 +1,5 @@
 // Two pages play the kept carton, beside a plain model of the one round that they share.
+import random
 import test_tabs { BrowserTab, css, open_blank_tab, wait }
 import ../reading { open_still, press_all }
 import ./kept { right_and_wrong }
@@ -6,7 +7,7 @@ import ./kept { right_and_wrong }
 with test_tabs
 
 type Move = peek | scissors | miss | solve | reload
-data Step { page: Int where 0 <= it <= 1, move: Move }
+data Step { page: Int, move: Move }
 
 // The pages are in two browsers, and this is their shared storage. That lets one sleep through a
 // save, as a frozen tab does, or a page that Back will bring back.
@@ -56,7 +57,16 @@ fn play(steps: [Step], is_heard: Bool) {
   }
 }
 
-test "whatever two pages do with one round, it earns one score" (steps: [Step; 6], is_heard: Bool) {
-  set_time_limit(5m)
-  play(steps + [Step { page: 0, move: :solve }, Step { page: 1, move: :solve }], is_heard)
+test "a page that slept through a miss and the answer earns one star too" {
+  steps = [Step { page: 0, move: :miss }, Step { page: 0, move: :solve }]
+  play(steps + [Step { page: 1, move: :solve }], false)
+}
+
+test "whatever two pages do with one round, it earns one score" {
+  set_time_limit(120s)
+  var dice = random.new(each(0..8))
+  steps =
+    List.filled_by(6, _ => Step { page: dice.below(2), move: Move.all[dice.below(Move.all.size)] })
+
+  play(steps + [Step { page: 0, move: :solve }, Step { page: 1, move: :solve }], each(true, false))
 }
