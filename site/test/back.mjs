@@ -65,3 +65,16 @@ await withPage(async page => {
   await page.press(right);
   assert.equal(await mondayStars(page), 3);
 });
+
+// Nor does coming back to a carton that's been flattened since, as only its patterns are shown.
+await withPage(async page => {
+  const { right } = await openMonday(page);
+  await page.visit(link);
+  await page.visit("/");
+  await page.press("f");
+  await goBack(page, 2);
+  assert.ok(await shows(page, ".pattern") && !await shows(page, ".carton, .spare"));
+  assert.match(await words(page), /Peek \(costs a star\)/);
+  await page.press(right);
+  assert.equal(await mondayStars(page), 3);
+});

@@ -233,6 +233,31 @@ test "a miss that couldn't be kept isn't undone by a reload" {
   expect heading(tab) == "Study this snack cube" and copy_query(tab) != query
 }
 
+test "flattening in one tab shows the patterns in the other, for free" {
+  set_time_limit(120s)
+  (first, second) = (open_still("/"), open_still("/"))
+  first.press("f")
+  expect becomes_true(2s, () => heading(second) == "Which one was your lunch?")
+  expect second.count(css(".carton, .spare")) == 0
+    and not second.has_text(css("body"), "second look")
+  for at in 0..3 {
+    expect faces_in(second, ".pattern-{at}") == faces_in(first, ".pattern-{at}")
+  }
+
+  expect first.is_visible("Peek (costs a star)") and second.is_visible("Peek (costs a star)")
+  for tab in each([first, second], [second, first]) { expect solve(tab) == 3 }
+}
+
+test "reloading the other tab after that is a peek in both" {
+  set_time_limit(120s)
+  (first, second) = (open_still("/"), open_still("/"))
+  first.press("f")
+  second.reload()
+  expect second.is_visible(role(:img, "The carton"))
+  expect second.has_text(role(:status), "This second look counts as a peek.")
+  for tab in each([first, second], [second, first]) { expect solve(tab) == 2 }
+}
+
 test "two tabs on the kept carton share its peek, scissors and misses" {
   set_time_limit(120s)
   (first, second) = (open_still("/"), open_still("/"))
