@@ -49,6 +49,9 @@ pub live level = levels.level(@level_number)
 pub live puzzle = deal(@order.edition, @level, @order.seed)
 pub live carton = Model(@level.day.shape)
 
+// Once its patterns have been seen, the carton is only shown to someone who has paid for the look.
+tested claim @stage != :looking or not @is_flattened or @attempt.may_see_carton()
+
 task open_lunch_box { unpack() }
 
 fn unpack() {
