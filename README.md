@@ -39,9 +39,10 @@ A click or a tap selects the nearest cut edge within 44 pixels, and one that's f
 The last carton that was freshly dealt in this browser is kept. Until it's solved, it comes back when the page opens with no link, or with one that names no puzzle, and tumbles in again under "Your lunch is still here". Nothing is added to the address.
 
 - **It's the same round.** Its peek, its scissors and its misses come back with it. Cuts, angles and crossings don't.
-- **Once it's been flattened, seeing it again is a peek,** as rule 11 requires. That leaves two stars at most and brings out the spare, and the page says so. Before it's flattened, coming back is free.
+- **Once it's been flattened, opening or reloading the page is a peek,** as rule 11 requires. That leaves two stars at most and brings out the spare, and the page says so. Before it's flattened, coming back is free.
 - **Only one is kept.** "Next carton" and the menu deal afresh, and the latest deal in any tab takes its place.
 - **Pages that have the kept carton share its round,** whether they're other tabs or ones that Back brings back. A peek or a miss in one counts in all, and once it's solved in one it's solved in all, for the same stars.
+- **Flattening it in one page flattens it in all.** The others show its patterns in place of the carton, and nothing is charged.
 - **A link's puzzle isn't kept,** and playing it leaves the kept carton alone, even if they're the same puzzle.
 - **If it can't be read,** the page deals afresh. If the browser won't store it, play goes on with no error, and nothing is kept, so that an older carton or a lost star can't come back. The page still says when stars couldn't be saved.
 
@@ -74,16 +75,15 @@ A link has one of two forms. Lunches are numbered from 1 to 15, and the seed is 
 8. No letter, with or without its tick or cross, covers a face, on any screen from 320 by 260 up. Each stays plainly with its own pattern.
 9. However a pattern is cut and taped, it keeps rule 2, folds into the same carton, and gets the same verdict. Every join works.
 10. Edges that are marked as meeting really meet when the pattern is folded. Without the scissors, none are marked.
-11. Three stars mean no peek, no scissors and no miss. Each button says truly what it will cost.
+11. Three stars mean no peek, no scissors and no miss. Each button says truly what it will cost, and a look that's said to cost a star has cost it.
 12. The bench treats the right pattern just as it treats the others.
 13. A carton that comes back is the very puzzle that was left, and coming back wins back no star.
 14. Keeping a carton, or failing to, never loses saved stars.
 
 ## Limits
 
-- A reloaded link is a replay, and can earn full stars.
+- A link is always a replay, and can earn full stars. That goes for the kept carton's own link too, so opening it in another tab shows that carton, and its answer, at no cost to the kept round.
 - Pages share a round only while it's the one that's kept, solved or not. Once another carton has been dealt, a page that still shows the old one plays on alone, with what it had heard of, and so can earn more stars for it. Opening the page with no link deals one, if the last was solved. Pages play alone too if the browser won't store the round.
-- A second tab that was opened before the carton was flattened costs nothing until it's flattened there too.
 - Saved stars can be lost in two rare ways. If two tabs save in the same few milliseconds, one result is lost. If any part of the saved stars can't be read, all are set aside and the player isn't told.
 - The game needs sight. The patterns have no spoken description.
 
@@ -113,7 +113,7 @@ A round is one go at one carton. These are proved of a round as one page holds i
 - Three stars are on offer just when there's been no peek, no scissors and no miss. While they are, the spare and the scissors aren't allowed.
 - A peek or the scissors cost one star if three are on offer, and otherwise nothing. A miss leaves one star, and the right choice earns all that are left.
 - The scissors stay once they're taken up, and don't bring out the spare.
-- Looking again at a flattened carton, or flattening it again, costs the same as a peek. Looking again before that is free, and so is the first flattening.
+- Looking again at a flattened carton costs the same as a peek. Looking again before that is free, and so is flattening it.
 - An unsolved round that hears of another page's moves takes the lower of their stars, and is solved if the other is.
 - Adding a solved round to your stars keeps the better score for that lunch, and leaves the other lunches alone. An unsolved round adds nothing.
 

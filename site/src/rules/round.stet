@@ -39,15 +39,9 @@ pub fn Round.new(order: Order) -> Round {
   Round { order, attempt: Attempt(), has_scissors: false, is_flattened: false }
 }
 
-// If another tab has flattened it already, the carton has been on show here beside its patterns.
 pub fn Round.flatten(edit self) {
-  claim @is_flattened
-  claim if not old @is_flattened { identical(self, Round { ..old self, is_flattened: true }) }
-  claim if old @is_flattened and not @attempt.is_solved {
-    @attempt.stars() == min(old @attempt.stars(), 2)
-  }
+  claim identical(self, Round { ..old self, is_flattened: true })
 
-  @look_again()
   @is_flattened = true
 }
 

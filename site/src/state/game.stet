@@ -81,10 +81,17 @@ fn make_move(move: fn(edit Round)) {
 
 live other_tabs = storage.watch(kept.storage_key, on.outside_change: catch_up())
 
-// Tabs that have the kept carton are all playing one round.
+// Pages that have the kept carton are all playing one round.
 fn catch_up() {
+  was_flattened = @is_flattened
   @lunch.round.catch_up(kept_round() else return)
   bench.mark_folded()
+
+  // No steamroller comes, since it would leave the carton on show a little longer.
+  if @is_flattened and not was_flattened {
+    tumbling.settle()
+    @stage = :choosing
+  }
 }
 
 // What's saved of this round. It's none for a link, and once a later deal is kept.
@@ -125,6 +132,9 @@ pub action flatten() {
   skip if running
 
   make_move(round => round.flatten())
+
+  // Another page may turn out to have flattened it first.
+  if @stage != :looking { return }
   tumbling.settle()
   @stage = :rolling
   await animate(3s, elapsed => @rolled = elapsed.pow(1.25))

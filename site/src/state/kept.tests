@@ -248,6 +248,13 @@ test "flattening in one tab shows the patterns in the other, for free" {
   for tab in each([first, second], [second, first]) { expect solve(tab) == 3 }
 }
 
+test "the other tab's patterns can be chosen at once, though its carton was still tumbling" {
+  (first, second) = (open_tab("/"), open_tab("/"))
+  first.press("f")
+  expect becomes_true(500ms, () => second.count(css(".carton, .steamroller")) == 0)
+  expect second.is_enabled("Pattern A")
+}
+
 test "reloading the other tab after that is a peek in both" {
   set_time_limit(120s)
   (first, second) = (open_still("/"), open_still("/"))
@@ -264,8 +271,8 @@ test "two tabs on the kept carton share its peek, scissors and misses" {
   (right, wrong) = right_and_wrong(first)
   first.press("f")
   expect first.is_visible("Peek (costs a star)")
-  expect becomes_true(2s, () => second.has_text(role(:status), "counts as a peek"))
-  second.press("f")
+  expect becomes_true(2s, () => second.is_visible("Peek (costs a star)"))
+  second.press("p")
   expect becomes_true(2s, () => first.is_visible(role(:img, "The spare carton")))
   press_all(first, "l {wrong} x")
   press_all(second, "l s escape {wrong}")
