@@ -1,6 +1,7 @@
 // On a short screen the page is taller than the window, so what's on the road can be out of view.
 import test_tabs { BoundingBox, BrowserTab, css, open_blank_tab, wait }
-import ./reading { is_inside }
+import ./reading { is_inside, open_still, press_all }
+import ./state/kept { right_and_wrong }
 
 with test_tabs
 
@@ -59,4 +60,71 @@ test "they come back into view after a button that had to be scrolled to" {
   scroll_down(tab)
   tab.click("Next carton")
   watch_tumble(tab, size)
+}
+
+const drawings = ".road .board, .ring, .tag"
+
+// Every button that changes what's on the road, in an order in which they can be pressed.
+const tour: List<Text> = [
+  "Tumble again", "Flatten it!", "Look closer", "Back to the road", "Peek (costs a star)",
+  "Pattern A", "Try again", "Look closer", "Fold this one", "Fold another", "Pattern C",
+  "Fold another", "Next carton",
+]
+
+test "whatever button is pressed, the whole road is in view, and stays there" {
+  set_time_limit(120s)
+  size = each((320, 260), (320, 400), (480, 300), (568, 260), (1400, 260))
+  tab = open_at(size, "/?lunch=1&deal=7")
+  tab.set_reduced_motion(each(false, true))
+  tab.set_frame_rate(4)
+  for button in tour {
+    scroll_down(tab)
+    tab.click(button)
+    for time in [250ms, 4s] {
+      wait(time)
+      expect_in_view(tab, size, ".road")
+    }
+
+    expect_in_view(tab, size, drawings)
+  }
+}
+
+test "so it is after the menu deals a carton, and after a reload" {
+  size = (320, 260)
+  tab = open_at(size, "/")
+  for (before, after) in [("Monday 1", "Friday 2"), ("Friday 2", "Friday 2")] {
+    tab.click(before)
+    tab.click("{after}, 0 stars")
+    wait(2s)
+    expect_in_view(tab, size, drawings)
+  }
+
+  scroll_down(tab)
+  tab.reload()
+  wait(2s)
+  expect_in_view(tab, size, drawings)
+}
+
+test "and after another tab has flattened the carton, or solved it" {
+  size = (320, 260)
+  (tab, other) = (open_at(size, "/"), open_still("/"))
+  for keys in ["f", right_and_wrong(other).0] {
+    scroll_down(tab)
+    press_all(other, keys)
+    wait(1s)
+    expect_in_view(tab, size, drawings)
+  }
+}
+
+test "someone who scrolls down to read the verdict is left there" {
+  tab = open_at((320, 260), "/?lunch=1&deal=7")
+  for key in ["f", "a"] {
+    tab.press(key)
+    wait(3500ms)
+  }
+
+  scroll_down(tab)
+  wait(10s)
+  button = tab.bounding_box("Try again")
+  expect button.y + button.height <= 260.0
 }
