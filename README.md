@@ -79,6 +79,7 @@ A link has one of two forms. Lunches are numbered from 1 to 15, and the seed is 
 12. The bench treats the right pattern just as it treats the others.
 13. A carton that comes back is the very puzzle that was left, and coming back wins back no star.
 14. Keeping a carton, or failing to, never loses saved stars.
+15. On any screen from 320 by 260 up, the carton is in view as it tumbles, the patterns once they're flat, and both ringed corners at the verdict. The page scrolls to the road whenever there's something new on it, and words and buttons may take scrolling.
 
 ## Limits
 
@@ -159,6 +160,7 @@ It's proved that:
 - **Rule 7,** for each way of asking, just before the half second is up and just after.
 - **Rule 8,** on seven deals that have every shape among them, at thirteen sizes of screen, with and without the marks and the spare. Five more have every pattern cut anew.
 - **Rule 12.** On one deal, each pattern gets the same words and buttons after the same moves.
+- **Rule 15,** on two deals at three short screens, and after every button on the sidewalk at five. It's also tried after the menu, a reload, Back and another tab's moves.
 - **The bench's drawing:** that the faces which stay keep their angle, that a flap goes from the one cut to the other, and that a tube is whole at twelve angles, with each edge open to a tap and to the keys. That a crossing looks unlike a miss was checked by eye.
 - **That the dealer finds a puzzle,** and makes it by its level's tricks. Checks that refused everything would satisfy the proofs.
 - **That the five solids are the shapes they're meant to be, and printed side out.** Their numbers of rotations and nets are compared with the known ones, such as the cube's 24 and 11. Each rotation is rigid in space, and turns each face by the angle that the rules use.

@@ -82,7 +82,7 @@ test "whatever button is pressed, the whole road is in view, and stays there" {
     tab.click(button)
     for time in [250ms, 4s] {
       wait(time)
-      expect_in_view(tab, size, ".road")
+      expect_in_view(tab, size, ".lane")
     }
 
     expect_in_view(tab, size, drawings)

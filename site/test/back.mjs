@@ -67,13 +67,17 @@ await withPage(async page => {
 });
 
 // Nor does coming back to a carton that's been flattened since, as only its patterns are shown.
+// They're in view, even if the page was left scrolled down.
 await withPage(async page => {
+  await page.resize(320, 260);
   const { right } = await openMonday(page);
+  await page.run(() => scrollTo(0, 1000));
   await page.visit(link);
   await page.visit("/");
   await page.press("f");
   await goBack(page, 2);
   assert.ok(await shows(page, ".pattern") && !await shows(page, ".carton, .spare"));
+  assert.ok(await page.run(() => document.querySelector(".lane").getBoundingClientRect().top >= 0));
   assert.match(await words(page), /Peek \(costs a star\)/);
   await page.press(right);
   assert.equal(await mondayStars(page), 3);

@@ -15,11 +15,15 @@ pub var height = 0.0
 // The face that the tumble is showing.
 pub var face_on_show: Size? = none
 
+// How many tumbles have begun.
+pub var count = 0
+
 // Throws the carton out of the lunch box, unless it's already in the road, and then shows each
 // face.
 pub action tumble(carton: Model, is_new: Bool = false) {
   restart if running
 
+  @count += 1
   stops = tour(carton)
   @face_on_show = none
   @arrival = if is_new { 0.0 } else { 1.0 }

@@ -46,9 +46,11 @@ async function openPage(send, origin) {
   const { targetId } = await send("Target.createTarget", { url: "about:blank" });
   const { sessionId } = await send("Target.attachToTarget", { targetId, flatten: true });
   const command = (method, params) => send(method, params, sessionId);
-  await command("Emulation.setDeviceMetricsOverride", {
-    width: 1280, height: 1500, deviceScaleFactor: 1, mobile: false,
+  const resize = (width, height) => command("Emulation.setDeviceMetricsOverride", {
+    width, height, deviceScaleFactor: 1, mobile: false,
   });
+
+  await resize(1280, 1500);
   await command("Emulation.setEmulatedMedia", {
     features: [{ name: "prefers-reduced-motion", value: "reduce" }],
   });
@@ -102,6 +104,7 @@ async function openPage(send, origin) {
     click,
     waitFor,
     press,
+    resize,
     visit: address => leave(() => command("Page.navigate", { url: origin + address })),
     back: () => leave(() => run(() => history.back())),
     screenshot: async () => (await command("Page.captureScreenshot")).data,
