@@ -12,7 +12,7 @@ const types = { ".html": "text/html", ".js": "text/javascript", ".svg": "image/s
 async function serve(folder) {
   const server = createServer(async (request, response) => {
     const { pathname } = new URL(request.url, "http://127.0.0.1");
-    const file = join(folder, pathname === "/" ? "index.html" : pathname);
+    const file = join(folder, pathname.endsWith("/") ? "index.html" : pathname);
     const body = await readFile(file).catch(() => undefined);
     response.writeHead(body ? 200 : 404, { "content-type": types[extname(file)] ?? "text/plain" });
     response.end(body);
@@ -67,6 +67,15 @@ async function openPage(send, origin) {
     return result.value;
   }
 
+  // Presses the mouse at one point of the window, and lets it go at another.
+  async function drag(from, to) {
+    const held = { button: "left", buttons: 1, clickCount: 1 };
+    await command("Input.dispatchMouseEvent", { type: "mousePressed", ...held, ...from });
+    await command("Input.dispatchMouseEvent", { type: "mouseMoved", ...held, ...to });
+    await command("Input.dispatchMouseEvent", { type: "mouseReleased", ...held, ...to });
+    await settle();
+  }
+
   async function waitFor(selector) {
     while (!await run(wanted => document.querySelector(wanted) !== null, selector)) await sleep(20);
   }
@@ -97,6 +106,7 @@ async function openPage(send, origin) {
   async function click(selector) {
     await waitFor(selector);
     await run(wanted => document.querySelector(wanted).click(), selector);
+    await settle();
   }
 
   return {
@@ -104,7 +114,11 @@ async function openPage(send, origin) {
     click,
     waitFor,
     press,
+    drag,
     resize,
+    allowClipboard: isAllowed => send("Browser.setPermission", {
+      permission: { name: "clipboard-write" }, setting: isAllowed ? "granted" : "denied",
+    }),
     visit: address => leave(() => command("Page.navigate", { url: origin + address })),
     back: () => leave(() => run(() => history.back())),
     screenshot: async () => (await command("Page.captureScreenshot")).data,

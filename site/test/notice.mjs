@@ -1,0 +1,64 @@
+#!/usr/bin/env node
+// If the browser won't copy a link, a notice is the only way to get it. A page test can't deny the
+// clipboard, or change the site's address.
+import assert from "node:assert/strict";
+import { withPage } from "./support/chromium.mjs";
+
+const query = "?lunch=14&deal=9223372036854775807";
+
+const countNotices = page => page.run(() => document.querySelectorAll(".toast").length);
+
+async function askForLink(page) {
+  await page.click("[aria-label='Copy a link to this carton']");
+  await page.waitFor(".toast");
+  await page.run(() => Promise.allSettled(document.getAnimations()
+    .filter(it => it.effect.target.matches(".toast")).map(it => it.finished)));
+}
+
+// Where the notice's × is, and which of the link's characters can be seen.
+function readNotice() {
+  const words = document.querySelector(".toast span"), text = words.firstChild;
+  const middle = box => ({ x: box.x + box.width / 2, y: box.y + box.height / 2 });
+  const shows = (element, { left, right, top, bottom }) =>
+    [[left + 1, top + 4], [right - 1, bottom - 4]]
+      .every(point => element.contains(document.elementFromPoint(...point)));
+
+  const range = new Range();
+  let link = "";
+  for (let at = text.data.indexOf("http"); at < text.length; at++) {
+    range.setStart(text, at);
+    range.setEnd(text, at + 1);
+    if (shows(words, range.getBoundingClientRect())) link += text.data[at];
+  }
+
+  const box = document.querySelector(".toast-dismiss").getBoundingClientRect();
+  const isOnScreen = box.x >= 0 && box.y >= 0 && box.right <= innerWidth && box.bottom <= innerHeight;
+  return { link, cross: isOnScreen && middle(box) };
+}
+
+async function expectToClose(page) {
+  const { cross } = await page.run(readNotice);
+  assert.ok(cross, "The × is off the screen.");
+  await page.drag(cross, cross);
+  assert.equal(await countNotices(page), 0);
+}
+
+await withPage(async page => {
+  await page.allowClipboard(false);
+  for (const folder of ["/", `/${"w".repeat(56)}/`]) {
+    for (const size of [[320, 454], [360, 640], [1280, 800]]) {
+      await page.resize(...size);
+      await page.visit(folder + query);
+      await page.press("f");
+      for (let press = 0; press < 3; press++) await askForLink(page);
+      assert.equal((await page.run(readNotice)).link, await page.run(() => location.href));
+      assert.equal(await countNotices(page), 1);
+      await expectToClose(page);
+
+      await askForLink(page);
+      await page.click("header [aria-haspopup]");
+      await page.click("dialog li button");
+      assert.equal(await countNotices(page), 0);
+    }
+  }
+});
