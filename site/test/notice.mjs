@@ -62,3 +62,45 @@ await withPage(async page => {
     }
   }
 });
+
+// A link that's too long for the screen is scrolled inside its notice, which can still be closed.
+await withPage(async page => {
+  await page.allowClipboard(false);
+  for (const length of [1, 30, 56, 150, 2000]) {
+    for (const [width, height] of [[320, 260], [320, 568], [568, 260], [700, 500], [1920, 1080]]) {
+      await page.resize(width, height);
+      await page.visit(`/${"a".repeat(length)}/${query}`);
+      await askForLink(page);
+      const address = await page.run(() => location.href);
+      if (length <= (width * height < 150_000 ? 56 : 150)) {
+        assert.equal((await page.run(readNotice)).link, address);
+      } else {
+        assert.ok((await page.run(readNotice)).link.startsWith(address.slice(0, 80)));
+        await page.run(() => document.querySelector(".toast span").scrollTo(0, 100_000));
+        assert.ok((await page.run(readNotice)).link.endsWith(query));
+      }
+
+      await expectToClose(page);
+    }
+  }
+});
+
+// Dragging over the link selects it. It's never left up for a carton that has gone, or been copied.
+await withPage(async page => {
+  await page.allowClipboard(false);
+  await page.visit("/?lunch=1&deal=7");
+  await askForLink(page);
+  const box = await page.run(() => document.querySelector(".toast span").getBoundingClientRect().toJSON());
+  await page.drag({ x: box.x + 1, y: box.y + 5 }, { x: box.right - 1, y: box.bottom - 5 });
+  assert.match(await page.run(() => getSelection().toString()), /http:.*\?lunch=1&deal=7$/);
+  await page.press("f b");
+  assert.equal(await countNotices(page), 1);
+  await page.press("n");
+  assert.equal(await countNotices(page), 0);
+
+  await askForLink(page);
+  await page.allowClipboard(true);
+  await page.click("[aria-label='Copy a link to this carton']");
+  await page.waitFor(".toast[data-kind=success]");
+  assert.equal(await countNotices(page), 1);
+});
