@@ -56,7 +56,7 @@ A fresh deal settles all of its patterns first, and then draws one by lot to be 
 | Tuesday 3, Wednesday 3, Thursday 3, Friday 2 and Friday 3 | Each has one picture a different way round. That can be any picture with a clear top. On a triangle it makes three choices, and otherwise four |
 | The others | Two changes are picked, on separate faces, and a pattern has neither, one, the other or both. Monday 2 shows three of those four |
 
-A link has one of two forms. Lunches are numbered from 1 to 15, and the seed is any 64-bit whole number. The link button copies the form that gives the puzzle on show.
+A link has one of two forms. Lunches are numbered from 1 to 15, and the seed is any 64-bit whole number. The link button copies the form that gives the puzzle on show. If the browser won't copy it, a notice has the whole link to select, and a button to copy it again. There's one such notice at most, and it stays until it's closed, a link is copied or a new carton is dealt. A link that's too long for the screen scrolls inside it.
 
 | Link | What it gives |
 |-|-|
@@ -161,6 +161,7 @@ It's proved that:
 - **Rule 8,** on seven deals that have every shape among them, at thirteen sizes of screen, with and without the marks and the spare. Five more have every pattern cut anew.
 - **Rule 12.** On one deal, each pattern gets the same words and buttons after the same moves.
 - **Rule 15,** on two deals at three short screens, and after every button on the sidewalk at five. It's also tried after the menu, a reload, Back and another tab's moves.
+- **The notice for a link that wasn't copied,** with addresses of up to 2,000 characters, at eight sizes of screen. That's in site/test/notice.mjs.
 - **The bench's drawing:** that the faces which stay keep their angle, that a flap goes from the one cut to the other, and that a tube is whole at twelve angles, with each edge open to a tap and to the keys. That a crossing looks unlike a miss was checked by eye.
 - **That the dealer finds a puzzle,** and makes it by its level's tricks. Checks that refused everything would satisfy the proofs.
 - **That the five solids are the shapes they're meant to be, and printed side out.** Their numbers of rotations and nets are compared with the known ones, such as the cube's 24 and 11. Each rotation is rigid in space, and turns each face by the angle that the rules use.

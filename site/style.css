@@ -48,4 +48,24 @@ dialog header {
 dialog h2 { font-weight: 800 }
 
 /* Notices go at the top, clear of the sidewalk's buttons. */
-.toasts { --toasts-inset: 4.5rem 1rem auto auto }
+.toasts {
+  --toasts-inset: min(4.5rem, 16dvh) min(1rem, 2%) auto auto;
+
+  width: min(24rem, 96%);
+  max-width: none;
+}
+
+/* The link's notice has two buttons, which stay in sight even if its words have to scroll. */
+.toast:has(button ~ button) {
+  display: grid;
+  grid-template: "words cross" minmax(0, 1fr) "again cross" auto / minmax(0, 1fr) auto;
+  align-items: start;
+  gap: 0.3rem;
+  max-height: 78dvh;
+  font-size: min(1rem, max(0.8rem, 4dvh));
+
+  > span { grid-area: words; max-height: 100%; overflow-wrap: anywhere; overflow-y: auto }
+  > button { grid-area: again; justify-self: start }
+  > kbd { grid-area: again; place-self: center end }
+  > .toast-dismiss { grid-area: cross }
+}

@@ -32,7 +32,9 @@ function readNotice() {
   }
 
   const box = document.querySelector(".toast-dismiss").getBoundingClientRect();
-  const isOnScreen = box.x >= 0 && box.y >= 0 && box.right <= innerWidth && box.bottom <= innerHeight;
+  const { clientWidth, clientHeight } = document.documentElement;
+  const isOnScreen =
+    box.x >= 0 && box.y >= 0 && box.right <= clientWidth && box.bottom <= clientHeight;
   return { link, cross: isOnScreen && middle(box) };
 }
 
@@ -90,7 +92,8 @@ await withPage(async page => {
   await page.allowClipboard(false);
   await page.visit("/?lunch=1&deal=7");
   await askForLink(page);
-  const box = await page.run(() => document.querySelector(".toast span").getBoundingClientRect().toJSON());
+  const box =
+    await page.run(() => document.querySelector(".toast span").getBoundingClientRect().toJSON());
   await page.drag({ x: box.x + 1, y: box.y + 5 }, { x: box.right - 1, y: box.bottom - 5 });
   assert.match(await page.run(() => getSelection().toString()), /http:.*\?lunch=1&deal=7$/);
   await page.press("f b");
@@ -98,9 +101,13 @@ await withPage(async page => {
   await page.press("n");
   assert.equal(await countNotices(page), 0);
 
-  await askForLink(page);
-  await page.allowClipboard(true);
-  await page.click("[aria-label='Copy a link to this carton']");
-  await page.waitFor(".toast[data-kind=success]");
-  assert.equal(await countNotices(page), 1);
+  for (const button of ["[aria-label='Copy a link to this carton']", ".toast button"]) {
+    await page.allowClipboard(false);
+    await page.visit("/?lunch=1&deal=7");
+    await askForLink(page);
+    await page.allowClipboard(true);
+    await page.click(button);
+    await page.waitFor(".toast[data-kind=success]");
+    assert.equal(await countNotices(page), 1);
+  }
 });

@@ -19,19 +19,22 @@ pub fn requested() -> Order? {
   Order { edition, number, seed: try (try router.query(seed_name(edition))).to_int() }
 }
 
-// Without this, a reload would bring the shared carton back after the player had moved on.
+// The player has moved on, so neither a notice nor a reload should give the old carton.
 pub fn forget() {
+  share.stop()
   if router.query("lunch") is not none { router.replace("?") }
 }
 
+// A notice with a button goes when its action is stopped or restarted, so there's one at most.
 pub action share(order: Order) {
-  skip if running
+  restart if running
 
   page = "{window.location.origin}{window.location.pathname}"
   address = "{page}?lunch={order.number}&{seed_name(order.edition)}={order.seed}"
-  if await Clipboard.write(address) {
-    toasts.show("Copied a link to this carton.", kind: :success)
-  } else {
-    toasts.show("This browser wouldn't copy the link, which is {address}", duration: 0s)
+  while not await Clipboard.write(address) {
+    notice = "This browser wouldn't copy the link, which is {address}"
+    if not await toasts.show_with_button(notice, "Copy again", duration: 0s) { return }
   }
+
+  toasts.show("Copied a link to this carton.", kind: :success)
 }

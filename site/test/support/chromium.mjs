@@ -61,6 +61,7 @@ async function openPage(send, origin) {
       expression: `(${action})(...${JSON.stringify(args)})`,
       awaitPromise: true,
       returnByValue: true,
+      userGesture: true,
     });
 
     if (exceptionDetails) throw new Error(exceptionDetails.exception.description);
