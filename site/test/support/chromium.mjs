@@ -117,6 +117,7 @@ async function openPage(send, origin) {
     press,
     drag,
     resize,
+    setTextSize: pixels => command("Page.setFontSizes", { fontSizes: { standard: pixels } }),
     allowClipboard: isAllowed => send("Browser.setPermission", {
       permission: { name: "clipboard-write" }, setting: isAllowed ? "granted" : "denied",
     }),

@@ -1,0 +1,94 @@
+#!/usr/bin/env node
+// The page has to fit a phone whose browser is set to large text, which a page test can't set.
+import assert from "node:assert/strict";
+import { withPage } from "./support/chromium.mjs";
+
+// Describes all that's cut off or covered, in the dialog if one is open and otherwise on the page.
+function findMisfits() {
+  const page = document.documentElement, dialog = document.querySelector("dialog");
+  const scope = dialog ?? document.querySelector("main");
+  const boxOf = element => element.getBoundingClientRect();
+  const isShown = element => element.checkVisibility({ visibilityProperty: true });
+  const nameOf = element => `"${element.ariaLabel ?? element.textContent}"`;
+  const fitsAcross = (inner, outer) => inner.left > outer.left - 1 && inner.right < outer.right + 1;
+  const fits = (inner, outer) =>
+    fitsAcross(inner, outer) && inner.top > outer.top - 1 && inner.bottom < outer.bottom + 1;
+  const overlap = (a, b) => Math.min(a.right, b.right) - Math.max(a.left, b.left) > 1
+    && Math.min(a.bottom, b.bottom) - Math.max(a.top, b.top) > 1;
+
+  const things = [...scope.querySelectorAll("button, input")].filter(isShown)
+    .map(element => ({ element, name: nameOf(element), box: boxOf(element), isButton: true }));
+  const found = [];
+  const texts = document.createTreeWalker(scope, NodeFilter.SHOW_TEXT), range = new Range();
+  while (texts.nextNode()) {
+    const text = texts.currentNode, element = text.parentElement;
+    if (!isShown(element) || element.closest("svg, .sr-only, [popover]")) continue;
+    for (const word of text.data.matchAll(/[^\s-]+/g)) {
+      range.setStart(text, word.index);
+      range.setEnd(text, word.index + word[0].length);
+      if (range.getClientRects().length > 1) found.push(`"${word[0]}" is broken in two`);
+
+      // A line's box is taller than its letters, and reaches into the next line.
+      const { x, y, width, height } = range.getBoundingClientRect();
+      const box = new DOMRect(x, y + 0.15 * height, width, 0.7 * height);
+      things.push({ element, name: `the word "${word[0]}"`, box });
+    }
+  }
+
+  for (const it of [page, scope]) {
+    if (it.scrollWidth > it.clientWidth) found.push(`${it.localName} scrolls sideways`);
+  }
+
+  for (const [at, { element, name, box, isButton }] of things.entries()) {
+    const holder = element.parentElement.closest(".road, dialog"), button = element.closest("button");
+    if (!fitsAcross(box, boxOf(page))) found.push(`${name} is off the screen`);
+    if (holder && !(dialog ? fitsAcross : fits)(box, boxOf(holder))) found.push(`${name} is cut off`);
+    if (button && !fits(box, boxOf(button))) found.push(`${name} spills out of its button`);
+    for (const other of things.slice(0, at)) {
+      // A pattern's button is a clear area, much larger than its drawing.
+      if (other.element.contains(element) && other.isButton) continue;
+      if (isButton && other.element.matches(".pattern")) continue;
+      if (overlap(box, other.box)) found.push(`${name} and ${other.name} overlap`);
+    }
+  }
+
+  return found;
+}
+
+const misfits = [];
+
+async function check(page, where, screens) {
+  for (const [width, height] of screens) {
+    await page.resize(width, height);
+    for (const it of await page.run(findMisfits)) misfits.push(`${where}, ${width} by ${height}: ${it}`);
+  }
+}
+
+// Each of these is pressed after the last: the road, the bench, the scissors, a miss and the answer.
+async function play(textSize, query, steps, screens) {
+  await withPage(async page => {
+    await page.setTextSize(textSize);
+    await page.visit(`/?${query}`);
+    assert.equal(await page.run(() => getComputedStyle(document.body).fontSize), `${textSize}px`);
+    const where = `${query}, text of ${textSize}`;
+    await check(page, where, screens);
+    for (const keys of steps) {
+      await page.press(keys);
+      await check(page, `${where}, after ${keys}`, screens);
+    }
+
+    for (const dialog of ["header [aria-haspopup]", "[aria-label='How to play']"]) {
+      await page.click(dialog);
+      await page.run(() => document.querySelector("dialog").getAnimations().forEach(it => it.finish()));
+      await check(page, `${where}, ${dialog}`, screens);
+      await page.click("dialog [aria-label=Close]");
+    }
+  });
+}
+
+for (const textSize of [20, 24]) {
+  const steps = ["f", "l", "s", "e", "Escape a", "Escape", "l", "Escape d"];
+  await play(textSize, "lunch=3&deal=5", steps, [[360, 640], [390, 750]]);
+}
+
+assert.ok(misfits.length === 0, misfits.join("\n"));
