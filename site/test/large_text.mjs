@@ -52,6 +52,25 @@ function findMisfits() {
     }
   }
 
+  // Larger words mustn't crowd out the drawings, or make the road too tall to be seen at once.
+  const boxesOf = selector => [...scope.querySelectorAll(selector)].map(boxOf);
+  const road = boxOf(document.querySelector(".road")), faces = boxesOf(".road .board");
+  if (road.height > page.clientHeight) found.push("the road is taller than the window");
+  if (!faces.every(face => fits(face, road))) found.push("a face is cut off");
+  for (const { name, box, element } of things.filter(it => !it.element.closest(".pattern"))) {
+    if (faces.some(face => overlap(face, box))) found.push(`${name} covers a face`);
+  }
+
+  if (boxesOf(".tag").some(tag => faces.some(face => overlap(face, tag)))) {
+    found.push("a letter covers a face");
+  }
+
+  for (const [drawing, least] of [["figure svg", 90], [".work", 100], [".sheet", 40], [".spare svg", 40]]) {
+    if (boxesOf(drawing).some(box => Math.min(box.width, box.height) < least)) {
+      found.push(`${drawing} is under ${least} pixels`);
+    }
+  }
+
   return found;
 }
 
@@ -89,6 +108,15 @@ async function play(textSize, query, steps, screens) {
 for (const textSize of [20, 24]) {
   const steps = ["f", "l", "s", "e", "Escape a", "Escape", "l", "Escape d"];
   await play(textSize, "lunch=3&deal=5", steps, [[360, 640], [390, 750]]);
+}
+
+// Wednesday has the longest name, and pattern B is right. The widths and heights fall on both sides
+// of each step in the style sheets.
+const screens = [360, 400, 480, 580, 720, 860, 1110, 1450]
+  .flatMap(width => [260, 360, 480, 640, 740, 1000].map(height => [width, height]));
+for (const textSize of [16, 20, 24]) {
+  const steps = ["f", "l", "Escape a", "Escape", "l", "x s e", "x Escape b", "Escape"];
+  await play(textSize, "lunch=9&carton=6", steps, screens);
 }
 
 assert.ok(misfits.length === 0, misfits.join("\n"));
