@@ -80,12 +80,14 @@ A link has one of two forms. Lunches are numbered from 1 to 15, and the seed is 
 13. A carton that comes back is the very puzzle that was left, and coming back wins back no star.
 14. Keeping a carton, or failing to, never loses saved stars.
 15. On any screen from 320 by 260 up, the carton is in view as it tumbles, the patterns once they're flat, and both ringed corners at the verdict. The page scrolls to the road whenever there's something new on it, and words and buttons may take scrolling.
+16. With text up to 24 pixels, on screens from 360 wide, every stage, the menu and the help fit the width, with no button over any words.
 
 ## Limits
 
 - A link is always a replay, and can earn full stars. That goes for the kept carton's own link too, so opening it in another tab shows that carton, and its answer, at no cost to the kept round.
 - Pages share a round only while it's the one that's kept, solved or not. Once another carton has been dealt, a page that still shows the old one plays on alone, with what it had heard of, and so can earn more stars for it. Opening the page with no link deals one, if the last was solved. Pages play alone too if the browser won't store the round.
 - Saved stars can be lost in two rare ways. If two tabs save in the same few milliseconds, one result is lost. If any part of the saved stars can't be read, all are set aside and the player isn't told.
+- Large text is fitted up to 24 pixels, on screens from 360 wide. Beyond that, buttons may run off the screen. The road has to fit the window, so under about 520 pixels high the words on it grow less than the rest.
 - The game needs sight. The patterns have no spoken description.
 
 ## What's proved, and what's only tested
@@ -161,6 +163,7 @@ It's proved that:
 - **Rule 8,** on seven deals that have every shape among them, at thirteen sizes of screen, with and without the marks and the spare. Five more have every pattern cut anew.
 - **Rule 12.** On one deal, each pattern gets the same words and buttons after the same moves.
 - **Rule 15,** on two deals at three short screens, and after every button on the sidewalk at five. It's also tried after the menu, a reload, Back and another tab's moves.
+- **Rule 16,** on one deal at 54 screens with text of 16, 20 and 24 pixels, and on another at two, in site/test/large_text.mjs. It uses whatever font the machine has.
 - **The notice for a link that wasn't copied,** with addresses of up to 2,000 characters, at eight sizes of screen. That's in site/test/notice.mjs.
 - **The bench's drawing:** that the faces which stay keep their angle, that a flap goes from the one cut to the other, and that a tube is whole at twelve angles, with each edge open to a tap and to the keys. That a crossing looks unlike a miss was checked by eye.
 - **That the dealer finds a puzzle,** and makes it by its level's tricks. Checks that refused everything would satisfy the proofs.

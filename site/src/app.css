@@ -1,18 +1,26 @@
 /* The page is a street: a verge, the road, and a sidewalk with the instructions on it. */
 .street {
+  /* The road has to fit the window, with a strip to spare for a finger to scroll by. So on a short
+     screen, what's on it grows less than the rest when the text is large. */
+  --road-em: min(1rem, 8px + 3.1dvh);
+  --road-height: calc(15 * var(--road-em));
+
   display: grid;
-  grid-template: auto minmax(15rem, 1fr) auto / minmax(0, 1fr);
+  grid-template: auto minmax(var(--road-height), 1fr) auto / minmax(0, 1fr);
   min-height: 100dvh;
 }
 
 header {
   display: flex;
+  flex-wrap: wrap;
   align-items: center;
   gap: 0.4rem;
   padding: 0.6rem var(--margin);
   background: var(--hedge);
   color: var(--chalk);
 }
+
+header > div { display: flex; column-gap: inherit }
 
 h1 {
   margin: 0 auto 0 0;
@@ -40,6 +48,15 @@ header button:hover { background: #fffaf022 }
   h1 { font-size: clamp(0.8rem, 4vw, 1.3rem); white-space: nowrap }
   h1 small::after { content: "\a"; white-space: pre }
   header button[aria-haspopup] { gap: 0.15rem; padding-inline: 0.5rem 0.3rem; font-size: 0.85rem }
+}
+
+/* With large text on a phone, the buttons go below the title, and the road needs more height. */
+@media (width < 20rem) {
+  .street { --road-height: min(19rem, 100dvh - 1.25 * var(--road-em)) }
+  h1 small::after { content: none }
+  header > div { flex: 1 0 100% }
+  header button[aria-haspopup] { flex: 1 }
+  header .icon { width: 2.2rem }
 }
 
 @media (max-height: 30rem) {

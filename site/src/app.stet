@@ -40,12 +40,14 @@ view Page() {
 view Verge() {
   <header>
     <h1>"Lunch " <small>"under the"</small> " Steamroller"</h1>
-    <button aria-haspopup="dialog" data-tip="This week's lunches" on.click={game.show_menu(true)}>
-      "{game.level.day.title} {helping(game.level_number)}"
-      <Icon name={icons.chevron_down}/>
-    </button>
-    <Tool label="Copy a link to this carton" icon={icons.link} on.click={link.share(game.order)}/>
-    <Tool label="How to play" icon={icons.circle_question_mark} on.click={@is_help_open = true}/>
+    <div>
+      <button aria-haspopup="dialog" data-tip="This week's lunches" on.click={game.show_menu(true)}>
+        "{game.level.day.title} {helping(game.level_number)}"
+        <Icon name={icons.chevron_down}/>
+      </button>
+      <Tool label="Copy a link to this carton" icon={icons.link} on.click={link.share(game.order)}/>
+      <Tool label="How to play" icon={icons.circle_question_mark} on.click={@is_help_open = true}/>
+    </div>
   </header>
 }
 

@@ -23,8 +23,8 @@ const on_the_road =
   "figure svg, figcaption, .controls > *, .tag, .spare > *, .work .board, .tools button"
 
 // Any two of these would hide each other.
-const kept_apart = "figure svg, figcaption, .controls > *, header > *, footer p, .actions > *, "
-  + ".work, .tools button, .spare"
+const kept_apart = "figure svg, figcaption, .controls > *, h1, header button, footer p, "
+  + ".actions > *, .work, .tools button, .spare"
 
 fn boxes_of(tab: BrowserTab, selector: Str) -> List<BoundingBox> {
   if tab.count(css(selector)) == 0 { [] } else { tab.bounding_boxes(css(selector)) }

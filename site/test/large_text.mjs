@@ -40,13 +40,15 @@ function findMisfits() {
   }
 
   for (const [at, { element, name, box, isButton }] of things.entries()) {
-    const holder = element.parentElement.closest(".road, dialog"), button = element.closest("button");
+    const holder = element.closest(".road, dialog"), button = element.closest("button");
+    const isHeld = !holder || (dialog ? fitsAcross : fits)(box, boxOf(holder));
     if (!fitsAcross(box, boxOf(page))) found.push(`${name} is off the screen`);
-    if (holder && !(dialog ? fitsAcross : fits)(box, boxOf(holder))) found.push(`${name} is cut off`);
+    if (!isHeld) found.push(`${name} is cut off`);
     if (button && !fits(box, boxOf(button))) found.push(`${name} spills out of its button`);
     for (const other of things.slice(0, at)) {
+      if (other.isButton && other.element.contains(element)) continue;
+
       // A pattern's button is a clear area, much larger than its drawing.
-      if (other.element.contains(element) && other.isButton) continue;
       if (isButton && other.element.matches(".pattern")) continue;
       if (overlap(box, other.box)) found.push(`${name} and ${other.name} overlap`);
     }
@@ -57,7 +59,7 @@ function findMisfits() {
   const road = boxOf(document.querySelector(".road")), faces = boxesOf(".road .board");
   if (road.height > page.clientHeight) found.push("the road is taller than the window");
   if (!faces.every(face => fits(face, road))) found.push("a face is cut off");
-  for (const { name, box, element } of things.filter(it => !it.element.closest(".pattern"))) {
+  for (const { name, box } of things.filter(it => !it.element.closest(".pattern"))) {
     if (faces.some(face => overlap(face, box))) found.push(`${name} covers a face`);
   }
 
@@ -65,7 +67,9 @@ function findMisfits() {
     found.push("a letter covers a face");
   }
 
-  for (const [drawing, least] of [["figure svg", 90], [".work", 100], [".sheet", 40], [".spare svg", 40]]) {
+  if (boxesOf("input").some(box => box.width < 60)) found.push("the slider is too short to use");
+  const leastSizes = { "figure svg": 90, ".work": 100, ".sheet": 40, ".spare svg": 40 };
+  for (const [drawing, least] of Object.entries(leastSizes)) {
     if (boxesOf(drawing).some(box => Math.min(box.width, box.height) < least)) {
       found.push(`${drawing} is under ${least} pixels`);
     }
@@ -79,17 +83,20 @@ const misfits = [];
 async function check(page, where, screens) {
   for (const [width, height] of screens) {
     await page.resize(width, height);
-    for (const it of await page.run(findMisfits)) misfits.push(`${where}, ${width} by ${height}: ${it}`);
+    assert.deepEqual(await page.run(() => [innerWidth, innerHeight]), [width, height]);
+    const found = await page.run(findMisfits);
+    misfits.push(...found.map(it => `${where}, ${width} by ${height}: ${it}`));
   }
 }
 
-// Each of these is pressed after the last: the road, the bench, the scissors, a miss and the answer.
-async function play(textSize, query, steps, screens) {
+// Checks the tumble, and then the page after each step's keys, and last the menu and the help.
+async function play(textSize, device, query, steps, screens) {
   await withPage(async page => {
+    if (device === "phone") await page.actAsPhone();
     await page.setTextSize(textSize);
     await page.visit(`/?${query}`);
     assert.equal(await page.run(() => getComputedStyle(document.body).fontSize), `${textSize}px`);
-    const where = `${query}, text of ${textSize}`;
+    const where = `${query}, ${device} with text of ${textSize}`;
     await check(page, where, screens);
     for (const keys of steps) {
       await page.press(keys);
@@ -98,25 +105,29 @@ async function play(textSize, query, steps, screens) {
 
     for (const dialog of ["header [aria-haspopup]", "[aria-label='How to play']"]) {
       await page.click(dialog);
-      await page.run(() => document.querySelector("dialog").getAnimations().forEach(it => it.finish()));
+      await page.run(() => Promise.allSettled(document.querySelector("dialog").getAnimations()
+        .map(it => it.finished)));
       await check(page, `${where}, ${dialog}`, screens);
       await page.click("dialog [aria-label=Close]");
     }
   });
 }
 
-for (const textSize of [20, 24]) {
-  const steps = ["f", "l", "s", "e", "Escape a", "Escape", "l", "Escape d"];
-  await play(textSize, "lunch=3&deal=5", steps, [[360, 640], [390, 750]]);
-}
-
-// Wednesday has the longest name, and pattern B is right. The widths and heights fall on both sides
-// of each step in the style sheets.
-const screens = [360, 400, 480, 580, 720, 860, 1110, 1450]
+const screens = [360, 376, 400, 480, 580, 720, 860, 1110, 1450]
   .flatMap(width => [260, 360, 480, 640, 740, 1000].map(height => [width, height]));
-for (const textSize of [16, 20, 24]) {
-  const steps = ["f", "l", "Escape a", "Escape", "l", "x s e", "x Escape b", "Escape"];
-  await play(textSize, "lunch=9&carton=6", steps, screens);
-}
+
+// A phone has larger buttons, and a desktop loses some width to its scroll bar.
+await Promise.all([["phone", 20], ["desktop", 16]].map(async ([device, smallerText]) => {
+  for (const textSize of [20, 24]) {
+    const steps = ["f", "l", "s", "e", "Escape a", "Escape", "l", "Escape d"];
+    await play(textSize, device, "lunch=3&deal=5", steps, [[360, 640], [390, 750]]);
+  }
+
+  // Wednesday has the longest name, and pattern B is right.
+  for (const textSize of [smallerText, 24]) {
+    const steps = ["f", "l", "Escape a", "Escape", "l", "x s e", "x Escape b", "Escape"];
+    await play(textSize, device, "lunch=9&carton=6", steps, screens);
+  }
+}));
 
 assert.ok(misfits.length === 0, misfits.join("\n"));

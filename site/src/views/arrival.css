@@ -6,7 +6,7 @@
   position: absolute;
   top: 3cqh;
   right: 3cqw;
-  width: clamp(4.5rem, min(14cqw, 30cqh), 12rem);
+  width: clamp(4.5em, min(14cqw, 30cqh), 12rem);
   rotate: -9deg;
   translate: 0 calc(var(--approach) * -45cqh);
   stroke: var(--ink);
@@ -15,7 +15,7 @@
   stroke-linejoin: round;
 }
 
-.pips { position: absolute; bottom: 2.2rem; display: flex; gap: 0.5rem }
+.pips { position: absolute; bottom: 2.2em; display: flex; gap: 0.5rem }
 .pips:not(:has(.lit)) { visibility: hidden }
 .pips span { width: 0.65rem; height: 0.65rem; border-radius: 50%; background: var(--chalk) }
 .pips .lit { background: var(--paint); scale: 1.35 }

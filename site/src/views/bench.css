@@ -1,9 +1,9 @@
 /* A cutting mat, which covers the road from curb to curb. */
 .bench {
-  --tool: clamp(2rem, min(14cqh, 10.5cqw), 2.9rem);
+  --tool: clamp(2 * var(--road-em), min(14cqh, 10.5cqw), 2.9rem);
   --tools-width: calc(4.7 * var(--tool));
-  --gap: clamp(0.2rem, 1cqmin, 0.5rem);
-  --edge: clamp(0.3rem, 2cqmin, 1rem);
+  --gap: clamp(0.2 * var(--road-em), 1cqmin, 0.5rem);
+  --edge: clamp(0.3 * var(--road-em), 2cqmin, 1rem);
   --ring: var(--paint);
 
   display: grid;
@@ -36,12 +36,18 @@
 .bench > :global(.spare) {
   grid-area: spare;
   height: min(100cqh - 4 * (var(--tool) + var(--gap)) - 2 * var(--edge), var(--tools-width));
-  font-size: 0.8rem;
-  white-space: nowrap;
+  font-size: 0.8em;
+  text-align: center;
 }
 
 .tools { grid-area: tools; display: flex; flex-wrap: wrap; align-content: center; gap: var(--gap) }
-.tools > *, .tools > .letters { flex: 1 1 calc(4.4 * var(--tool)); display: flex; gap: var(--gap) }
+
+.tools > *, .tools > .letters {
+  flex: 1 1 max(4.4 * var(--tool), 9.4 * var(--road-em));
+  display: flex;
+  gap: var(--gap);
+}
+
 .tools > .letters { margin: 0; padding: 0; border: none; box-shadow: none; overflow: visible }
 
 .tools :global(button) {
@@ -57,20 +63,21 @@
   box-shadow: none;
   background: #24413d;
   color: var(--chalk);
-  font-size: max(0.75rem, 0.32 * var(--tool));
+  font-size: max(0.75em, 0.32 * var(--tool));
   font-weight: 700;
   line-height: 1.05;
+  white-space: normal;
 }
 
 .tools :global(button:enabled:hover) { border-color: var(--chalk) }
-.tools .scissors { gap: 0.3rem; padding-inline: calc(var(--tool) - 1.85rem); white-space: normal }
+.tools .scissors { gap: 0.3rem; padding-inline: calc(var(--tool) - 1.85 * var(--road-em)) }
 .tools .turn { flex-grow: 0.5; font-size: calc(0.45 * var(--tool)) }
 .tools :global([role="tab"][aria-selected="true"]) { background: var(--chalk); color: var(--ink) }
 .letter { display: flex; align-items: center; font-size: calc(0.44 * var(--tool)); font-weight: 900 }
 
 /* Under the tools on a low screen, the spare needs all of the height that's left. */
-@container road (1.2 <= aspect-ratio <= 2) and (height < 22rem) {
-  .bench > :global(.spare) { flex-direction: row; white-space: normal }
+@container road (1.2 <= aspect-ratio <= 2) and (height < 22em) {
+  .bench > :global(.spare) { flex-direction: row; text-align: left }
   .bench > :global(.spare svg) { flex: none; width: 65%; height: 100% }
 }
 

@@ -1,8 +1,8 @@
 .choices {
   position: absolute;
-  inset: 1.6rem max(0.5rem, 50cqw - 50rem);
+  inset: 1.6em max(0.5em, 50cqw - 50rem);
   display: flex;
-  gap: 0.5rem;
+  gap: 0.5em;
 }
 
 .patterns {
@@ -10,7 +10,7 @@
   display: grid;
   grid: minmax(0, 1fr) / auto-flow minmax(0, 1fr);
   align-items: center;
-  gap: 0.4rem;
+  gap: 0.4em;
   min-width: 0;
   min-height: 0;
 }
@@ -87,7 +87,7 @@ s {
   justify-content: center;
   min-width: 0;
   min-height: 0;
-  font-size: 0.9rem;
+  font-size: 0.9em;
 }
 
 .choices .spare { flex: 0 0 22%; border-right: 4px dashed #fffaf055 }
@@ -98,21 +98,29 @@ s {
   .patterns { grid: repeat(2, minmax(0, 1fr)) / repeat(2, minmax(0, 1fr)); gap: 1.2cqh 0 }
   .pattern-2:last-child { grid-column: span 2; width: 50%; justify-self: center }
   .choices .spare { flex-basis: 27%; border-right: none; border-bottom: 3px dashed #fffaf055 }
-  .choices .spare span { position: absolute; right: 0.5rem }
+
+  /* These words keep to the right of the spare, which is as wide as it's high. */
+  .choices .spare span {
+    position: absolute;
+    right: 0.5rem;
+    min-width: min-content;
+    max-width: calc(50cqw - 12cqh - 1rem);
+    text-align: right;
+  }
 }
 
 /* Where room is short, each letter hangs from its pattern's foot, below all of its faces. */
-@container road (aspect-ratio < 1.3) or (height < 22rem) {
-  .choices { inset-block: 1.15rem }
+@container road (aspect-ratio < 1.3) or (height < 22em) {
+  .choices { inset-block: 1.15em }
 
   .pattern {
-    --tag-height: clamp(1.4rem, 10cqh, 2.4rem);
+    --tag-height: clamp(1.4 * var(--road-em), 10cqh, 2.4rem);
     --tag-gap: calc(2px + 1.2cqh);
     --sheet-height: calc(100cqh - var(--tag-height) - var(--tag-gap));
 
     container-type: size;
     height: 100%;
-    padding: 0.1rem 0.45rem;
+    padding: 0.1em 0.45em;
     gap: 0;
   }
 

@@ -2,14 +2,14 @@
   display: grid;
   grid-template: minmax(0, 1fr) auto / minmax(0, 1fr);
   gap: 0.6rem;
-  padding: 1.8rem 0.5rem 2rem;
+  padding: 1.8em 0.5em 2em;
 }
 
 .pair { display: flex; align-items: center; justify-content: center; min-height: 0 }
 
-figure { margin: 0; width: min(45cqw, 100cqh - 9.5rem); text-align: center }
+figure { margin: 0; width: min(45cqw, 100cqh - 9.5em); text-align: center }
 figure svg { display: block; width: 100%; overflow: visible }
-figcaption { margin: 0; color: var(--chalk); font-size: 1.1rem; font-weight: 800 }
+figcaption { margin: 0; color: var(--chalk); font-size: min(1.1em, 6cqw); font-weight: 800 }
 
 .sign {
   flex: 0 1 1.6em;
@@ -30,32 +30,49 @@ figcaption { margin: 0; color: var(--chalk); font-size: 1.1rem; font-weight: 800
 
 .controls {
   display: flex;
+  flex-wrap: wrap;
   align-items: center;
   justify-content: center;
-  gap: 0.6rem;
-  font-size: 0.9rem;
+  gap: 0 0.6rem;
+  font-size: 0.9em;
 }
 
 .controls.waiting { visibility: hidden }
 
-.controls input { flex: 0 1 16rem; min-width: 0; --ring: var(--paint) }
-.controls button { margin-left: 0.6rem; white-space: nowrap }
+.controls input { flex: 1 1 64px; min-width: 0; max-width: 16rem; --ring: var(--paint) }
 
-/* On a phone the cartons need all of the width, so the sign goes above them. */
-@container (width < 36rem) {
-  figure { width: min(49cqw, 100cqh - 9.5rem) }
-  .sign { position: absolute; margin: 0; translate: 0 -28cqw; font-size: 3rem }
+.controls button {
+  min-height: 1.8em;
+  margin-left: 0.6rem;
+  font-size: 1em;
+  white-space: nowrap;
 }
 
-@container (height < 22rem) {
-  .comparison { gap: 0; padding-block: 1.1rem 1.3rem }
-  figure { width: min(42cqw, 100cqh - 6.5rem) }
+@media (pointer: coarse) {
+  .controls button { min-height: 2.5em }
+}
+
+/* On a phone the cartons need all of the width, so the sign goes above them. */
+@container (width < 36em) {
+  figure { width: min(49cqw, 100cqh - 9.5em) }
+
+  .sign {
+    position: absolute;
+    margin: 0;
+    translate: 0 max(-28cqw, 5.4 * var(--road-em) - 57cqh);
+    font-size: 48px;
+  }
+}
+
+@container (height < 22em) {
+  .comparison { gap: 0; padding-block: 1.1em 1.3em }
+  figure { width: min(42cqw, 100cqh - 6.5em) }
   .sign { position: static; margin: 0; translate: none; font-size: min(9cqw, 5rem) }
 }
 
 /* A road that's low and long has room for the captions beside the cartons. */
-@container (height < 22rem) and (aspect-ratio > 3) {
-  figure { position: relative; width: calc(100cqh - 4.5rem) }
+@container (height < 22em) and (aspect-ratio > 3) {
+  figure { position: relative; width: calc(100cqh - 4.5em) }
   figcaption { position: absolute; top: 42%; right: 100%; white-space: nowrap }
   .refolded figcaption { right: auto; left: 100% }
 }

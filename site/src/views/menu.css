@@ -1,7 +1,9 @@
 ol { margin: 0.8rem 0 0; padding: 0; list-style: none }
 
+/* Where there's no room for a day's lunches beside its name, they go below it. */
 li {
   display: flex;
+  flex-wrap: wrap;
   align-items: center;
   gap: 0.4rem;
   margin: 0;
@@ -20,11 +22,12 @@ li > svg {
 li p {
   flex: 1;
   display: grid;
-  min-width: 0;
   margin: 0 0 0 0.2rem;
   font-size: clamp(0.8rem, 3.4vw, 1rem);
   line-height: 1.25;
 }
+
+li > div { display: flex; column-gap: inherit; margin-left: auto }
 
 li button {
   flex-direction: column;

@@ -31,7 +31,9 @@ pub view Menu() {
         <li>
           <Sample day={day}/>
           <p><strong>{day.title}</strong><small>{day.shape.title}</small></p>
-          for number in day.levels() { <Lunch number={number}/> }
+          <div>
+            for number in day.levels() { <Lunch number={number}/> }
+          </div>
         </li>
       }
     </ol>

@@ -6,14 +6,15 @@
   position: relative;
   container: road / size;
   overflow: clip;
-  border-block: 0.7rem solid;
-  border-image: repeating-linear-gradient(90deg, #cfc8ba 0 70px, #9d968a 70px 73px) 1 0 / 0.7rem 0;
+  border-block: 0.7em solid;
+  border-image: repeating-linear-gradient(90deg, #cfc8ba 0 70px, #9d968a 70px 73px) 1 0 / 0.7em 0;
   background:
     var(--double-line) top / 100% 24px no-repeat,
     var(--double-line) bottom / 100% 24px no-repeat,
     url(/grit.svg),
     radial-gradient(#484a55, #30313a);
   color: var(--chalk);
+  font-size: var(--road-em);
 }
 
 /* --drum is where the drum's axle is, and --unit is one unit of the steamroller's drawing. */

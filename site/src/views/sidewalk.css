@@ -31,15 +31,16 @@ footer p { margin: 0; max-width: 44rem }
 
 /* On a small screen "Look closer" sits on the curb, where it takes no room from the patterns. */
 @media (max-width: 46rem), (max-height: 30rem) {
-  footer .actions.closer { position: absolute; top: -1.8rem; right: var(--margin); margin: 0 }
-  .closer button { min-height: 2.1rem; padding-block: 0; font-size: 0.9rem }
+  footer .actions.closer { position: absolute; top: -1.8em; right: var(--margin); margin: 0 }
+  .closer { font-size: var(--road-em) }
+  .closer button { min-height: calc(2.1 * var(--road-em)); padding-block: 0; font-size: 0.9em }
 }
 
 /* The bench has three buttons, which keep to one row by wrapping their words. */
 @media (max-width: 60rem) {
   .by-bench { min-height: 0 }
   .by-bench p { min-height: 2lh }
-  .by-bench .actions { min-width: 18rem; flex-wrap: nowrap; gap: 0.4rem }
+  .by-bench .actions { min-width: min(18rem, 100%); flex-wrap: nowrap; gap: 0.4rem }
   .by-bench .actions :global(svg) { display: none }
 
   .by-bench .actions button {

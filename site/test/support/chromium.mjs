@@ -46,8 +46,9 @@ async function openPage(send, origin) {
   const { targetId } = await send("Target.createTarget", { url: "about:blank" });
   const { sessionId } = await send("Target.attachToTarget", { targetId, flatten: true });
   const command = (method, params) => send(method, params, sessionId);
+  // The window itself keeps its size, since now and then Chromium never finishes changing that.
   const resize = (width, height) => command("Emulation.setDeviceMetricsOverride", {
-    width, height, deviceScaleFactor: 1, mobile: false,
+    width, height, deviceScaleFactor: 1, mobile: false, dontSetVisibleSize: true,
   });
 
   await resize(1280, 1500);
@@ -117,6 +118,10 @@ async function openPage(send, origin) {
     press,
     drag,
     resize,
+    actAsPhone: async () => {
+      await command("Emulation.setTouchEmulationEnabled", { enabled: true });
+      await command("Emulation.setScrollbarsHidden", { hidden: true });
+    },
     setTextSize: pixels => command("Page.setFontSizes", { fontSizes: { standard: pixels } }),
     allowClipboard: isAllowed => send("Browser.setPermission", {
       permission: { name: "clipboard-write" }, setting: isAllowed ? "granted" : "denied",
