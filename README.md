@@ -110,7 +110,7 @@ These proofs take each picture's symmetry from the table in pictures.stet, and t
 
 ### Rules 4 and 11
 
-A round is one go at one carton. These are proved of a round as one page holds it, so they don't rule out the limits above, where two pages hold the same carton:
+A round is one go at one carton. These are proved of a round as one page holds it, so they don't rule out the limits above, where two pages hold the same carton and no longer share it:
 
 - No move changes its carton, wins back a star, or changes the stars once it's solved.
 - Three stars are on offer just when there's been no peek, no scissors and no miss. While they are, the spare and the scissors aren't allowed.
@@ -122,7 +122,7 @@ A round is one go at one carton. These are proved of a round as one page holds i
 
 The compiler also checks that only two functions save anything, one for the stars and one for the kept carton, and that once the page is open, only a fresh deal starts a new round. It wouldn't notice a round that new code read from JSON.
 
-It's only tested that the page puts these rules to use, in state/game.stet. That means judging a choice by the puzzle's own answer, saving the stars that were earned, charging for a flattened carton's return, passing each move to the other tabs, drawing a new seed for each deal, and never putting an earlier round back. It's also only tested that each button gives the right price, and that no edge is selected or joined without the scissors. Page tests keep score through peeks, misses and replays, in two tabs, and with storage that's full.
+It's only tested that the page puts these rules to use, in state/game.stet. That means judging a choice by the puzzle's own answer, saving the stars that were earned, charging for a flattened carton's return, passing each move and the answer to the other pages, taking the carton away from them once it's flattened, drawing a new seed for each deal, and never putting an earlier round back. It's also only tested that each button gives the right price, and that no edge is selected or joined without the scissors. Page tests keep score through peeks, misses and replays, in two tabs, and with storage that's full. Sixteen runs of random moves on two pages, awake or asleep, are compared with a plain model of one round. site/test/back.mjs tries pages that Chromium's Back button brings back.
 
 Stars are only as safe as the browser's storage. A browser that's killed can lose its last minute of saves, and the limits above have two more ways to lose them.
 
@@ -179,7 +179,7 @@ It's proved that:
 
 | Folder in site/src | What it has |
 |-|-|
-| rules/ | Solids, nets, cutting, puzzles, the dealer and the stars, with all of the claims but four in app.stet, three in state/kept.stet and a tested one in state/bench.stet. Start at puzzle.stet |
+| rules/ | Solids, nets, cutting, puzzles, the dealer and the stars, with all of the claims but four in app.stet, four in state/kept.stet, and a tested one in each of state/bench.stet and state/game.stet. Start at puzzle.stet |
 | scene/ | Tumbling, folding, spreading out on the bench and projecting, in floats |
 | state/ | The page's vars and animations, the keys, the link and the kept carton |
 | views/ | The HTML and SVG, with their style sheets beside them |

@@ -1,6 +1,6 @@
 #!/usr/bin/env node
 // The Back button brings a page back just as it was left, having missed all that was saved since.
-// A page test's Back loads the page afresh, so these need the real browser.
+// That takes the real browser.
 import assert from "node:assert/strict";
 import { withPage } from "./support/chromium.mjs";
 
