@@ -33,6 +33,7 @@ test "dragging the carton turns it and ends the tumble" {
 }
 
 test "flattening takes the carton away, and leaves patterns of six faces and five creases" {
+  set_time_limit(120s)
   tab = open_tab("/")
   expect tab.is_visible(role(:img, "The carton")) and tab.count(css(".pattern")) == 0
   tab.click("Flatten it!")

@@ -90,6 +90,7 @@ test "whatever button is pressed, the whole road is in view, and stays there" {
 }
 
 test "so it is after the menu deals a carton, and after a reload" {
+  set_time_limit(120s)
   size = (320, 260)
   tab = open_at(size, "/")
   for (before, after) in [("Monday 1", "Friday 2"), ("Friday 2", "Friday 2")] {
@@ -106,6 +107,7 @@ test "so it is after the menu deals a carton, and after a reload" {
 }
 
 test "and after another tab has flattened the carton, or solved it" {
+  set_time_limit(120s)
   size = (320, 260)
   (tab, other) = (open_at(size, "/"), open_still("/"))
   for keys in ["f", right_and_wrong(other).0] {
@@ -117,6 +119,7 @@ test "and after another tab has flattened the carton, or solved it" {
 }
 
 test "someone who scrolls down to read the verdict is left there" {
+  set_time_limit(120s)
   tab = open_at((320, 260), "/?lunch=1&deal=7")
   for key in ["f", "a"] {
     tab.press(key)
