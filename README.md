@@ -87,6 +87,7 @@ A link has one of two forms. Lunches are numbered from 1 to 15, and the seed is 
 - A link is always a replay, and can earn full stars. That goes for the kept carton's own link too, so opening it in another tab shows that carton, and its answer, at no cost to the kept round.
 - Pages share a round only while it's the one that's kept, solved or not. Once another carton has been dealt, a page that still shows the old one plays on alone, with what it had heard of, and so can earn more stars for it. Opening the page with no link deals one, if the last was solved. Pages play alone too if the browser won't store the round.
 - Saved stars can be lost in two rare ways. If two tabs save in the same few milliseconds, one result is lost. If any part of the saved stars can't be read, all are set aside and the player isn't told.
+- A tab that's hidden just after Flatten pauses its steamroller, and shows the rest of the carton's bursting when it's seen again. That costs nothing.
 - Large text is fitted up to 24 pixels, on screens from 360 wide. Beyond that, buttons may run off the screen. The road has to fit the window, so under about 520 pixels high the words on it grow less than the rest.
 - The game needs sight. The patterns have no spoken description.
 
