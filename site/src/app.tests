@@ -1,7 +1,6 @@
 import test_tabs { BrowserTab, css, open_blank_tab, open_tab, role, wait }
-import ./reading {
-  are_near, attribute_of, faces_in, numbers, pictures_in, pictures_seen_in, watch_and_flatten,
-}
+import ./testing/reading { are_near, attribute_of, faces_in, numbers, pictures_in }
+import ./testing/watching { pictures_seen_in, watch_and_flatten }
 
 with test_tabs
 

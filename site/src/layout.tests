@@ -1,5 +1,6 @@
 import test_tabs { BoundingBox, BrowserTab, css }
-import ./reading { is_inside, open_still }
+import ./testing/driving { open_after, open_still }
+import ./testing/measuring { is_inside }
 
 with test_tabs
 
@@ -50,22 +51,18 @@ fn expect_all_in_sight(tab: BrowserTab, width: Int) {
   }
 }
 
+// Wednesday has the longest name, and pattern B is right.
+const juice_box = "lunch=9&carton=6"
+
 // The keys that lead to each stage: looking, choosing, a miss, the spare, a win and what's after,
 // and the bench with none of its extras and with all.
 const stages: List<Text> = [
   "", "f", "f a", "f a escape", "f b", "f b escape", "f l", "f a escape l x s e",
 ]
 
-// Wednesday has the longest name, and pattern B is right.
-fn open_after(keys: Str) -> BrowserTab {
-  tab = open_still("/?lunch=9&carton=6")
-  for key in keys.words() { tab.press(key) }
-  tab
-}
-
 test "at every stage and size, each word and control is in sight" {
   set_time_limit(5m)
-  expect_in_sight_at_every_size(open_after(each(stages)))
+  expect_in_sight_at_every_size(open_after(juice_box, each(stages)))
 }
 
 fn expect_in_sight_at_every_size(tab: BrowserTab) {
@@ -91,7 +88,7 @@ test "so is all that's said of a carton that comes back" {
 
 test "a small or zoomed window says all that a large one does" {
   set_time_limit(120s)
-  tab = open_after(each(stages))
+  tab = open_after(juice_box, each(stages))
   for dialog in ["How to play", "Wednesday 3"] {
     tab.resize(1400, 900)
     tab.click(dialog)

@@ -1,7 +1,8 @@
 // On a short screen the page is taller than the window, so what's on the road can be out of view.
 import test_tabs { BoundingBox, BrowserTab, css, open_blank_tab, wait }
-import ./reading { is_inside, open_still, press_all }
-import ./state/kept { right_and_wrong }
+import ./testing/answers { right_and_wrong }
+import ./testing/driving { open_still, press_all }
+import ./testing/measuring { is_inside }
 
 with test_tabs
 

@@ -1,9 +1,9 @@
-import ../reading { are_near, numbers }
 import ../rules/dealer { deal }
 import ../rules/levels { level }
 import ../rules/pictures { Print }
 import ../rules/puzzle { Pattern }
 import ../rules/shapes { Shape }
+import ../testing/reading { are_near, numbers }
 import ./folding { fold }
 
 test "the alignment puts each of the original's corners on its partner" {

@@ -1,5 +1,5 @@
 import test_tabs { BrowserTab, css }
-import ../reading { open_still }
+import ../testing/driving { open_still }
 
 with test_tabs
 

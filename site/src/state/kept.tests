@@ -1,8 +1,8 @@
 import test_tabs { BrowserTab, becomes_true, css, open_blank_tab, open_tab, role, wait }
-import ../reading { faces_in, open_still, press_all }
-import ../rules/dealer { deal }
-import ../rules/levels { LevelNumber, level }
-import ./link { copy_query, play_through }
+import ../testing/answers { right_and_wrong, solve }
+import ../testing/driving { copy_query, open_still, press_all }
+import ../testing/reading { faces_in }
+import ../testing/watching { play_through }
 
 with test_tabs
 
@@ -28,20 +28,6 @@ fn menu_has(tab: BrowserTab, label: Str) -> Bool {
 
 fn is_back(tab: BrowserTab, query: Str) -> Bool {
   heading(tab) == still_here and copy_query(tab) == query
-}
-
-// The keys for the right pattern and a wrong one, in the puzzle that the link button gives.
-pub fn right_and_wrong(tab: BrowserTab) -> (Text, Text) {
-  [number, seed] = copy_query(tab).split('&').filter_map(part => part.cut('=').1?.to_int())
-    else panic("the link names no puzzle")
-  answer = deal(:second, level(LevelNumber(number)), seed).answer
-  ("{Char('a' + answer)}", if answer == 0 { "b" } else { "a" })
-}
-
-// Flattens the carton and folds the right pattern. It returns the stars that are shown.
-fn solve(tab: BrowserTab) -> Int {
-  press_all(tab, "f {right_and_wrong(tab).0}")
-  tab.count(css("h2 .earned"))
 }
 
 test "an unflattened carton comes back as the same puzzle, and still earns three stars" {

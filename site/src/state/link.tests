@@ -1,5 +1,7 @@
-import test_tabs { BrowserTab, css, open_tab, role, wait }
-import ../reading { DrawnFace, faces_in, letters }
+import test_tabs { BrowserTab, open_tab, role, wait }
+import ../testing/driving { copy_query }
+import ../testing/reading { DrawnFace, faces_in }
+import ../testing/watching { play_through }
 
 with test_tabs
 
@@ -62,40 +64,6 @@ test "a link that was shared long ago still gives the same puzzle" {
   tab.click("Pattern B")
   wait(4s)
   expect tab.has_text(role(:status), "That's your lunch!")
-}
-
-// A puzzle as it's drawn: the carton from several sides, each pattern, and the letters that win.
-pub data Seen { carton: List<List<DrawnFace>>, patterns: List<List<DrawnFace>>, right: List<Text> }
-
-pub fn play_through(tab: BrowserTab) -> Seen {
-  tab.set_frame_rate(4)
-  wait(20s)
-  carton = List.filled_by(8, step => {
-    for _ in 0..4 {
-      tab.press(if step < 4 { "right" } else { "up" })
-    }
-
-    faces_in(tab, ".carton")
-  })
-
-  tab.press("f")
-  wait(4s)
-  patterns = List.filled_by(tab.count(css(".pattern")), at => faces_in(tab, ".pattern-{at}"))
-  right = letters[..patterns.size].filter(letter => {
-    tab.click("Pattern {letter}")
-    wait(4s)
-    is_right = tab.has_text(role(:status), "That's your lunch!")
-    tab.press("escape")
-    is_right
-  })
-
-  Seen { carton, patterns, right }
-}
-
-pub fn copy_query(tab: BrowserTab) -> Text {
-  tab.click("Copy a link to this carton")
-  (_, some(query)) = (tab.copied() else "").cut('?') else panic("the link has no query")
-  query
 }
 
 test "a link in either form keeps its answer, and is copied as it is" {

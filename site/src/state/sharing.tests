@@ -1,8 +1,8 @@
 // Two pages play the kept carton, beside a plain model of the one round that they share.
 import random
-import test_tabs { BrowserTab, css, open_blank_tab, wait }
-import ../reading { open_still, press_all }
-import ./kept { right_and_wrong }
+import test_tabs { BrowserTab, css, open_blank_tab }
+import ../testing/answers { right_and_wrong }
+import ../testing/driving { open_still, press_all }
 
 with test_tabs
 

@@ -1,5 +1,7 @@
 import test_tabs { open_tab, wait }
-import ../reading { DrawnFace, faces_in, open_still, pictures_in, pictures_seen_in }
+import ../testing/driving { open_still }
+import ../testing/reading { DrawnFace, faces_in, pictures_in }
+import ../testing/watching { pictures_seen_in }
 
 with test_tabs
 

@@ -1,5 +1,5 @@
 import test_tabs { open_tab }
-import ../reading { attribute_of }
+import ../testing/reading { attribute_of }
 
 test "a symmetric picture repeats its motif evenly, and any other has it once" with test_tabs {
   tab = open_tab("/")

@@ -1,19 +1,9 @@
 import test_tabs { BoundingBox, BrowserTab, css, role }
-import ../reading { angle, face_with, faces_in, letters, meetings, open_after, press_all }
-import ./cardboard { expect_shown_as_drawn }
+import ../testing/driving { cube, open_after, press_all }
+import ../testing/measuring { expect_shown_as_drawn }
+import ../testing/reading { angle, face_with, faces_in, has_stars, is_on_bench, letters, meetings }
 
 with test_tabs
-
-// D is right, and on A the fish faces right, as it was drawn.
-pub const cube = "lunch=3&deal=5"
-
-pub fn shows(tab: BrowserTab, letter: Str) -> Bool {
-  tab.is_visible(role(:img, "Pattern {letter} on the bench"))
-}
-
-pub fn has_stars(tab: BrowserTab, count: Int) -> Bool {
-  tab.texts(css("h2")) == ["That's your lunch!"] and tab.count(css("h2 .earned")) == count
-}
 
 fn fish_angle(tab: BrowserTab, selector: Str) -> Int { angle(face_with(tab, selector, "fish")) }
 
@@ -22,11 +12,11 @@ test "the bench shows each pattern as it lies on the road, and a letter chooses 
   tab = open_after("lunch={each(3, 5, 11, 15)}&deal=5", "f")
   on_the_road = [0, 1, 2, 3].map(at => faces_in(tab, ".pattern-{at}"))
   tab.click("Look closer")
-  expect shows(tab, "A") and tab.count(css(".pattern, .spare")) == 0
+  expect is_on_bench(tab, "A") and tab.count(css(".pattern, .spare")) == 0
   for at in reverse 0..4 {
     tab.click("Pattern {letters[at]}")
     faces = faces_in(tab, ".work")
-    expect shows(tab, letters[at])
+    expect is_on_bench(tab, letters[at])
       and meetings(faces).sorted() == meetings(on_the_road[at]).sorted()
     expect faces.map(angle).sorted() == on_the_road[at].map(angle).sorted()
   }
@@ -42,7 +32,7 @@ test "each pattern keeps its own angle on the bench, and the bench is free" {
   for _ in 0..3 { tab.click("Turn clockwise") }
   expect fish_angle(tab, ".work") == 90
   tab.press("b")
-  expect shows(tab, "B") and fish_angle(tab, ".work") == 270
+  expect is_on_bench(tab, "B") and fish_angle(tab, ".work") == 270
   tab.click("Turn counterclockwise")
   press_all(tab, "shift+r shift+r r")
   expect fish_angle(tab, ".work") == 210
@@ -63,7 +53,7 @@ test "each pattern keeps its own angle on the bench, and the bench is free" {
 
 test "the bench opens past a miss, and has the spare once that's out" {
   tab = open_after(cube, "f l f escape l")
-  expect shows(tab, "B") and tab.is_visible("Pattern A, wrong")
+  expect is_on_bench(tab, "B") and tab.is_visible("Pattern A, wrong")
   (spare, work) = (faces_in(tab, ".spare"), faces_in(tab, ".work"))
   tab.press("right")
   expect faces_in(tab, ".spare") != spare and faces_in(tab, ".work") == work
@@ -71,7 +61,7 @@ test "the bench opens past a miss, and has the spare once that's out" {
   // On the letters, the same key goes to the next pattern.
   turned = faces_in(tab, ".spare")
   tab.press_in("Pattern B", "right")
-  expect shows(tab, "C") and faces_in(tab, ".spare") == turned
+  expect is_on_bench(tab, "C") and faces_in(tab, ".spare") == turned
 }
 
 test "the bench only opens while the patterns lie on the road" {
@@ -112,7 +102,7 @@ test "a pattern that's crossed off is only restored on the road, and the bench o
   if each(true, false) { tab.press("d") } else { tab.click("Pattern D, crossed off") }
   expect tab.is_visible("Pattern D") and tab.is_visible("Which one was your lunch?")
   tab.press("l")
-  expect shows(tab, "B")
+  expect is_on_bench(tab, "B")
   tab.press("d")
   tab.click("Fold this one")
   expect has_stars(tab, 3)
@@ -129,9 +119,9 @@ test "on the bench, a pattern that's crossed off can't be folded until it's rest
 
 test "the bench opens on A when every pattern is missed or crossed off" {
   tab = open_after(cube, "f a escape l")
-  expect shows(tab, "B")
+  expect is_on_bench(tab, "B")
   press_all(tab, "x c x d x escape l")
-  expect shows(tab, "A")
+  expect is_on_bench(tab, "A")
 }
 
 test "a pattern that's been folded can't be crossed off, even if that cost nothing" {
@@ -160,7 +150,7 @@ test "a double click or a held key restores a pattern, and doesn't go on to fold
 test "a double click on another button doesn't reach Fold this one" {
   tab = open_after(cube, "f p")
   tab.double_click("Look closer")
-  expect shows(tab, "A")
+  expect is_on_bench(tab, "A")
 }
 
 test "the bench says and offers the same for the right pattern as for the others" {
@@ -193,5 +183,5 @@ test "the help explains the bench, and lists its keys there" {
   }
 
   tab.press("escape")
-  expect not tab.is_visible(role(:dialog)) and shows(tab, "A")
+  expect not tab.is_visible(role(:dialog)) and is_on_bench(tab, "A")
 }

@@ -1,13 +1,8 @@
-import test_tabs { BoundingBox, BrowserTab, css }
-import ../reading { is_inside, open_after, press_all }
+import test_tabs { css }
+import ../testing/driving { open_after, press_all }
+import ../testing/measuring { expect_faces_clear, expect_letters_at_home, is_inside }
 
 with test_tabs
-
-// This goes by the box round each face, so it asks for a little more room than is needed.
-pub fn expect_faces_clear(tab: BrowserTab) {
-  faces = tab.bounding_boxes(css(".board"))
-  for tag in tab.bounding_boxes(css(".tag")) { expect not faces.any(face => face.overlaps(tag)) }
-}
 
 test "no letter lies on a face on a phone, before a miss or after" {
   (query, miss, width, height) =
@@ -23,26 +18,6 @@ test "no letter lies on a face on a phone, before a miss or after" {
 // After these keys the answer has its tick, each letter before it has a cross, and the spare is
 // out.
 const try_all = "f a escape b escape c escape d escape"
-
-fn gap(a: BoundingBox, b: BoundingBox) -> F64 {
-  across = max(a.x, b.x) - min(a.x + a.width, b.x + b.width)
-  down = max(a.y, b.y) - min(a.y + a.height, b.y + b.height)
-  max(across, 0.0).hypot(max(down, 0.0))
-}
-
-// Each letter is on the road, clear of the others, and twice as far from any other drawing as from
-// its own pattern.
-pub fn expect_letters_at_home(tab: BrowserTab) {
-  (tags, road) = (tab.bounding_boxes(css(".tag")), tab.bounding_box(css(".road")))
-  all_faces = tab.bounding_boxes(css(".board"))
-  flat_faces = tab.bounding_boxes(css(".pattern .board"))
-  for at, own in flat_faces.chunks(flat_faces.size / tags.size) {
-    tag = tags[at]
-    reach = own.map(face => gap(tag, face)).min() else panic("a pattern has no face")
-    expect all_faces.all(face => own.has(face) or gap(tag, face) > 2.0 * reach)
-    expect is_inside(tag, road) and tags.count(other => other.overlaps(tag)) == 1
-  }
-}
 
 const screens = [
   (320, 260), (320, 568), (360, 640), (390, 750), (480, 600), (568, 320), (640, 700), (800, 380),

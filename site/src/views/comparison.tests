@@ -1,7 +1,6 @@
 import test_tabs { BrowserTab, css, open_tab, role, wait }
-import ../reading {
-  are_near, attribute_of, faces_in, numbers, pictures_in, unmatched, watch_and_flatten,
-}
+import ../testing/reading { are_near, attribute_of, faces_in, numbers, pictures_in, unmatched }
+import ../testing/watching { watch_and_flatten }
 
 with test_tabs
 

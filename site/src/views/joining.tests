@@ -1,10 +1,10 @@
 import test_tabs { BrowserTab, css, wait }
 import vectors { Vec2, vec2 }
-import ../reading { angle, face_with, faces_in, meetings, open_after, press_all }
-import ./bench { cube, has_stars, shows }
-import ./cardboard { expect_side_by_side }
-import ./choices { expect_faces_clear, expect_letters_at_home }
-import ./scissors { Way, click_edge, corners_under, where_marked }
+import ../testing/driving { click_edge, cube, open_after, press_all }
+import ../testing/measuring { expect_faces_clear, expect_letters_at_home, expect_side_by_side }
+import ../testing/reading {
+  Way, angle, corners_under, face_with, faces_in, has_stars, is_on_bench, meetings, where_marked,
+}
 
 with test_tabs
 
@@ -103,7 +103,7 @@ test "which end is selected decides what moves, and the verdict is the untouched
 
   tab.click("Next carton")
   press_all(tab, "f l")
-  expect shows(tab, "A") and tab.is_disabled("Undo") and tab.is_disabled("As it fell")
+  expect is_on_bench(tab, "A") and tab.is_disabled("Undo") and tab.is_disabled("As it fell")
   expect tab.is_visible("Scissors and tape (costs a star)")
     and tab.is_visible("Peek (costs a star)")
 }

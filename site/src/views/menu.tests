@@ -1,5 +1,6 @@
 import test_tabs { BrowserTab, css, open_blank_tab, open_tab, role, wait }
-import ../reading { pictures_in, watch_and_flatten }
+import ../testing/reading { pictures_in }
+import ../testing/watching { watch_and_flatten }
 
 with test_tabs
 

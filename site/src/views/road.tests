@@ -1,24 +1,11 @@
 // A player who solves puzzles from the drawings alone, by noting which pictures meet at which
 // edges.
-import test_tabs { BrowserTab, css, open_tab, role, wait }
-import ../reading { faces_in, letters, meetings, name_among, open_after, unmatched }
+import test_tabs { css, open_tab, role, wait }
+import ../testing/driving { open_after }
+import ../testing/reading { faces_in, letters, meetings, name_among, unmatched }
+import ../testing/watching { study }
 
 with test_tabs
-
-// Turns the carton until each of its edges has been seen.
-pub fn study(tab: BrowserTab, edge_count: Int) -> Set<Text> {
-  var seen = Set<Text>()
-  for step in 0..80 {
-    if seen.size == 2 * edge_count { return seen }
-    for key in ["right", "right", if step % 8 < 5 { "right" } else { "up" }, "up"] {
-      tab.press(key)
-    }
-
-    for meeting in meetings(faces_in(tab, ".carton")) { seen.add(meeting) }
-  }
-
-  panic("only {seen.size / 2} edges were seen")
-}
 
 // The pattern whose creases are all edges of the carton has to be the one that wins.
 fn solve(level: Int, face_count: Int, edge_count: Int) {

@@ -1,76 +1,9 @@
-import test_tabs { BrowserTab, css, open_blank_tab, open_tab }
-import vectors { Vec2, vec2 }
-import ../reading {
-  DrawnFace, are_near, attribute_of, bearing, corner, face_with, faces_in, numbers, open_after,
-  press_all,
-}
-import ./bench { cube, has_stars }
-import ./road { study }
+import test_tabs { css, open_blank_tab, open_tab }
+import ../testing/driving { bench_drawing, click_at, click_edge, cube, open_after, press_all }
+import ../testing/reading { bearing, face_with, faces_in, has_stars, line_of, marked, where_marked }
+import ../testing/watching { study }
 
 with test_tabs
-
-const drawing = css(".work svg")
-
-pub type Way = up | down | left | right
-
-fn middle_of(face: DrawnFace, side: Int) -> Vec2<F64> {
-  (corner(face, side) + corner(face, side + 1)) / 2.0
-}
-
-fn sides_of(face: DrawnFace) -> List<Int> { List.filled_by(face.corners.size / 2, side => side) }
-
-// Clicks the edge of a face that's farthest one way.
-pub fn click_edge(tab: BrowserTab, picture: Str, way: Way) {
-  face = face_with(tab, ".work", picture)
-  spot = sides_of(face).map(side => middle_of(face, side)).max_by(it => match way {
-    :up => -it.y
-    :down => it.y
-    :left => -it.x
-    :right => it.x
-  }) else panic("the face has no side")
-
-  click_at(tab, spot.x, spot.y)
-}
-
-fn click_at(tab: BrowserTab, x: F64, y: F64) {
-  tab.point_at(drawing, x, y)
-  tab.pointer_down()
-  tab.pointer_up()
-}
-
-fn line_of(tab: BrowserTab, mark: Str) -> List<F64> {
-  numbers(attribute_of(tab, ".mark.{mark} polyline:last-child", "points"))
-}
-
-// The face and the side that a mark is drawn on.
-fn marked(tab: BrowserTab, faces: [DrawnFace], mark: Str) -> (DrawnFace, Int) {
-  line = line_of(tab, mark)
-  for face in faces {
-    for side in sides_of(face) {
-      (from, to) = (corner(face, side), corner(face, side + 1))
-      if are_near(line, [from.x, from.y, to.x, to.y]) { return (face, side) }
-    }
-  }
-
-  panic("the mark is on no face's side")
-}
-
-pub fn corners_under(tab: BrowserTab, mark: Str) -> Int {
-  marked(tab, faces_in(tab, ".work"), mark).0.corners.size / 2
-}
-
-// The picture with this mark, and which way the marked edge is from it.
-pub fn where_marked(tab: BrowserTab, mark: Str) -> (Text, Way) {
-  (face, side) = marked(tab, faces_in(tab, ".work"), mark)
-  offset = middle_of(face, side) - vec2(face.matrix[4], face.matrix[5])
-  way = if offset.x.abs() > offset.y.abs() {
-    if offset.x > 0.0 { Way.right } else { :left }
-  } else {
-    if offset.y > 0.0 { Way.down } else { :up }
-  }
-
-  (face.picture, way)
-}
 
 test "without the scissors, nothing shows which edges meet" {
   tab = open_after(cube, "f l d e shift+e")
@@ -170,7 +103,7 @@ test "each of a tube's 22 cut edges can be selected by keys alone, and by a tap 
   press_all(tab, "e shift+e shift+e")
   expect line_of(tab, "selected") == lines[20]
   for line in lines {
-    tab.finger_down(drawing, (line[0] + line[2]) / 2.0, (line[1] + line[3]) / 2.0)
+    tab.finger_down(bench_drawing, (line[0] + line[2]) / 2.0, (line[1] + line[3]) / 2.0)
     tab.finger_up()
     expect line_of(tab, "selected") == line
   }

@@ -1,14 +1,14 @@
 // Folds every pattern of every level, and reads the verdict back from the drawings.
 import math { tau }
 import test_tabs { BrowserTab, css }
-import ../reading {
-  DrawnFace, are_near, attribute_of, faces_in, letters, meetings, name_among, numbers, open_still,
-  open_after, period, press_all,
-}
 import ../rules/dealer { Edition, deal }
 import ../rules/faults { pairings }
 import ../rules/levels { LevelNumber, level }
 import ../rules/puzzle { Choice, Puzzle }
+import ../testing/driving { open_after, open_still, press_all }
+import ../testing/reading {
+  DrawnFace, are_near, attribute_of, faces_in, letters, meetings, name_among, numbers, period,
+}
 
 with test_tabs
 

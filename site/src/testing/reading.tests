@@ -1,6 +1,6 @@
-// Reads the page's drawings back, for the page tests. It uses none of the game's own code.
+// Reads the page's drawings back. It presses nothing, and uses none of the game's own code.
 import math { tau }
-import test_tabs { BoundingBox, BrowserTab, css, open_blank_tab, wait }
+import test_tabs { BrowserTab, css, role }
 import vectors { Vec2, vec2 }
 
 // A printed face as it's drawn: its corners as x and y in turn, and its picture's SVG matrix.
@@ -34,17 +34,6 @@ fn picture_on(tab: BrowserTab, face: Str) -> Text {
   if name == "orange" { "orange slice" } else { name }
 }
 
-// The pictures that come to the front of the carton in this time.
-pub fn pictures_seen_in(tab: BrowserTab, seconds: Int) -> Set<Text> {
-  var seen = Set<Text>()
-  for _ in 0..seconds * 2 {
-    wait(500ms)
-    if pictures_in(tab, ".carton").last() is some(nearest) { seen.add(nearest) }
-  }
-
-  seen
-}
-
 pub fn attribute_of(tab: BrowserTab, selector: Str, attribute: Str) -> Text {
   tab.attribute(css(selector), attribute) else panic("{selector} has no {attribute}")
 }
@@ -60,13 +49,6 @@ pub fn numbers(text: Str) -> List<F64> {
 
 pub fn are_near(a: [F64], b: [F64]) -> Bool {
   a.size == b.size and every i in 0..a.size { a[i].is_near(b[i], 0.02) }
-}
-
-pub fn is_inside(inner: BoundingBox, outer: BoundingBox) -> Bool {
-  inner.x >= outer.x
-    and inner.x + inner.width <= outer.x + outer.width
-    and inner.y >= outer.y
-    and inner.y + inner.height <= outer.y + outer.height
 }
 
 // The pictures inside one element that aren't drawn in just the same way inside another.
@@ -124,37 +106,6 @@ pub fn meetings(faces: [DrawnFace]) -> List<Text> {
 
 pub const letters: List<Text> = ["A", "B", "C", "D"]
 
-// In the first puzzle, each wrong pattern has a picture that the carton lacks. This returns the
-// letters of the right pattern and of a wrong one.
-pub fn watch_and_flatten(tab: BrowserTab) -> (Text, Text) {
-  tab.set_frame_rate(10)
-  seen = pictures_seen_in(tab, 10)
-  tab.click("Flatten it!")
-  wait(4s)
-  right =
-    [0, 1, 2].filter(at => pictures_in(tab, ".pattern-{at}").all(picture => seen.has(picture)))
-  expect right.size == 1
-  (letters[right[0]], letters[(right[0] + 1) % 3])
-}
-
-// Opens a link with the animations skipped.
-pub fn open_still(address: Str) -> BrowserTab {
-  tab = open_blank_tab()
-  tab.set_reduced_motion(true)
-  tab.visit(address)
-  tab
-}
-
-pub fn open_after(query: Str, keys: Str) -> BrowserTab {
-  tab = open_still("/?{query}")
-  press_all(tab, keys)
-  tab
-}
-
-pub fn press_all(tab: BrowserTab, keys: Str) {
-  for key in keys.words() { tab.press(key) }
-}
-
 pub fn face_with(tab: BrowserTab, selector: Str, picture: Str) -> DrawnFace {
   faces_in(tab, selector).first_where(face => face.picture == picture)
     else panic("{selector} has no {picture}")
@@ -163,4 +114,57 @@ pub fn face_with(tab: BrowserTab, selector: Str, picture: Str) -> DrawnFace {
 // How far a picture is turned clockwise from the way that it was drawn, in degrees.
 pub fn angle(face: DrawnFace) -> Int {
   (face.matrix[1].atan2(face.matrix[0]) * 360.0 / tau).round().to_int_clamped().floor_mod(360)
+}
+
+pub type Way = up | down | left | right
+
+pub fn middle_of_side(face: DrawnFace, side: Int) -> Vec2<F64> {
+  (corner(face, side) + corner(face, side + 1)) / 2.0
+}
+
+pub fn sides_of(face: DrawnFace) -> List<Int> {
+  List.filled_by(face.corners.size / 2, side => side)
+}
+
+// The ends of the bench's "selected" or "partner" mark.
+pub fn line_of(tab: BrowserTab, mark: Str) -> List<F64> {
+  numbers(attribute_of(tab, ".mark.{mark} polyline:last-child", "points"))
+}
+
+// The face and the side that a mark is drawn on.
+pub fn marked(tab: BrowserTab, faces: [DrawnFace], mark: Str) -> (DrawnFace, Int) {
+  line = line_of(tab, mark)
+  for face in faces {
+    for side in sides_of(face) {
+      (from, to) = (corner(face, side), corner(face, side + 1))
+      if are_near(line, [from.x, from.y, to.x, to.y]) { return (face, side) }
+    }
+  }
+
+  panic("the mark is on no face's side")
+}
+
+pub fn corners_under(tab: BrowserTab, mark: Str) -> Int {
+  marked(tab, faces_in(tab, ".work"), mark).0.corners.size / 2
+}
+
+// The picture with this mark, and which way the marked edge is from it.
+pub fn where_marked(tab: BrowserTab, mark: Str) -> (Text, Way) {
+  (face, side) = marked(tab, faces_in(tab, ".work"), mark)
+  offset = middle_of_side(face, side) - vec2(face.matrix[4], face.matrix[5])
+  way = if offset.x.abs() > offset.y.abs() {
+    if offset.x > 0.0 { Way.right } else { :left }
+  } else {
+    if offset.y > 0.0 { Way.down } else { :up }
+  }
+
+  (face.picture, way)
+}
+
+pub fn is_on_bench(tab: BrowserTab, letter: Str) -> Bool {
+  tab.is_visible(role(:img, "Pattern {letter} on the bench"))
+}
+
+pub fn has_stars(tab: BrowserTab, count: Int) -> Bool {
+  tab.texts(css("h2")) == ["That's your lunch!"] and tab.count(css("h2 .earned")) == count
 }
