@@ -1,13 +1,11 @@
 import test_tabs { BrowserTab, css }
 import ../testing/driving { open_still }
+import ../testing/scoring { saved_stars, saved_with, stars_shown }
 
 with test_tabs
 
 // This is Tuesday's third lunch, and pattern B is right.
 const wedge = "/?lunch=6&carton=123456"
-
-// What's saved once that lunch alone has been played.
-fn saved_with(stars: Int) -> Text { "\{\"best\":[0,0,0,0,0,{stars},0,0,0,0,0,0,0,0,0]}" }
 
 fn open_wedge() -> BrowserTab {
   tab = open_still(wedge)
@@ -15,10 +13,10 @@ fn open_wedge() -> BrowserTab {
   tab
 }
 
-// Folds a pattern, and returns the stars that are shown for it.
-fn stars_for(tab: BrowserTab, key: Str) -> Int {
+// Folds a pattern and goes back to the road. It returns the stars that were shown.
+fn try_pattern(tab: BrowserTab, key: Str) -> Int {
   tab.press(key)
-  stars = tab.count(css("h2 .earned"))
+  stars = stars_shown(tab)
   tab.press("escape")
   stars
 }
@@ -36,11 +34,11 @@ fn play(steps: [Step]) {
         if not is_solved { on_offer = min(on_offer, 2) }
       }
       :miss => {
-        expect stars_for(tab, "c") == 0
+        expect try_pattern(tab, "c") == 0
         if not is_solved { on_offer = 1 }
       }
       :solve => {
-        expect stars_for(tab, "b") == on_offer
+        expect try_pattern(tab, "b") == on_offer
         (is_solved, best) = (true, max(best, on_offer))
       }
       :replay => {
@@ -50,7 +48,7 @@ fn play(steps: [Step]) {
       }
     }
 
-    expect (tab.stored(:local, "lunch-progress") else saved_with(0)) == saved_with(best)
+    expect (saved_stars(tab) else saved_with(6, 0)) == saved_with(6, best)
     expect tab.count(css(".spare")) == if is_solved or on_offer < 3 { 1 } else { 0 }
   }
 }
@@ -67,9 +65,9 @@ test "a replay can raise the best stars, but not lower them" {
 
 test "two tabs that play one lunch at once keep the better result, whichever ends first" {
   (careful, careless) = (open_wedge(), open_wedge())
-  expect stars_for(careless, "a") == 0
+  expect try_pattern(careless, "a") == 0
   for (tab, stars) in each([(careful, 3), (careless, 1)], [(careless, 1), (careful, 3)]) {
-    expect stars_for(tab, "b") == stars
+    expect try_pattern(tab, "b") == stars
   }
 
   for tab in [careful, careless] {
@@ -80,19 +78,19 @@ test "two tabs that play one lunch at once keep the better result, whichever end
 
 test "a tab that missed a better result doesn't save over it" {
   tab = open_wedge()
-  tab.store(:local, "lunch-progress", saved_with(3), is_heard: false)
-  expect stars_for(tab, "a") == 0 and stars_for(tab, "b") == 1
-  expect tab.stored(:local, "lunch-progress") == saved_with(3)
+  tab.store(:local, "lunch-progress", saved_with(6, 3), is_heard: false)
+  expect try_pattern(tab, "a") == 0 and try_pattern(tab, "b") == 1
+  expect saved_stars(tab) == saved_with(6, 3)
 }
 
 test "a browser that can't save any more keeps the stars that it has" {
   tab = open_wedge()
-  expect stars_for(tab, "a") == 0 and stars_for(tab, "b") == 1
+  expect try_pattern(tab, "a") == 0 and try_pattern(tab, "b") == 1
   tab.set_storage_full(true)
   tab.reload()
   tab.press("f")
-  expect stars_for(tab, "b") == 3
-  expect tab.stored(:local, "lunch-progress") == saved_with(1)
+  expect try_pattern(tab, "b") == 3
+  expect saved_stars(tab) == saved_with(6, 1)
 }
 
 test "picking the same lunch again deals another carton" {

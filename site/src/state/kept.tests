@@ -2,6 +2,7 @@ import test_tabs { BrowserTab, becomes_true, css, open_blank_tab, open_tab, role
 import ../testing/answers { right_and_wrong, solve }
 import ../testing/driving { copy_query, open_still, press_all }
 import ../testing/reading { faces_in }
+import ../testing/scoring { saved_stars, stars_shown }
 import ../testing/watching { play_through }
 
 with test_tabs
@@ -142,7 +143,7 @@ test "a damaged carton is dealt afresh, and the stars from before cartons were k
     tab.store(:local, "lunch-carton", damaged)
     tab.reload()
     expect tab.is_visible("Tuesday 1") and heading(tab) == "Study this cheese wedge"
-    expect tab.stored(:local, "lunch-progress") == stars
+    expect saved_stars(tab) == stars
   }
 
   expect menu_has(tab, "6 of 45 stars. Pick any lunch for a fresh carton.")
@@ -265,7 +266,7 @@ test "two tabs on the kept carton share its peek, scissors and misses" {
   expect becomes_true(2s, () => heading(first) == "Pattern {wrong.upper_ascii()}, wrong")
   expect first.is_disabled("Cross off") and first.is_visible("Next edge")
   press_all(first, "escape {right}")
-  expect first.count(css("h2 .earned")) == 1
+  expect stars_shown(first) == 1
 
   // The tab that's left behind neither brings the carton back nor earns more for it.
   press_all(second, "escape {wrong}")
@@ -324,7 +325,7 @@ test "with storage full, play goes on, and only unsaved stars are remarked on" {
   press_all(tab, "f p")
   expect not tab.is_visible(not_saved)
   tab.press(right)
-  expect tab.count(css("h2 .earned")) == 2 and tab.is_visible(not_saved)
+  expect stars_shown(tab) == 2 and tab.is_visible(not_saved)
   tab.click("Next carton")
   expect tab.is_visible("Monday 2") and heading(tab) == "Study this snack cube"
 }

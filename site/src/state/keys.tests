@@ -1,5 +1,6 @@
 import test_tabs { BrowserTab, css, open_blank_tab, open_tab, role, wait }
 import ../testing/reading { faces_in }
+import ../testing/scoring { stars_shown }
 import ../testing/watching { watch_and_flatten }
 
 with test_tabs
@@ -17,7 +18,7 @@ test "a puzzle can be played by keyboard, and keys for other stages do nothing" 
   expect tab.is_visible("Pattern {wrong}, wrong")
   tab.press(right.lower_ascii())
   wait(3s)
-  expect tab.is_visible(role(:img, "1 of 3 stars"))
+  expect stars_shown(tab) == 1
   tab.press("n")
   tab.press("f")
   tab.press("f")

@@ -3,6 +3,7 @@ import random
 import test_tabs { BrowserTab, css, open_blank_tab }
 import ../testing/answers { right_and_wrong }
 import ../testing/driving { open_still, press_all }
+import ../testing/scoring { saved_stars, saved_with, stars_shown }
 
 with test_tabs
 
@@ -32,8 +33,6 @@ fn pass_on(from: BrowserTab, to: BrowserTab, is_heard: Bool) {
     to.store(:local, key, from.stored(:local, key), is_heard: is_heard)
   }
 }
-
-fn saved_with(stars: Int) -> Text { "\{\"best\":[{stars},0,0,0,0,0,0,0,0,0,0,0,0,0,0]}" }
 
 // What a page offers has to be what the round has left, and the carton is never seen for nothing.
 fn expect_in_step(page: BrowserTab, round: Model) {
@@ -72,15 +71,14 @@ fn play(steps: [Step], is_heard: Bool) {
       :miss => press_all(page, "f {wrong} escape")
       :solve => {
         press_all(page, "f {right}")
-        expect page.count(css("h2 .earned")) == round.stars
+        expect stars_shown(page) == round.stars
         page.press("escape")
       }
       :reload => page.reload()
     }
 
     pass_on(page, other, is_heard)
-    expect page.stored(:local, "lunch-progress")
-      == if round.is_solved { saved_with(round.stars) } else { none }
+    expect saved_stars(page) == if round.is_solved { saved_with(1, round.stars) } else { none }
     if is_heard {
       for awake in pages { expect_in_step(awake, round) }
     }

@@ -1,9 +1,10 @@
 // Plays a fresh deal by asking the dealer for its answer. That's no check of the answer itself,
 // for which watching.tests finds it from the drawings.
-import test_tabs { BrowserTab, css }
+import test_tabs { BrowserTab }
 import ../rules/dealer { deal }
 import ../rules/levels { LevelNumber, level }
 import ./driving { copy_query, press_all }
+import ./scoring { stars_shown }
 
 // The keys for the right pattern and a wrong one, in the puzzle that the link button gives.
 pub fn right_and_wrong(tab: BrowserTab) -> (Text, Text) {
@@ -16,5 +17,5 @@ pub fn right_and_wrong(tab: BrowserTab) -> (Text, Text) {
 // Flattens the carton and folds the right pattern. It returns the stars that are shown.
 pub fn solve(tab: BrowserTab) -> Int {
   press_all(tab, "f {right_and_wrong(tab).0}")
-  tab.count(css("h2 .earned"))
+  stars_shown(tab)
 }

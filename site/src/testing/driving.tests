@@ -3,6 +3,7 @@
 // The page tests' shared helpers are all in this folder, so no feature's tests import another's.
 // - reading.tests reads the drawings' numbers back.
 // - measuring.tests checks where the style sheets put things on the screen.
+// - scoring.tests reads the stars.
 // - watching.tests looks at a puzzle from all sides, as a player would.
 // - answers.tests asks the dealer which pattern is right. It alone uses the game's own code.
 import test_tabs { BrowserTab, css, open_blank_tab }

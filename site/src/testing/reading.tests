@@ -164,7 +164,3 @@ pub fn where_marked(tab: BrowserTab, mark: Str) -> (Text, Way) {
 pub fn is_on_bench(tab: BrowserTab, letter: Str) -> Bool {
   tab.is_visible(role(:img, "Pattern {letter} on the bench"))
 }
-
-pub fn has_stars(tab: BrowserTab, count: Int) -> Bool {
-  tab.texts(css("h2")) == ["That's your lunch!"] and tab.count(css("h2 .earned")) == count
-}

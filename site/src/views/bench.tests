@@ -1,7 +1,8 @@
 import test_tabs { BoundingBox, BrowserTab, css, role }
 import ../testing/driving { cube, open_after, press_all }
 import ../testing/measuring { expect_shown_as_drawn }
-import ../testing/reading { angle, face_with, faces_in, has_stars, is_on_bench, letters, meetings }
+import ../testing/reading { angle, face_with, faces_in, is_on_bench, letters, meetings }
+import ../testing/scoring { stars_shown }
 
 with test_tabs
 
@@ -48,7 +49,7 @@ test "each pattern keeps its own angle on the bench, and the bench is free" {
   expect fish_angle(tab, ".work") == 210
   tab.press("d")
   tab.click("Fold this one")
-  expect has_stars(tab, 3)
+  expect stars_shown(tab) == 3
 }
 
 test "the bench opens past a miss, and has the spare once that's out" {
@@ -105,7 +106,7 @@ test "a pattern that's crossed off is only restored on the road, and the bench o
   expect is_on_bench(tab, "B")
   tab.press("d")
   tab.click("Fold this one")
-  expect has_stars(tab, 3)
+  expect stars_shown(tab) == 3
 }
 
 test "on the bench, a pattern that's crossed off can't be folded until it's restored" {
@@ -114,7 +115,7 @@ test "on the bench, a pattern that's crossed off can't be folded until it's rest
   expect tab.texts(css("h2")) == ["Pattern D, crossed off"]
   tab.click("Restore")
   tab.press("f")
-  expect has_stars(tab, 3)
+  expect stars_shown(tab) == 3
 }
 
 test "the bench opens on A when every pattern is missed or crossed off" {

@@ -3,8 +3,9 @@ import vectors { Vec2, vec2 }
 import ../testing/driving { click_edge, cube, open_after, press_all }
 import ../testing/measuring { expect_faces_clear, expect_letters_at_home, expect_side_by_side }
 import ../testing/reading {
-  Way, angle, corners_under, face_with, faces_in, has_stars, is_on_bench, meetings, where_marked,
+  Way, angle, corners_under, face_with, faces_in, is_on_bench, meetings, where_marked,
 }
+import ../testing/scoring { stars_shown }
 
 with test_tabs
 
@@ -69,7 +70,7 @@ test "the fish's nose is joined to the pear, and D lies and folds with that cut 
   expect creases(tab, ".pattern-3") == cut
   tab.click("Peek (free)")
   tab.click("Pattern D")
-  expect has_stars(tab, 2)
+  expect stars_shown(tab) == 2
 }
 
 test "which end is selected decides what moves, and the verdict is the untouched pattern's" {
@@ -99,7 +100,7 @@ test "which end is selected decides what moves, and the verdict is the untouched
   tab.type("Fold", "0")
   expect creases(tab, ".refolded") == cut and cut != dealt
   press_all(tab, "escape d")
-  expect has_stars(tab, 1)
+  expect stars_shown(tab) == 1
 
   tab.click("Next carton")
   press_all(tab, "f l")
@@ -183,7 +184,7 @@ test "a join after the puzzle is solved leaves its three stars" {
   join_edge(tab, "cupcake", :left)
   expect tab.is_enabled("Undo")
   press_all(tab, "d f")
-  expect has_stars(tab, 3)
+  expect stars_shown(tab) == 3
   tab.click("Monday 3")
   expect tab.is_visible("Monday 3, 3 stars")
 }

@@ -1,5 +1,6 @@
 import test_tabs { BrowserTab, css, open_blank_tab, open_tab, role, wait }
 import ../testing/reading { pictures_in }
+import ../testing/scoring { stars_shown }
 import ../testing/watching { watch_and_flatten }
 
 with test_tabs
@@ -13,7 +14,7 @@ test "a clean solve earns three stars, which outlast a reload and a worse replay
   set_time_limit(120s)
   tab = open_tab("/")
   choose(tab, watch_and_flatten(tab).0)
-  expect tab.is_visible(role(:img, "3 of 3 stars")) and tab.count(css("h2 .earned")) == 3
+  expect stars_shown(tab) == 3
   tab.reload()
   tab.click("Monday 2")
   expect tab.has_text(role(:dialog), "3 of 45 stars")
@@ -23,7 +24,7 @@ test "a clean solve earns three stars, which outlast a reload and a worse replay
   choose(tab, wrong)
   tab.click("Try again")
   choose(tab, right)
-  expect tab.is_visible(role(:img, "1 of 3 stars")) and tab.count(css("h2 .earned")) == 1
+  expect stars_shown(tab) == 1
   tab.click("Monday 1")
   expect tab.is_visible("Monday 1, 3 stars") and tab.is_visible("Monday 2, 0 stars")
 }
@@ -33,7 +34,7 @@ test "a peek costs a star, and the next carton starts afresh" {
   (right, _) = watch_and_flatten(tab)
   tab.click("Peek (costs a star)")
   choose(tab, right)
-  expect tab.is_visible(role(:img, "2 of 3 stars"))
+  expect stars_shown(tab) == 2
   tab.click("Next carton")
   expect tab.is_visible("Monday 2")
   tab.click("Flatten it!")

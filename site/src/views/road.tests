@@ -3,6 +3,7 @@
 import test_tabs { css, open_tab, role, wait }
 import ../testing/driving { open_after }
 import ../testing/reading { faces_in, letters, meetings, name_among, unmatched }
+import ../testing/scoring { stars_shown }
 import ../testing/watching { study }
 
 with test_tabs
@@ -24,7 +25,7 @@ fn solve(level: Int, face_count: Int, edge_count: Int) {
   expect right.size == 1
   tab.click("Pattern {letters[right[0]]}")
   wait(4s)
-  expect tab.is_visible(role(:img, "3 of 3 stars"))
+  expect stars_shown(tab) == 3
   expect unmatched(tab, ".refolded", ".original").is_empty()
 }
 

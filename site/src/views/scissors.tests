@@ -1,6 +1,7 @@
 import test_tabs { css, open_blank_tab, open_tab }
 import ../testing/driving { bench_drawing, click_at, click_edge, cube, open_after, press_all }
-import ../testing/reading { bearing, face_with, faces_in, has_stars, line_of, marked, where_marked }
+import ../testing/reading { bearing, face_with, faces_in, line_of, marked, where_marked }
+import ../testing/scoring { stars_shown }
 import ../testing/watching { study }
 
 with test_tabs
@@ -58,10 +59,12 @@ test "the scissors and a peek cost one star between them, and each button says w
   expect tab.is_visible("Peek ({price})") == not has_spare
   expect tab.is_visible("Scissors and tape ({price})") == not keys.words().any(key => key == "s")
   press_all(tab, "d f")
-  expect has_stars(tab, stars)
+  expect stars_shown(tab) == stars
 }
 
-test "the scissors can't be taken up on the road" { expect has_stars(open_after(cube, "f s d"), 3) }
+test "the scissors can't be taken up on the road" {
+  expect stars_shown(open_after(cube, "f s d")) == 3
+}
 
 test "each pair of marked edges was seen to meet on the carton, and the words name them" {
   set_time_limit(5m)

@@ -9,6 +9,7 @@ import ../testing/driving { open_after, open_still, press_all }
 import ../testing/reading {
   DrawnFace, are_near, attribute_of, faces_in, letters, meetings, name_among, numbers, period,
 }
+import ../testing/scoring { saved_stars, saved_with }
 
 with test_tabs
 
@@ -113,8 +114,7 @@ fn fold_every_pattern(edition: Edition, number: LevelNumber, seed: Int) {
 
   // The stars went to this level, and no other.
   stars = if puzzle.answer == 0 { 3 } else { 1 }
-  best = List.filled_by(15, at => if at + 1 == number { "{stars}" } else { "0" })
-  expect tab.stored(:local, "lunch-progress") == "\{\"best\":[{best.join(",")}]}"
+  expect saved_stars(tab) == saved_with(number, stars)
 }
 
 test "on every level, the rings, the outlines and the words show what really differs" {
