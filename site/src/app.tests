@@ -1,4 +1,5 @@
 import test_tabs { BrowserTab, css, open_blank_tab, open_tab, role, wait }
+import ./testing/driving { choose_pattern, flatten }
 import ./testing/reading { are_near, attribute_of, faces_in, numbers, pictures_in }
 import ./testing/watching { pictures_seen_in, watch_and_flatten }
 
@@ -64,8 +65,7 @@ test "the carton still lands if it's told to tumble while it's falling" {
 
 test "a double click on Next carton doesn't flatten it unseen" {
   tab = open_tab("/")
-  tab.click("Pattern {watch_and_flatten(tab).0}")
-  wait(3s)
+  choose_pattern(tab, watch_and_flatten(tab).0)
   tab.double_click("Next carton")
   expect tab.is_visible("Monday 2") and tab.texts(css("h2")) == ["Study this snack cube"]
 }
@@ -88,8 +88,7 @@ test "the spare is the very carton that was flattened" {
   tab = open_tab("/")
   tab.set_frame_rate(5)
   before = List.filled_by(8, _ => turn_and_look(tab, ".carton"))
-  tab.click("Flatten it!")
-  wait(4s)
+  flatten(tab)
   tab.click("Peek (costs a star)")
   after = List.filled_by(8, _ => turn_and_look(tab, ".spare"))
   expect after == before and Set.of(after.flatten()).size == 6
@@ -105,8 +104,7 @@ fn turn_and_look(tab: BrowserTab, selector: Str) -> List<Text> {
 test "each crease is drawn where two faces meet" {
   tab = open_tab("/")
   tab.set_frame_rate(5)
-  tab.click("Flatten it!")
-  wait(4s)
+  flatten(tab)
   faces = faces_in(tab, ".pattern-0")
   for number in 1..=5 {
     ends = numbers(attribute_of(tab, ".pattern-0 .crease:nth-of-type({number})", "points"))

@@ -1,5 +1,5 @@
 import test_tabs { BoundingBox, BrowserTab, css }
-import ./testing/driving { open_after, open_still }
+import ./testing/driving { open_after, open_still, pick_lunch, press_all }
 import ./testing/measuring { is_inside }
 
 with test_tabs
@@ -7,7 +7,7 @@ with test_tabs
 test "the two cartons' captions can be read on a short phone" {
   tab = open_still("/?lunch=15&carton=3")
   tab.resize(375, 553)
-  for key in ["f", "a"] { tab.press(key) }
+  press_all(tab, "f a")
   [left, right] = tab.bounding_boxes(css("figcaption")) else panic("a caption is missing")
   expect left.x >= 0.0 and right.x + right.width <= 375.0
 }
@@ -78,8 +78,7 @@ fn expect_in_sight_at_every_size(tab: BrowserTab) {
 test "so is all that's said of a carton that comes back" {
   set_time_limit(120s)
   tab = open_still("/")
-  tab.click("Monday 1")
-  tab.click("Wednesday 2, 0 stars")
+  pick_lunch(tab, "Wednesday 2")
   tab.press("f")
   tab.reload()
   expect tab.has_text(css("footer"), "This second look counts as a peek.")

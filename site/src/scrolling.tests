@@ -1,7 +1,7 @@
 // On a short screen the page is taller than the window, so what's on the road can be out of view.
 import test_tabs { BoundingBox, BrowserTab, css, open_blank_tab, wait }
 import ./testing/answers { right_and_wrong }
-import ./testing/driving { open_still, press_all }
+import ./testing/driving { open_still, pick_lunch, press_all }
 import ./testing/measuring { is_inside }
 
 with test_tabs
@@ -94,9 +94,8 @@ test "so it is after the menu deals a carton, and after a reload" {
   set_time_limit(120s)
   size = (320, 260)
   tab = open_at(size, "/")
-  for (before, after) in [("Monday 1", "Friday 2"), ("Friday 2", "Friday 2")] {
-    tab.click(before)
-    tab.click("{after}, 0 stars")
+  for _ in 0..2 {
+    pick_lunch(tab, "Friday 2")
     wait(2s)
     expect_in_view(tab, size, drawings)
   }

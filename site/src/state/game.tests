@@ -1,17 +1,11 @@
 import test_tabs { BrowserTab, css }
-import ../testing/driving { open_still }
+import ../testing/driving { copy_query, menu_has, open_after, open_still, pick_lunch }
 import ../testing/scoring { saved_stars, saved_with, stars_shown }
 
 with test_tabs
 
 // This is Tuesday's third lunch, and pattern B is right.
-const wedge = "/?lunch=6&carton=123456"
-
-fn open_wedge() -> BrowserTab {
-  tab = open_still(wedge)
-  tab.press("f")
-  tab
-}
+const wedge = "lunch=6&carton=123456"
 
 // Folds a pattern and goes back to the road. It returns the stars that were shown.
 fn try_pattern(tab: BrowserTab, key: Str) -> Int {
@@ -25,7 +19,7 @@ type Step = peek | miss | solve | replay
 
 // Takes the steps on the page, and beside it keeps the score as the help describes it.
 fn play(steps: [Step]) {
-  tab = open_wedge()
+  tab = open_after(wedge, "f")
   var on_offer = 3, is_solved = false, best = 0
   for step in steps {
     match step {
@@ -64,27 +58,24 @@ test "a replay can raise the best stars, but not lower them" {
 }
 
 test "two tabs that play one lunch at once keep the better result, whichever ends first" {
-  (careful, careless) = (open_wedge(), open_wedge())
+  (careful, careless) = (open_after(wedge, "f"), open_after(wedge, "f"))
   expect try_pattern(careless, "a") == 0
   for (tab, stars) in each([(careful, 3), (careless, 1)], [(careless, 1), (careful, 3)]) {
     expect try_pattern(tab, "b") == stars
   }
 
-  for tab in [careful, careless] {
-    tab.click("Tuesday 3")
-    expect tab.is_visible("Tuesday 3, 3 stars")
-  }
+  for tab in [careful, careless] { expect menu_has(tab, "Tuesday 3, 3 stars") }
 }
 
 test "a tab that missed a better result doesn't save over it" {
-  tab = open_wedge()
+  tab = open_after(wedge, "f")
   tab.store(:local, "lunch-progress", saved_with(6, 3), is_heard: false)
   expect try_pattern(tab, "a") == 0 and try_pattern(tab, "b") == 1
   expect saved_stars(tab) == saved_with(6, 3)
 }
 
 test "a browser that can't save any more keeps the stars that it has" {
-  tab = open_wedge()
+  tab = open_after(wedge, "f")
   expect try_pattern(tab, "a") == 0 and try_pattern(tab, "b") == 1
   tab.set_storage_full(true)
   tab.reload()
@@ -94,14 +85,12 @@ test "a browser that can't save any more keeps the stars that it has" {
 }
 
 test "picking the same lunch again deals another carton" {
-  tab = open_still(wedge)
-  links = List.filled_by(3, _ => {
-    tab.click("Copy a link to this carton")
-    copied = tab.copied() else panic("no link was copied")
-    tab.click("Tuesday 3")
-    tab.click("Tuesday 3, 0 stars")
-    copied
+  tab = open_still("/?{wedge}")
+  queries = List.filled_by(3, _ => {
+    query = copy_query(tab)
+    pick_lunch(tab, "Tuesday 3")
+    query
   })
 
-  expect Set.of(links).size == 3 and links.all(link => link.contains("?lunch=6&"))
+  expect Set.of(queries).size == 3 and queries.all(query => query.starts_with("lunch=6&"))
 }

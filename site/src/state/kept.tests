@@ -1,6 +1,6 @@
 import test_tabs { BrowserTab, becomes_true, css, open_blank_tab, open_tab, role, wait }
 import ../testing/answers { right_and_wrong, solve }
-import ../testing/driving { copy_query, open_still, press_all }
+import ../testing/driving { copy_query, menu_has, open_still, pick_lunch, press_all }
 import ../testing/reading { faces_in }
 import ../testing/scoring { saved_stars, stars_shown }
 import ../testing/watching { play_through }
@@ -10,22 +10,6 @@ with test_tabs
 const still_here = "Your lunch is still here"
 
 fn heading(tab: BrowserTab) -> Text { tab.texts(css("footer h2")).join("") }
-
-fn open_menu(tab: BrowserTab) { tab.click(css("header [aria-haspopup]")) }
-
-// Picks a lunch from the menu, and returns its link's query.
-fn pick(tab: BrowserTab, lunch: Str) -> Text {
-  open_menu(tab)
-  tab.click("{lunch}, 0 stars")
-  copy_query(tab)
-}
-
-fn menu_has(tab: BrowserTab, label: Str) -> Bool {
-  open_menu(tab)
-  is_there = tab.is_visible(label)
-  tab.click("Close")
-  is_there
-}
 
 fn is_back(tab: BrowserTab, query: Str) -> Bool {
   heading(tab) == still_here and copy_query(tab) == query
@@ -47,20 +31,23 @@ test "an unflattened carton comes back as the same puzzle, and still earns three
 test "a carton that comes back is drawn just as its link is in another browser" {
   set_time_limit(120s)
   tab = open_tab("/")
-  query = if each(false, true) { pick(tab, "Friday 3") } else { copy_query(tab) }
+  if each(false, true) { pick_lunch(tab, "Friday 3") }
+  query = copy_query(tab)
   tab.reload()
   expect play_through(tab) == play_through(open_tab("/?{query}", browser: "friend"))
 }
 
 test "a carton outlasts its tab, until the menu deals another" {
   closed = open_tab("/")
-  query = pick(closed, "Friday 2")
+  pick_lunch(closed, "Friday 2")
+  query = copy_query(closed)
   wait(500ms)
   closed.close()
   wait(48h)
   tab = open_tab("/")
   expect tab.is_visible("Friday 2") and is_back(tab, query)
-  another = pick(tab, "Friday 2")
+  pick_lunch(tab, "Friday 2")
+  another = copy_query(tab)
   expect another != query and heading(tab) == "Study this sweets tube"
   tab.reload()
   expect is_back(tab, another)
@@ -79,7 +66,8 @@ test "once the kept carton is solved, the page opens on a fresh one" {
 test "a link leaves the kept carton alone, until Next carton deals afresh" {
   set_time_limit(120s)
   tab = open_still("/")
-  query = pick(tab, "Friday 2")
+  pick_lunch(tab, "Friday 2")
+  query = copy_query(tab)
   tab.visit("/?lunch=3&deal=5")
   expect heading(tab) == "Study this snack cube"
   press_all(tab, "f d")
@@ -111,8 +99,9 @@ test "so does the kept carton's own link" {
 test "the latest deal in any tab is kept, whatever is played in the others" {
   set_time_limit(120s)
   (first, second) = (open_still("/"), open_still("/"))
-  _ = pick(first, "Tuesday 1")
-  query = pick(second, "Wednesday 1")
+  pick_lunch(first, "Tuesday 1")
+  pick_lunch(second, "Wednesday 1")
+  query = copy_query(second)
   expect solve(first) == 3
   third = open_still("/")
   expect third.is_visible("Wednesday 1") and is_back(third, query)
@@ -333,11 +322,12 @@ test "with storage full, play goes on, and only unsaved stars are remarked on" {
 test "if storage fills up, neither an older carton nor a solved one comes back, and stars stay" {
   tab = open_still("/")
   expect solve(tab) == 3
-  query = pick(tab, "Friday 2")
+  pick_lunch(tab, "Friday 2")
+  query = copy_query(tab)
   tab.set_storage_full(true)
   tab.reload()
   expect is_back(tab, query)
-  if each(false, true) { _ = solve(tab) } else { _ = pick(tab, "Tuesday 1") }
+  if each(false, true) { _ = solve(tab) } else { pick_lunch(tab, "Tuesday 1") }
   tab.reload()
   expect tab.is_visible("Monday 2") and heading(tab) == "Study this snack cube"
   expect menu_has(tab, "Monday 1, 3 stars")

@@ -1,4 +1,5 @@
 import test_tabs { BrowserTab, css, open_blank_tab, open_tab, role, wait }
+import ../testing/driving { choose_pattern, flatten, menu_button, press_all }
 import ../testing/reading { faces_in }
 import ../testing/scoring { stars_shown }
 import ../testing/watching { watch_and_flatten }
@@ -7,9 +8,9 @@ with test_tabs
 
 test "a puzzle can be played by keyboard, and keys for other stages do nothing" {
   tab = open_tab("/")
-  for key in ["a", "p", "n", "escape"] { tab.press(key) }
+  press_all(tab, "a p n escape")
   (right, wrong) = watch_and_flatten(tab)
-  for key in ["d", "f", "t", "n"] { tab.press(key) }
+  press_all(tab, "d f t n")
   expect tab.is_visible("Peek (costs a star)") and tab.is_visible("Monday 1")
 
   // Leaving in the middle of a fold doesn't take the guess back.
@@ -37,8 +38,7 @@ test "a held arrow key keeps turning the carton" {
 test "on the slider, the arrow keys fold and don't turn" {
   tab = open_tab("/")
   (right, _) = watch_and_flatten(tab)
-  tab.click("Pattern {right}")
-  wait(3s)
+  choose_pattern(tab, right)
   tab.press_in("Fold", "left")
   expect tab.value("Fold") == "99" and tab.is_disabled("Turn back")
   tab.press_in("Next carton", "left")
@@ -74,11 +74,8 @@ test "the help leaves the keys out on a phone" {
 fn open_solved() -> BrowserTab {
   tab = open_tab("/?lunch=3&carton=5")
   tab.set_frame_rate(4)
-  for key in ["f", "c"] {
-    tab.press(key)
-    wait(4s)
-  }
-
+  flatten(tab)
+  choose_pattern(tab, "C")
   tab
 }
 
@@ -101,19 +98,19 @@ fn ask_for_carton(request: Request) -> BrowserTab {
   match request {
     :button => tab.press_in("Next carton", "space")
     :shortcut => tab.press("n")
-    :menu => pick_from_menu(tab)
+    :menu => pick_by_keys(tab)
     :menu_twice => {
-      pick_from_menu(tab)
+      pick_by_keys(tab)
       wait(300ms)
-      pick_from_menu(tab)
+      pick_by_keys(tab)
     }
   }
 
   tab
 }
 
-fn pick_from_menu(tab: BrowserTab) {
-  tab.press_in(css("[aria-haspopup]"), "enter")
+fn pick_by_keys(tab: BrowserTab) {
+  tab.press_in(menu_button, "enter")
   tab.press_in("Tuesday 1, 0 stars", "enter")
 }
 

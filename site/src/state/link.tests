@@ -1,5 +1,5 @@
-import test_tabs { BrowserTab, open_tab, role, wait }
-import ../testing/driving { copy_query }
+import test_tabs { BrowserTab, open_tab, role }
+import ../testing/driving { choose_pattern, copy_query, flatten, pick_lunch, press_all }
 import ../testing/reading { DrawnFace, faces_in }
 import ../testing/watching { play_through }
 
@@ -7,15 +7,13 @@ with test_tabs
 
 fn first_pattern(tab: BrowserTab) -> List<DrawnFace> {
   tab.set_frame_rate(5)
-  tab.click("Flatten it!")
-  wait(4s)
+  flatten(tab)
   faces_in(tab, ".pattern-0")
 }
 
 test "a copied link gives a friend the same puzzle" {
   tab = open_tab("/")
-  tab.click("Monday 1")
-  tab.click("Tuesday 2, 0 stars")
+  pick_lunch(tab, "Tuesday 2")
   query = copy_query(tab)
   expect tab.is_visible("Copied a link to this carton.")
   friend = open_tab("/?{query}", browser: "friend")
@@ -25,8 +23,8 @@ test "a copied link gives a friend the same puzzle" {
 
 test "a link is forgotten once the player moves on" {
   tab = open_tab("/?lunch=15&carton=1")
-  tab.click("Friday 3")
-  tab.click("Monday 2, 0 stars")
+  expect tab.is_visible("Friday 3")
+  pick_lunch(tab, "Monday 2")
   tab.reload()
   expect tab.is_visible("Monday 2")
 }
@@ -55,14 +53,12 @@ test "a link that was shared long ago still gives the same puzzle" {
   expect first_pattern(tab).map(face => face.picture).sorted()
     == ["carrot", "cupcake", "fish", "ice cream", "mushroom"]
   for (letter, turned) in [("A", "cupcake"), ("C", "carrot"), ("D", "mushroom")] {
-    tab.click("Pattern {letter}")
-    wait(4s)
+    choose_pattern(tab, letter)
     expect tab.has_text(role(:status), "The {turned} would need")
     tab.click("Try again")
   }
 
-  tab.click("Pattern B")
-  wait(4s)
+  choose_pattern(tab, "B")
   expect tab.has_text(role(:status), "That's your lunch!")
 }
 
@@ -82,8 +78,7 @@ test "a link in the first form takes no notice of a deal beside it" {
 test "a fresh carton's link gives the same carton, patterns and answer with nothing saved" {
   set_time_limit(120s)
   tab = open_tab("/")
-  tab.click("Monday 1")
-  tab.click("Wednesday 1, 0 stars")
+  pick_lunch(tab, "Wednesday 1")
   friend = open_tab("/?{copy_query(tab)}", browser: "friend")
   expect play_through(friend) == play_through(tab)
 }
@@ -91,11 +86,11 @@ test "a fresh carton's link gives the same carton, patterns and answer with noth
 test "every fresh carton is of the latest edition, even after an old link" {
   expect copy_query(open_tab("/")).starts_with("lunch=1&deal=")
   tab = open_tab("/?lunch=3&carton=5")
-  _ = first_pattern(tab)
-  for key in ["c", "n"] { tab.press(key) }
+  tab.set_frame_rate(5)
+  flatten(tab)
+  press_all(tab, "c n")
   expect copy_query(tab).starts_with("lunch=4&deal=")
   tab.visit("/?lunch=3&carton=5")
-  tab.click("Monday 3")
-  tab.click("Friday 1, 0 stars")
+  pick_lunch(tab, "Friday 1")
   expect copy_query(tab).starts_with("lunch=13&deal=")
 }

@@ -6,7 +6,7 @@
 // - scoring.tests reads the stars.
 // - watching.tests looks at a puzzle from all sides, as a player would.
 // - answers.tests asks the dealer which pattern is right. It alone uses the game's own code.
-import test_tabs { BrowserTab, css, open_blank_tab }
+import test_tabs { BrowserTab, css, open_blank_tab, wait }
 import ./reading { Way, face_with, middle_of_side, sides_of }
 
 // D is right, and on A the fish faces right, as it was drawn.
@@ -29,6 +29,35 @@ pub fn open_after(query: Str, keys: Str) -> BrowserTab {
 
 pub fn press_all(tab: BrowserTab, keys: Str) {
   for key in keys.words() { tab.press(key) }
+}
+
+// Presses "Flatten it!", and waits until the steamroller has gone.
+pub fn flatten(tab: BrowserTab) {
+  tab.click("Flatten it!")
+  wait(4s)
+}
+
+// Clicks a pattern on the road, and waits for its verdict.
+pub fn choose_pattern(tab: BrowserTab, letter: Str) {
+  tab.click("Pattern {letter}")
+  wait(4s)
+}
+
+pub const menu_button = css("header [aria-haspopup]")
+
+// Picks a lunch such as "Friday 2" from the menu, which has to show these stars for it.
+pub fn pick_lunch(tab: BrowserTab, lunch: Str, stars: Int = 0) {
+  tab.click(menu_button)
+  tab.click("{lunch}, {stars.with_noun("star", "stars")}")
+  expect tab.has_text(menu_button, lunch)
+}
+
+// Opens the menu to look for a label or a line, and closes it again.
+pub fn menu_has(tab: BrowserTab, label: Str) -> Bool {
+  tab.click(menu_button)
+  is_there = tab.is_visible(label)
+  tab.click("Close")
+  is_there
 }
 
 // Presses the link button, and returns what follows the link's question mark.

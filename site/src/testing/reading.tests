@@ -104,6 +104,11 @@ pub fn meetings(faces: [DrawnFace]) -> List<Text> {
   found
 }
 
+// The meetings in a flat pattern, in an order that lets two drawings of it be compared.
+pub fn creases(tab: BrowserTab, selector: Str) -> List<Text> {
+  meetings(faces_in(tab, selector)).sorted()
+}
+
 pub const letters: List<Text> = ["A", "B", "C", "D"]
 
 pub fn face_with(tab: BrowserTab, selector: Str, picture: Str) -> DrawnFace {

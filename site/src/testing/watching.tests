@@ -1,5 +1,6 @@
 // Looks at a puzzle from all sides, as a player would. It uses none of the game's own code.
 import test_tabs { BrowserTab, css, role, wait }
+import ./driving { choose_pattern, flatten }
 import ./reading { DrawnFace, faces_in, letters, meetings, pictures_in }
 
 // The pictures that come to the front of the carton in this time.
@@ -18,8 +19,7 @@ pub fn pictures_seen_in(tab: BrowserTab, seconds: Int) -> Set<Text> {
 pub fn watch_and_flatten(tab: BrowserTab) -> (Text, Text) {
   tab.set_frame_rate(10)
   seen = pictures_seen_in(tab, 10)
-  tab.click("Flatten it!")
-  wait(4s)
+  flatten(tab)
   right =
     [0, 1, 2].filter(at => pictures_in(tab, ".pattern-{at}").all(picture => seen.has(picture)))
   expect right.size == 1
@@ -55,12 +55,10 @@ pub fn play_through(tab: BrowserTab) -> Seen {
     faces_in(tab, ".carton")
   })
 
-  tab.press("f")
-  wait(4s)
+  flatten(tab)
   patterns = List.filled_by(tab.count(css(".pattern")), at => faces_in(tab, ".pattern-{at}"))
   right = letters[..patterns.size].filter(letter => {
-    tab.click("Pattern {letter}")
-    wait(4s)
+    choose_pattern(tab, letter)
     is_right = tab.has_text(role(:status), "That's your lunch!")
     tab.press("escape")
     is_right

@@ -10,7 +10,7 @@ test "no letter lies on a face on a phone, before a miss or after" {
   tab = open_after(query, "f")
   tab.resize(width, height)
   expect_faces_clear(tab)
-  for key in [miss, "escape"] { tab.press(key) }
+  press_all(tab, "{miss} escape")
   expect tab.count(css(".wrong")) == 1 and tab.count(css(".spare")) == 1
   expect_faces_clear(tab)
 }

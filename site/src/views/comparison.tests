@@ -1,4 +1,5 @@
 import test_tabs { BrowserTab, css, open_tab, role, wait }
+import ../testing/driving { choose_pattern }
 import ../testing/reading { are_near, attribute_of, faces_in, numbers, pictures_in, unmatched }
 import ../testing/watching { watch_and_flatten }
 
@@ -33,8 +34,7 @@ test "the right pattern folds into a copy of the original, and the two turn toge
 test "a wrong pattern is shown at the corner where it differs, and the words agree" {
   tab = open_tab("/")
   (_, wrong) = watch_and_flatten(tab)
-  tab.click("Pattern {wrong}")
-  wait(3s)
+  choose_pattern(tab, wrong)
   expect tab.count(css(".confetti")) == 0 and tab.texts(css(".sign")) == ["≠"]
   [found] = unmatched(tab, ".refolded", ".original") else panic("one picture should differ")
   [wanted] = unmatched(tab, ".original", ".refolded") else panic("one picture should differ")
@@ -53,13 +53,11 @@ test "a wrong pattern is shown at the corner where it differs, and the words agr
 test "a miss is crossed off and brings out the spare, and a solved puzzle can still be explored" {
   tab = open_tab("/")
   (right, wrong) = watch_and_flatten(tab)
-  tab.click("Pattern {wrong}")
-  wait(3s)
+  choose_pattern(tab, wrong)
   expect tab.is_focused("Try again")
   tab.click("Try again")
   expect tab.is_visible("Pattern {wrong}, wrong") and tab.is_visible(role(:img, "The spare carton"))
-  tab.click("Pattern {right}")
-  wait(3s)
+  choose_pattern(tab, right)
   tab.click("Fold another")
   expect tab.is_visible("Pattern {right}, right") and tab.is_visible("It was pattern {right}")
   tab.click("Pattern {wrong}, wrong")

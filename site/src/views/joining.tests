@@ -1,17 +1,13 @@
 import test_tabs { BrowserTab, css, wait }
 import vectors { Vec2, vec2 }
-import ../testing/driving { click_edge, cube, open_after, press_all }
+import ../testing/driving { click_edge, cube, menu_has, open_after, pick_lunch, press_all }
 import ../testing/measuring { expect_faces_clear, expect_letters_at_home, expect_side_by_side }
 import ../testing/reading {
-  Way, angle, corners_under, face_with, faces_in, is_on_bench, meetings, where_marked,
+  Way, angle, corners_under, creases, face_with, faces_in, is_on_bench, where_marked,
 }
 import ../testing/scoring { stars_shown }
 
 with test_tabs
-
-fn creases(tab: BrowserTab, selector: Str) -> List<Text> {
-  meetings(faces_in(tab, selector)).sorted()
-}
 
 fn are_creased(tab: BrowserTab, selector: Str, a: Str, b: Str) -> Bool {
   creases(tab, selector).any(it => it.starts_with(a) and it.contains("meets {b}"))
@@ -116,8 +112,7 @@ test "cuts, angles and crossings last through a peek and a miss, but not a new c
   press_all(tab, "p b f escape l d")
   expect faces_in(tab, ".work") == worked and tab.is_visible("Restore")
   tab.press("e")
-  tab.click("Monday 3")
-  tab.click("Monday 3, 0 stars")
+  pick_lunch(tab, "Monday 3")
   press_all(tab, "f l d")
   expect tab.is_disabled("As it fell") and tab.is_visible("Cross off")
   expect tab.is_visible("Scissors and tape (costs a star)") and tab.count(css(".mark, .spare")) == 0
@@ -185,8 +180,7 @@ test "a join after the puzzle is solved leaves its three stars" {
   expect tab.is_enabled("Undo")
   press_all(tab, "d f")
   expect stars_shown(tab) == 3
-  tab.click("Monday 3")
-  expect tab.is_visible("Monday 3, 3 stars")
+  expect menu_has(tab, "Monday 3, 3 stars")
 }
 
 // On D, the fish slides down over the other faces.

@@ -1,7 +1,7 @@
 // A player who solves puzzles from the drawings alone, by noting which pictures meet at which
 // edges.
 import test_tabs { css, open_tab, role, wait }
-import ../testing/driving { open_after }
+import ../testing/driving { choose_pattern, flatten, open_after }
 import ../testing/reading { faces_in, letters, meetings, name_among, unmatched }
 import ../testing/scoring { stars_shown }
 import ../testing/watching { study }
@@ -9,12 +9,11 @@ import ../testing/watching { study }
 with test_tabs
 
 // The pattern whose creases are all edges of the carton has to be the one that wins.
-fn solve(level: Int, face_count: Int, edge_count: Int) {
+fn solve_from_drawings(level: Int, face_count: Int, edge_count: Int) {
   tab = open_tab("/?lunch={level}&carton=1")
   tab.set_frame_rate(5)
   edges = study(tab, edge_count)
-  tab.click("Flatten it!")
-  wait(4s)
+  flatten(tab)
   right = [0, 1, 2, 3].filter(at => {
     faces = faces_in(tab, ".pattern-{at}")
     creases = meetings(faces)
@@ -23,43 +22,41 @@ fn solve(level: Int, face_count: Int, edge_count: Int) {
   })
 
   expect right.size == 1
-  tab.click("Pattern {letters[right[0]]}")
-  wait(4s)
+  choose_pattern(tab, letters[right[0]])
   expect stars_shown(tab) == 3
   expect unmatched(tab, ".refolded", ".original").is_empty()
 }
 
 test "a cube can be solved from its drawings" {
   set_time_limit(120s)
-  solve(3, 6, 12)
+  solve_from_drawings(3, 6, 12)
 }
 
 test "a wedge can be solved from its drawings" {
   set_time_limit(120s)
-  solve(6, 5, 9)
+  solve_from_drawings(6, 5, 9)
 }
 
 test "a juice box can be solved from its drawings" {
   set_time_limit(120s)
-  solve(9, 6, 12)
+  solve_from_drawings(9, 6, 12)
 }
 
 test "a sweets packet can be solved from its drawings" {
   set_time_limit(120s)
-  solve(11, 8, 12)
+  solve_from_drawings(11, 8, 12)
 }
 
 test "a sweets tube can be solved from its drawings" {
   set_time_limit(120s)
-  solve(14, 8, 18)
+  solve_from_drawings(14, 8, 18)
 }
 
 test "on the last level each wrong pattern differs by one picture, and then the week ends" {
   set_time_limit(120s)
   tab = open_tab("/?lunch=15&carton=3")
   tab.set_frame_rate(5)
-  tab.click("Flatten it!")
-  wait(4s)
+  flatten(tab)
   differing = letters.map(letter => {
     tab.press(letter.lower_ascii())
     wait(4s)

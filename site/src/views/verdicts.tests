@@ -7,7 +7,7 @@ import ../rules/levels { LevelNumber, level }
 import ../rules/puzzle { Choice, Puzzle }
 import ../testing/driving { open_after, open_still, press_all }
 import ../testing/reading {
-  DrawnFace, are_near, attribute_of, faces_in, letters, meetings, name_among, numbers, period,
+  DrawnFace, are_near, attribute_of, creases, faces_in, letters, name_among, numbers, period,
 }
 import ../testing/scoring { saved_stars, saved_with }
 
@@ -102,13 +102,13 @@ fn fold_every_pattern(edition: Edition, number: LevelNumber, seed: Int) {
   puzzle = deal(edition, level(number), seed)
   tab.press("f")
   for at, choice in puzzle.choices {
-    on_the_road = meetings(faces_in(tab, ".pattern-{at}")).sorted()
+    on_the_road = creases(tab, ".pattern-{at}")
     tab.click("Pattern {letters[at]}")
     if at == puzzle.answer { expect_match(tab) } else { expect_giveaway(tab, puzzle, choice) }
 
     // Unfolded, it's the very pattern that was picked.
     tab.type("Fold", "0")
-    expect meetings(faces_in(tab, ".refolded")).sorted() == on_the_road
+    expect creases(tab, ".refolded") == on_the_road
     tab.press("escape")
   }
 
@@ -153,14 +153,14 @@ test "a pattern that's been cut anew gets the verdict that it would have had, an
   (untouched, recut) = (open_after(query, "f"), open_after(query, "f"))
   for key in ["a", "b", "c"] {
     press_all(recut, "l s {key} e j e e j shift+e shift+e j r")
-    cut = meetings(faces_in(recut, ".work")).sorted()
+    cut = creases(recut, ".work")
     recut.press("escape")
     (wanted, found) = (verdict_on(untouched, key), verdict_on(recut, key))
     expect found.0 == wanted.0 and are_near(found.1.flatten(), wanted.1.flatten())
     expect found.2.size == wanted.2.size
     for face in found.2 { expect remark(face, beside(face, wanted.2), found.2) is none }
     recut.type("Fold", "0")
-    expect meetings(faces_in(recut, ".refolded")).sorted() == cut
+    expect creases(recut, ".refolded") == cut
     for tab in [untouched, recut] { tab.press("escape") }
   }
 }
