@@ -8,11 +8,15 @@ const query = "?lunch=14&deal=9223372036854775807";
 
 const countNotices = page => page.run(() => document.querySelectorAll(".toast").length);
 
-async function askForLink(page) {
-  await page.click("[aria-label='Copy a link to this carton']");
+async function waitForNotice(page) {
   await page.waitFor(".toast");
   await page.run(() => Promise.allSettled(document.getAnimations()
     .filter(it => it.effect.target.matches(".toast")).map(it => it.finished)));
+}
+
+async function askForLink(page) {
+  await page.click("[aria-label='Copy a link to this carton']");
+  await waitForNotice(page);
 }
 
 // Where the notice's × is, and which of the link's characters can be seen.
@@ -63,6 +67,17 @@ await withPage(async page => {
       assert.equal(await countNotices(page), 0);
     }
   }
+});
+
+// If "Copy again" is refused too, the notice is still there, and there's no second one.
+await withPage(async page => {
+  await page.allowClipboard(false);
+  await page.visit("/?lunch=3&deal=5");
+  await askForLink(page);
+  await page.click(".toast button");
+  await waitForNotice(page);
+  assert.equal(await countNotices(page), 1);
+  assert.equal((await page.run(readNotice)).link, await page.run(() => location.href));
 });
 
 // A link that's too long for the screen is scrolled inside its notice, which can still be closed.

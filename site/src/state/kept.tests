@@ -1,8 +1,8 @@
 import test_tabs { BrowserTab, becomes_true, css, open_blank_tab, open_tab, role, wait }
 import ../testing/answers { right_and_wrong, solve }
 import ../testing/driving { copy_query, menu_has, open_still, pick_lunch, press_all }
-import ../testing/reading { faces_in }
-import ../testing/scoring { saved_stars, stars_shown }
+import ../testing/reading { faces_in, is_on_bench }
+import ../testing/scoring { saved_stars, saved_with, stars_shown }
 import ../testing/watching { play_through }
 
 with test_tabs
@@ -108,6 +108,29 @@ test "the latest deal in any tab is kept, whatever is played in the others" {
   expect menu_has(third, "Tuesday 1, 3 stars")
 }
 
+test "once another carton is dealt, a tab with the old one plays on alone" {
+  set_time_limit(120s)
+  (first, second) = (open_still("/"), open_still("/"))
+  first.press("f")
+  pick_lunch(second, "Tuesday 1")
+  query = copy_query(second)
+  press_all(second, "f p")
+  wait(1s)
+  expect first.is_visible("Peek (costs a star)")
+  expect solve(first) == 3 and saved_stars(first) == saved_with(1, 3)
+  first.reload()
+  expect first.is_visible("Tuesday 1") and is_back(first, query)
+}
+
+test "an address that names no puzzle deals a carton that's kept" {
+  address = "/?lunch=3&carton=pie&deal=5"
+  tab = open_still(address)
+  expect tab.is_visible("Monday 1") and heading(tab) == "Study this snack cube"
+  query = copy_query(tab)
+  tab.visit(address)
+  expect is_back(tab, query)
+}
+
 test "a damaged carton is dealt afresh, and the stars from before cartons were kept stay" {
   set_time_limit(120s)
   stars = `{"best":[3,2,1,0,0,0,0,0,0,0,0,0,0,0,0]}`
@@ -183,6 +206,33 @@ test "a miss comes back with its carton, can't be crossed off, and leaves one st
   expect tab.is_disabled("Cross off")
   tab.press("escape")
   expect solve(tab) == 1 and menu_has(tab, "Monday 1, 1 star")
+}
+
+// Players' browsers hold cartons in just this form, so it has to go on being read.
+const saved_by_a_player = `{"order":{"edition":"second","number":3,"seed":5},`
+  + `"attempt":{"misses":[0],"has_peeked":false,"has_used_scissors":true,"is_solved":false},`
+  + `"has_scissors":true,"is_flattened":true}`
+
+test "a carton that a player has saved comes back with its scissors and misses" {
+  set_time_limit(120s)
+  (misses, first_in_play, stars) = each(("[0]", "B", 1), ("[]", "A", 2))
+  saved = saved_by_a_player.replace("[0]", misses)
+  tab = open_blank_tab()
+  tab.set_reduced_motion(true)
+  tab.store(:local, "lunch-carton", saved)
+  tab.visit("/")
+  expect tab.is_visible("Monday 3") and heading(tab) == still_here
+  expect tab.has_text(role(:status), "This second look counts as a peek.")
+  expect tab.stored(:local, "lunch-carton")
+    == saved.replace(`"has_peeked":false`, `"has_peeked":true`)
+  tab.press("f")
+  expect tab.is_visible("Pattern A, wrong") == (stars == 1)
+  expect tab.count(css(".wrong, .right")) == 2 - stars
+  expect tab.is_visible(role(:img, "The spare carton"))
+  tab.press("l")
+  expect is_on_bench(tab, first_in_play) and tab.is_visible("Next edge")
+  press_all(tab, "d f")
+  expect stars_shown(tab) == stars
 }
 
 test "cuts, angles and crossings don't come back" {
@@ -273,6 +323,22 @@ test "a round that's solved in another tab is finished here too, even if its ans
   expect first.is_visible("Pattern {right.upper_ascii()}, right")
     and first.is_visible("Next carton")
   expect solve(first) == 1
+}
+
+test "scissors that are taken up after the answer are free in both tabs, for that round alone" {
+  set_time_limit(120s)
+  (first, second) = (open_still("/"), open_still("/"))
+  (right, _) = right_and_wrong(first)
+  press_all(first, "f {right} escape l")
+  first.click("Scissors and tape (free)")
+  expect becomes_true(2s, () => heading(second) == "It was pattern {right.upper_ascii()}")
+  second.press("l")
+  expect becomes_true(2s, () => second.is_visible("Next edge"))
+  press_all(second, "{right} f")
+  expect stars_shown(second) == 3
+  second.reload()
+  press_all(second, "f l")
+  expect second.is_visible("Monday 2") and second.is_visible("Scissors and tape (costs a star)")
 }
 
 test "opening another tab on a flattened carton is a peek in the first too" {

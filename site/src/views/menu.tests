@@ -1,4 +1,5 @@
 import test_tabs { css, open_blank_tab, open_tab, wait }
+import ../testing/answers { solve }
 import ../testing/driving { choose_pattern, flatten, menu_has, pick_lunch }
 import ../testing/reading { pictures_in }
 import ../testing/scoring { stars_shown }
@@ -80,4 +81,18 @@ test "stars that were saved before the dealer's second edition still count" {
   tab.store(:local, "lunch-progress", `{"best":[3,0,0,0,0,0,0,0,0,0,0,0,0,0,0]}`)
   tab.visit("/")
   expect tab.is_visible("Monday 2") and menu_has(tab, "Monday 1, 3 stars")
+}
+
+test "the last lunch finishes the week, and then the page opens on Monday again" {
+  set_time_limit(120s)
+  tab = open_blank_tab()
+  tab.set_reduced_motion(true)
+  tab.store(:local, "lunch-progress", `{"best":[3,3,3,3,3,3,3,3,3,3,3,3,3,3,0]}`)
+  tab.visit("/")
+  expect tab.is_visible("Friday 3") and solve(tab) == 3
+  tab.click("See the week")
+  expect tab.is_visible("A whole week, flattened!")
+  expect tab.is_visible("45 of 45 stars. Pick any lunch for a fresh carton.")
+  tab.reload()
+  expect tab.is_visible("Monday 1") and tab.texts(css("h2")) == ["Study this snack cube"]
 }

@@ -30,6 +30,11 @@ test "the scissors bring no spare, and mark the fish's nose with the pear's stal
   expect tab.count(css(".mark")) == 0 and tab.is_visible("Next edge")
 }
 
+test "where twins meet, the words tell them apart" {
+  tab = open_after("lunch=12&deal=11", "f l s e")
+  expect tab.texts(css("footer p")) == ["The carrot and the other carrot meet at the marked edges."]
+}
+
 test "a press far from any edge selects none" {
   tab = open_after(cube, "f l s e")
   face = face_with(tab, ".work", "cherries")
