@@ -8,6 +8,8 @@ import ./state/game
 import ./state/kept
 import ./state/keys
 import ./state/link
+import ./state/scores
+import ./state/week_menu
 import ./views/art { Gallery }
 import ./views/help { Help }
 import ./views/menu { Menu }
@@ -17,7 +19,8 @@ import ./views/sidewalk { Sidewalk }
 // No handler goes round the rules for stars. Nothing is saved but a round's credit and the kept
 // carton, and once the page has opened, a new round can only be had with a carton that's dealt
 // afresh.
-claim never uses Storage.set except [game.keep_stars, kept.write]
+claim never uses Storage.set except [scores.keep_stars, kept.write]
+claim never uses scores.keep_stars except [game.choose]
 claim never uses Round.new except [game.lunch, game.fresh_lunch]
 claim never uses Attempt.new except [game.lunch, game.fresh_lunch]
 claim never uses kept.read except [game.lunch, game.kept_round]
@@ -30,7 +33,7 @@ view Page() {
     <Verge/>
     <Road/>
     <Sidewalk/>
-    if game.is_menu_open { <Menu/> }
+    if week_menu.is_open { <Menu/> }
     if @is_help_open { <Help on.close={@is_help_open = false}/> }
     <Tooltips/>
     <ToastList/>
@@ -41,7 +44,7 @@ view Verge() {
   <header>
     <h1>"Lunch " <small>"under the"</small> " Steamroller"</h1>
     <div>
-      <button aria-haspopup="dialog" data-tip="This week's lunches" on.click={game.show_menu(true)}>
+      <button aria-haspopup="dialog" data-tip="This week's lunches" on.click={week_menu.open()}>
         "{game.level.day.title} {helping(game.level_number)}"
         <Icon name={icons.chevron_down}/>
       </button>

@@ -2,22 +2,21 @@
 import storage
 import ../rules/dealer { deal, latest }
 import ../rules/levels { LevelNumber }
-import ../rules/progress { Progress }
 import ../rules/round { Order, Round }
 import ../scene/model { Model }
 import ./bench
+import ./double_press
 import ./kept
 import ./link
 import ./motion { animate }
 import ./refolding
+import ./scores
 import ./tumbling
+import ./week_menu
 
 const seed_limit = 1_000_000
 
 pub type Stage = looking | rolling | choosing | at_bench(Size) | comparing(Size)
-
-live saved = storage.slot("lunch-progress", Progress())
-pub live progress = @saved.value
 
 // Where the carton in the road came from.
 pub type Origin = linked | dealt | brought_back
@@ -29,15 +28,13 @@ var lunch = first_lunch()
 fn first_lunch() -> Lunch {
   if link.requested() is some(shared) { return Lunch { origin: :linked, round: Round(shared) } }
   if kept.unfinished() is some(round) { return Lunch { origin: :brought_back, round } }
-  fresh_lunch(@progress.first_unsolved() else 1)
+  fresh_lunch(scores.progress.first_unsolved() else 1)
 }
 
 pub var stage = Stage.looking
 
 // How far the steamroller has driven, from 0 to 1.
 pub var rolled = 0.0
-
-pub var is_menu_open = false
 
 pub live origin = @lunch.origin
 pub live order = @lunch.round.order
@@ -107,26 +104,16 @@ pub fn start(number: LevelNumber) {
   refolding.refold.stop()
   link.forget()
   @lunch = fresh_lunch(number)
-  (@stage, @rolled, @is_menu_open) = (Stage.looking, 0.0, false)
+  (@stage, @rolled) = (Stage.looking, 0.0)
+  week_menu.close()
   unpack()
-  outlast_double_press()
+  double_press.start_guarding()
 }
-
-// For this long, Enter or Space may be a repeat of the press that asked for the carton.
-action outlast_double_press() {
-  restart if running
-
-  await sleep(500ms)
-}
-
-pub live is_just_dealt = outlast_double_press.running
 
 // After Friday's last carton, the menu sums up the week.
 pub fn go_on() {
-  if LevelNumber.of(@level_number + 1) is some(next) { start(next) } else { @is_menu_open = true }
+  if LevelNumber.of(@level_number + 1) is some(next) { start(next) } else { week_menu.open() }
 }
-
-pub fn show_menu(is_open: Bool) { @is_menu_open = is_open }
 
 pub action flatten() {
   skip if running
@@ -147,24 +134,16 @@ pub fn peek() { make_move(round => round.peek()) }
 
 pub fn take_scissors() { make_move(round => round.take_scissors()) }
 
-// What a button says of a peek or the scissors.
-pub live price_of_help = if @attempt.is_help_free() { "free" } else { "costs a star" }
-
 pub fn choose(choice: Size) {
   if not bench.mark_chosen(choice) { return }
   answer = @puzzle.answer
   make_move(round => round.choose(choice, answer))
-  if choice == answer { keep_stars(@lunch.round) }
+  if choice == answer { scores.keep_stars(@lunch.round) }
   @stage = :comparing(choice)
   refolding.refold()
 }
-
-fn keep_stars(round: Round) { @saved.change(it => it.credit(round)) }
 
 pub fn return_to_patterns() {
   refolding.refold.stop()
   @stage = :choosing
 }
-
-// What the page calls a choice.
-pub fn letter(choice: Size) -> Text { "{Char('A' + choice)}" }

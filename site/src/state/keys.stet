@@ -6,6 +6,7 @@ import ./bench
 import ./game
 import ./refolding
 import ./tumbling
+import ./words
 
 pub type Move =
   | turn(across: F64, down: F64)
@@ -62,21 +63,21 @@ pub live commands = {
 fn choices() -> List<Command<Move>> {
   List.filled_by(game.puzzle.choices.size, at => Command {
     id: Move.choose(at),
-    label: "{if bench.is_crossed_off(at) { "Restore" } else { "Fold" }} pattern {game.letter(at)}",
-    keys: game.letter(at).lower_ascii(),
+    label: "{if bench.is_crossed_off(at) { "Restore" } else { "Fold" }} pattern {words.letter(at)}",
+    keys: words.letter(at).lower_ascii(),
   })
 }
 
 fn for_spare() -> List<Command<Move>> {
-  peek = Command { id: Move.peek, label: "Peek ({game.price_of_help})", keys: "p" }
+  peek = Command { id: Move.peek, label: "Peek ({words.price_of_help})", keys: "p" }
   if game.attempt.may_see_carton() { turns } else { [peek] }
 }
 
 fn on_bench(at: Size) -> List<Command<Move>> {
   var found = List.filled_by(bench.sheets.size, other => Command {
     id: Move.show(other),
-    label: "Show pattern {game.letter(other)}",
-    keys: game.letter(other).lower_ascii(),
+    label: "Show pattern {words.letter(other)}",
+    keys: words.letter(other).lower_ascii(),
   })
 
   found.extend([
@@ -103,7 +104,7 @@ fn on_bench(at: Size) -> List<Command<Move>> {
 
 fn for_scissors(at: Size) -> List<Command<Move>> {
   if not game.has_scissors {
-    label = "Scissors and tape ({game.price_of_help})"
+    label = "Scissors and tape ({words.price_of_help})"
     return [Command { id: :take_scissors, label, keys: "s" }]
   }
 

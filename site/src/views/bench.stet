@@ -9,6 +9,7 @@ import ../scene/spreading { close_up, distance_to, is_lifted, line_of, spin_on_b
 import ../scene/tiles { Tile, points }
 import ../state/bench
 import ../state/game
+import ../state/words
 import ./cardboard { Opened, carton_zoom }
 import ./choices { Letter, Spare, frame, name_of }
 
@@ -54,7 +55,7 @@ view Work(at: Size) {
     <svg
       viewBox={@extent.view_box()}
       role="img"
-      aria-label="Pattern {game.letter(at)} on the bench"
+      aria-label="Pattern {words.letter(at)} on the bench"
     >
       <Layer net={@cut.net} tiles={@tiles.filter(tile => not is_lifted(tile))}/>
       <Layer net={@cut.net} tiles={@tiles.filter(is_lifted)}/>
@@ -125,7 +126,7 @@ view Tools(at: Size) {
           }
         >
           <Icon name={icons.scissors}/>
-          "Scissors and tape ({game.price_of_help})"
+          "Scissors and tape ({words.price_of_help})"
         </button>
       }
     </div>

@@ -9,6 +9,7 @@ import ../scene/tiles { project }
 import ../state/bench
 import ../state/game
 import ../state/tumbling
+import ../state/words
 import ./cardboard { Carton, Opened, Shadow }
 import ./turntable { Turntable }
 
@@ -51,10 +52,10 @@ fn standing(at: Size) -> Standing {
   if game.attempt.misses.has(at) { :wrong } else { :unknown }
 }
 
-pub fn name_of(at: Size) -> Text { "Pattern {game.letter(at)}{standing(at).remark}" }
+pub fn name_of(at: Size) -> Text { "Pattern {words.letter(at)}{standing(at).remark}" }
 
 pub view Letter(at: Size) {
-  if standing(at) == :crossed_off { <s>{game.letter(at)}</s> } else { {game.letter(at)} }
+  if standing(at) == :crossed_off { <s>{words.letter(at)}</s> } else { {words.letter(at)} }
   if standing(at) == :right { <Icon name={icons.check}/> }
   if standing(at) == :wrong { <Icon name={icons.x}/> }
 }

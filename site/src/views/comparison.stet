@@ -11,6 +11,7 @@ import ../state/bench
 import ../state/game
 import ../state/motion { ease }
 import ../state/refolding
+import ../state/words
 import ./cardboard { Face, Opened, Shadow, carton_zoom }
 import ./choices { frame }
 import ./confetti { Confetti }
@@ -38,7 +39,7 @@ pub view Comparison(at: Size) {
       </p>
       <figure class="refolded">
         <Refolded choice={@choice} net={bench.net(at)} faults={@faults} viewpoint={@viewpoint}/>
-        <figcaption>"Pattern {game.letter(at)}"</figcaption>
+        <figcaption>"Pattern {words.letter(at)}"</figcaption>
       </figure>
     </Turntable>
     <Controls/>

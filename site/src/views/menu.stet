@@ -6,23 +6,25 @@ import ../rules/levels { Day, LevelNumber, helping, level_count }
 import ../scene/model { Model }
 import ../scene/tumble { push, tour }
 import ../state/game
+import ../state/scores
+import ../state/week_menu
 import ./cardboard { Carton }
 import ./stars { StarRow }
 
 pub view Menu() {
-  is_finished = game.progress.first_unsolved() is none
+  is_finished = scores.progress.first_unsolved() is none
 
-  <dialog.Dialog class="light" aria-label="This week's lunches" on.close={game.show_menu(false)}>
+  <dialog.Dialog class="light" aria-label="This week's lunches" on.close={week_menu.close()}>
     <header>
       <hgroup>
         <h2>
           if is_finished { "A whole week, flattened!" } else { "This week's lunches" }
         </h2>
         <p>
-          "{game.progress.total()} of {level_count * 3} stars. Pick any lunch for a fresh carton."
+          "{scores.progress.total()} of {level_count * 3} stars. Pick any lunch for a fresh carton."
         </p>
       </hgroup>
-      <button class="icon ghost" aria-label="Close" on.click={game.show_menu(false)}>
+      <button class="icon ghost" aria-label="Close" on.click={week_menu.close()}>
         <Icon name={icons.x}/>
       </button>
     </header>
@@ -50,7 +52,7 @@ view Sample(day: Day) {
 }
 
 view Lunch(number: LevelNumber) {
-  stars = game.progress.stars(number)
+  stars = scores.progress.stars(number)
   is_current = number == game.level_number
 
   <button

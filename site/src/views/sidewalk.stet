@@ -4,9 +4,11 @@ import ../rules/cutting { partner }
 import ../rules/faults { explain, pairings }
 import ../rules/levels { Level, level_count }
 import ../state/bench
+import ../state/double_press
 import ../state/game
 import ../state/refolding
 import ../state/tumbling
+import ../state/words
 import ./choices { name_of }
 import ./stars { StarRow }
 
@@ -40,7 +42,7 @@ view Advice() {
     }
     :rolling => <h2>"Stand well back…"</h2>
     :choosing if game.attempt.is_solved => {
-      <h2>"It was pattern {game.letter(game.puzzle.answer)}"</h2>
+      <h2>"It was pattern {words.letter(game.puzzle.answer)}"</h2>
       <p>"Fold any of the others to see which corner gives it away. That costs nothing now."</p>
     }
     :choosing => {
@@ -51,13 +53,13 @@ view Advice() {
       <h2>{name_of(at)}</h2>
       <p>{bench_advice(at)}</p>
     }
-    :comparing(at) if not refolding.has_closed => <h2>"Folding pattern {game.letter(at)}…"</h2>
+    :comparing(at) if not refolding.has_closed => <h2>"Folding pattern {words.letter(at)}…"</h2>
     :comparing(at) if at == game.puzzle.answer => {
       <h2>"That's your lunch! " <StarRow earned={game.attempt.stars()}/></h2>
       <p>"Every picture matches. Drag to turn the two together."</p>
     }
     :comparing(at) => {
-      <h2>"Pattern {game.letter(at)} is someone else's lunch"</h2>
+      <h2>"Pattern {words.letter(at)} is someone else's lunch"</h2>
       <p>{explain(pairings(game.puzzle, game.puzzle.choices[at]))}</p>
     }
   }
@@ -105,7 +107,7 @@ view FlattenButton() {
   <button
     class="primary"
     autofocus
-    on.keydown={if game.is_just_dealt and event.key is "Enter" | " " { event.prevent_default() }}
+    on.keydown={if double_press.is_repeat(event) { event.prevent_default() }}
     on.click={game.flatten()}
   >
     "Flatten it!"
@@ -115,7 +117,7 @@ view FlattenButton() {
 view PeekButton() {
   if game.attempt.may_see_carton() { return }
   <button class="peek" on.click={game.peek()}>
-    <Icon name={icons.eye}/>"Peek ({game.price_of_help})"
+    <Icon name={icons.eye}/>"Peek ({words.price_of_help})"
   </button>
 }
 
