@@ -21,9 +21,10 @@ import ./views/sidewalk { Sidewalk }
 // afresh.
 claim never uses Storage.set except [scores.keep_stars, kept.write]
 claim never uses scores.keep_stars except [game.choose]
-claim never uses Round.new except [game.lunch, game.fresh_lunch]
-claim never uses Attempt.new except [game.lunch, game.fresh_lunch]
-claim never uses kept.read except [game.lunch, game.kept_round]
+claim never uses Round.new except [game.local, kept.fresh_round]
+claim never uses Attempt.new except [game.local, kept.fresh_round]
+claim never uses kept.fresh_round except [game.local, game.start]
+claim never uses kept.read except [game.local, kept.LocalRound.as_kept]
 
 var is_help_open = false
 

@@ -34,7 +34,7 @@ pub view Menu() {
           <Sample day={day}/>
           <p><strong>{day.title}</strong><small>{day.shape.title}</small></p>
           <div>
-            for number in day.levels() { <Lunch number={number}/> }
+            for number in day.levels() { <LunchButton number={number}/> }
           </div>
         </li>
       }
@@ -51,7 +51,7 @@ view Sample(day: Day) {
   </svg>
 }
 
-view Lunch(number: LevelNumber) {
+view LunchButton(number: LevelNumber) {
   stars = scores.progress.stars(number)
   is_current = number == game.level_number
 
