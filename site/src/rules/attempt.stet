@@ -7,7 +7,8 @@ pub type Stars = Int where 0 <= it <= 3
 pub type Attempt {
   pub readonly misses: List<Size>,
   pub readonly has_peeked: Bool,
-  pub readonly has_used_scissors: Bool,
+  // The scissors were taken up before the puzzle was solved, so they count against its stars.
+  pub readonly was_helped_by_scissors: Bool,
   pub readonly is_solved: Bool,
 }
   // Once a puzzle is solved, folding, cutting or looking at the carton costs nothing.
@@ -15,17 +16,18 @@ pub type Attempt {
     if old @is_solved { identical(self, old self) }
   }
 
-pub Attempt is Json
+// Players' saved cartons have this field under its old name.
+pub Attempt is Json { was_helped_by_scissors as "has_used_scissors" }
 
 pub fn Attempt.new() -> Attempt {
-  Attempt { misses: [], has_peeked: false, has_used_scissors: false, is_solved: false }
+  Attempt { misses: [], has_peeked: false, was_helped_by_scissors: false, is_solved: false }
 }
 
 pub fn Attempt.choose(edit self, choice: Size, answer: Size) {
   claim @is_solved == (old @is_solved or choice == answer)
   claim if not @is_solved { @misses.has(choice) }
   claim if choice == answer { @misses == old @misses }
-  claim @has_peeked == old @has_peeked and @has_used_scissors == old @has_used_scissors
+  claim @has_peeked == old @has_peeked and @was_helped_by_scissors == old @was_helped_by_scissors
 
   if @is_solved { return }
   if choice == answer { @is_solved = true } else { @misses.push_unique(choice) }
@@ -34,16 +36,16 @@ pub fn Attempt.choose(edit self, choice: Size, answer: Size) {
 pub fn Attempt.peek(edit self) {
   claim @is_solved or @has_peeked
   claim @misses == old @misses and @is_solved == old @is_solved
-  claim @has_used_scissors == old @has_used_scissors
+  claim @was_helped_by_scissors == old @was_helped_by_scissors
 
   if not @is_solved { @has_peeked = true }
 }
 
-pub fn Attempt.use_scissors(edit self) {
-  claim @is_solved or @has_used_scissors
+pub fn Attempt.take_scissors(edit self) {
+  claim @is_solved or @was_helped_by_scissors
   claim @misses == old @misses and @is_solved == old @is_solved and @has_peeked == old @has_peeked
 
-  if not @is_solved { @has_used_scissors = true }
+  if not @is_solved { @was_helped_by_scissors = true }
 }
 
 // Takes on the misses, the help and the answer that the same puzzle has had elsewhere.
@@ -54,21 +56,31 @@ pub fn Attempt.catch_up(edit self, other: Attempt) {
   if @is_solved { return }
   @misses.append(other.misses.filter(miss => not @misses.has(miss)))
   @has_peeked = @has_peeked or other.has_peeked
-  @has_used_scissors = @has_used_scissors or other.has_used_scissors
+  @was_helped_by_scissors = @was_helped_by_scissors or other.was_helped_by_scissors
   @is_solved = other.is_solved
 }
 
 // The stars that solving the puzzle earns, or has earned.
 pub fn Attempt.stars(self) -> Stars {
   claim result >= 1
-  claim (result == 3) == (@misses.is_empty() and not @has_peeked and not @has_used_scissors)
+  claim (result == 3) == (@misses.is_empty() and not @has_peeked and not @was_helped_by_scissors)
   claim (result == 1) == not @misses.is_empty()
 
-  if not @misses.is_empty() { 1 } else if @has_peeked or @has_used_scissors { 2 } else { 3 }
+  if not @misses.is_empty() { 1 } else if @has_peeked or @was_helped_by_scissors { 2 } else { 3 }
+}
+
+// The price of help: a peek or the scissors leave two stars at most, unless the puzzle is solved.
+pub spec fn Attempt.stars_after_help(self) -> Int {
+  if @is_solved { @stars() } else { min(@stars(), 2) }
 }
 
 // A peek and the scissors cost the same star, so only the first of them is paid for.
-pub fn Attempt.is_help_free(self) -> Bool { @is_solved or @stars() < 3 }
+pub fn Attempt.is_help_free(self) -> Bool {
+  // Their buttons say "free" or "costs a star" by this, and that's just what they cost.
+  claim @stars_after_help() == @stars() - if result { 0 } else { 1 }
+
+  @is_solved or @stars() < 3
+}
 
 // Someone who has missed has seen the carton again beside their mistake, so it stays out for free.
 pub fn Attempt.may_see_carton(self) -> Bool {

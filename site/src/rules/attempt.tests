@@ -1,11 +1,11 @@
-// Each letter is a move: p peeks, s uses the scissors, r chooses the right pattern, and w chooses a
-// wrong one.
+// Each letter is a move: p peeks, s takes the scissors, r chooses the right pattern, and w chooses
+// a wrong one.
 fn stars_after(moves: Str) -> Int {
   var attempt = Attempt()
   for move in moves.chars {
     match move {
       'p' => attempt.peek()
-      's' => attempt.use_scissors()
+      's' => attempt.take_scissors()
       else => attempt.choose(if move == 'r' { 2 } else { 0 }, 2)
     }
   }

@@ -10,6 +10,9 @@ pub data Order is Json { edition: Edition, number: LevelNumber, seed: Int }
 pub type Round {
   pub readonly order: Order,
   pub readonly attempt: Attempt,
+  // The scissors are in the player's hand. Until the round is solved, that's the same as
+  // `attempt.was_helped_by_scissors`. After it, the attempt is settled, and taking them up sets
+  // only this.
   pub readonly has_scissors: Bool,
   pub readonly is_flattened: Bool,
 }
@@ -48,10 +51,7 @@ pub fn Round.flatten(edit self) {
 // The carton is studied once more. For someone who has seen its patterns, that's a peek.
 pub fn Round.look_again(edit self) {
   claim if not @is_flattened { identical(self, old self) }
-  claim if @is_flattened and not @attempt.is_solved {
-    @attempt.stars() == min(old @attempt.stars(), 2)
-  }
-
+  claim if @is_flattened { @attempt.stars() == old @attempt.stars_after_help() }
   claim @attempt.misses == old @attempt.misses and @attempt.is_solved == old @attempt.is_solved
   claim @has_scissors == old @has_scissors and @is_flattened == old @is_flattened
 
@@ -75,29 +75,23 @@ pub fn Round.catch_up(edit self, other: Round) {
 }
 
 pub fn Round.peek(edit self) {
-  // It leaves two stars on offer at most, and costs nothing more.
-  claim if not old @attempt.is_solved {
-    not @attempt.is_solved and @attempt.stars() == min(old @attempt.stars(), 2)
-  }
+  claim @attempt.stars() == old @attempt.stars_after_help()
+  claim @attempt.is_solved == old @attempt.is_solved
 
-  // It costs what its button says, and doesn't bring the scissors.
-  claim @attempt.stars() == old @attempt.stars() - if old @attempt.is_help_free() { 0 } else { 1 }
+  // It doesn't bring the scissors.
   claim @has_scissors == old @has_scissors
 
   @attempt.peek()
 }
 
 pub fn Round.take_scissors(edit self) {
+  claim @attempt.stars() == old @attempt.stars_after_help()
   claim @has_scissors and @attempt.is_solved == old @attempt.is_solved
-
-  // They leave two stars on offer at most, and cost what their button says.
-  claim if not @attempt.is_solved { @attempt.stars() == min(old @attempt.stars(), 2) }
-  claim @attempt.stars() == old @attempt.stars() - if old @attempt.is_help_free() { 0 } else { 1 }
 
   // They don't bring out the spare.
   claim @attempt.may_see_carton() == old @attempt.may_see_carton()
 
-  @attempt.use_scissors()
+  @attempt.take_scissors()
   @has_scissors = true
 }
 
