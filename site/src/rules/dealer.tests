@@ -1,7 +1,9 @@
 import codec
 import sha256 { sha256 }
+import ./carton
 import ./giveaway { differences }
-import ./levels { LevelNumber, level }
+import ./levels { LevelNumber, Trick, level }
+import ./pictures { Picture, Print }
 
 // Which trick would explain the difference between a pattern's prints and the carton's.
 fn trick_behind(forgery: [Print], prints: [Print]) -> Trick? {

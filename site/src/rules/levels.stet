@@ -1,7 +1,8 @@
 // A school week of lunches, three to a day.
 import ./shapes { Shape }
 
-// How a wrong pattern is made from the right one.
+// A way in which two patterns can differ: one has a picture that the other lacks, two pictures have
+// swapped places, or one is turned.
 pub type Trick = stranger | swap | turn
 
 // Which pictures a carton has. `plain` ones are all different, and each has a clear top.
@@ -17,7 +18,12 @@ pub table Day | title: Str  | shape: Shape {
   friday      | "Friday"    | :sweets_tube
 }
 
-// There are as many wrong patterns as tricks, unless a picture has too few ways round for that.
+// Each edition of the dealer reads `tricks` in its own way, so even their order and repeats are
+// part of every link.
+// - The first plays each trick on the carton, to make one wrong pattern.
+// - The second takes their number as the most wrong patterns that there can be. If they're all
+//   strangers or all turns, the patterns differ in that way on one face. Otherwise it plays the
+//   first trick and the last, and a pattern has neither, either or both.
 pub data Level { day: Day, decor: Decor, tricks: List<Trick> }
 
 pub fn Level.only_uses(self, trick: Trick) -> Bool { @tricks.all(it => it == trick) }

@@ -42,6 +42,8 @@ pub view Menu() {
   </dialog.Dialog>
 }
 
+// A day's carton, for show. Any edition would do, and it names one in place of `latest` so that
+// these pictures never change.
 view Sample(day: Day) {
   carton = Model(day.shape)
   prints = deal(:first, levels.level(day.levels()[0]), Int(day)).prints
