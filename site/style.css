@@ -37,14 +37,6 @@ dialog {
   background: var(--sidewalk);
 }
 
-dialog header {
-  display: flex;
-  flex-wrap: nowrap;
-  align-items: start;
-  justify-content: space-between;
-  gap: 1rem;
-}
-
 dialog h2 { font-weight: 800 }
 
 /* Notices go at the top, clear of the sidewalk's buttons. */

@@ -13,6 +13,7 @@ import ./state/week_menu
 import ./views/art { Gallery }
 import ./views/help { Help }
 import ./views/menu { Menu }
+import ./views/parts/icon_button { IconButton }
 import ./views/road { Road }
 import ./views/sidewalk { Sidewalk }
 
@@ -49,12 +50,18 @@ view Verge() {
         "{game.level.day.title} {helping(game.level_number)}"
         <Icon name={icons.chevron_down}/>
       </button>
-      <Tool label="Copy a link to this carton" icon={icons.link} on.click={link.share(game.order)}/>
-      <Tool label="How to play" icon={icons.circle_question_mark} on.click={@is_help_open = true}/>
+      <IconButton
+        class="icon"
+        label="Copy a link to this carton"
+        icon={icons.link}
+        on.click={link.share(game.order)}
+      />
+      <IconButton
+        class="icon"
+        label="How to play"
+        icon={icons.circle_question_mark}
+        on.click={@is_help_open = true}
+      />
     </div>
   </header>
-}
-
-view Tool(label: Str, icon: icons.Drawing, ...button) {
-  <button class="icon" aria-label={label} data-tip={label} ...><Icon name={icon}/></button>
 }

@@ -5,8 +5,8 @@ import ../scene/tiles { project }
 import ../state/game
 import ../state/motion { ease }
 import ../state/tumbling
-import ./cardboard { Carton, Face, Shadow, carton_zoom }
-import ./turntable { Turntable }
+import ./parts/cardboard { Carton, Face, Shadow, carton_view_box, carton_zoom }
+import ./parts/turntable { Turntable }
 
 // `squash` rises from 0 to 1 as the steamroller comes up to it.
 pub view Arrival(squash: F64) {
@@ -17,7 +17,7 @@ pub view Arrival(squash: F64) {
     <LunchBox/>
     <svg
       class="carton"
-      viewBox="-110 -110 220 220"
+      viewBox={carton_view_box}
       role="img"
       aria-label="The carton"
       style.translate="{40.0 * away}cqw {-12.0 * away}cqh"

@@ -10,8 +10,10 @@ import ../scene/tiles { Tile, points }
 import ../state/bench
 import ../state/game
 import ../state/words
-import ./cardboard { Opened, carton_zoom }
-import ./choices { Letter, Spare, frame, name_of }
+import ./parts/cardboard { Opened, carton_zoom, pattern_frame }
+import ./parts/icon_button { IconButton }
+import ./parts/letter { Letter, name_of }
+import ./parts/spare { Spare }
 
 // An edge is too thin for a finger, so a press selects the nearest within this many pixels.
 const reach = 44.0
@@ -27,7 +29,7 @@ pub view Bench(at: Size) {
 view Work(at: Size) {
   live sheet = bench.sheets[at]
   live cut = @sheet.cut()
-  live spin = spin_on_bench(game.carton, @sheet, frame)
+  live spin = spin_on_bench(game.carton, @sheet, pattern_frame)
   live prints = game.puzzle.choices[at].pattern.prints
   live shown = close_up(game.carton, @cut, bench.flap, @spin, @prints, carton_zoom)
   live tiles = @shown.tiles
@@ -95,12 +97,18 @@ view Tools(at: Size) {
   <div class="tools">
     <Letters at={at}/>
     <div>
-      <TurnButton
+      <IconButton
+        class="turn"
         label="Turn counterclockwise"
         icon={icons.rotate_ccw}
         on.click={bench.turn(at, 1)}
       />
-      <TurnButton label="Turn clockwise" icon={icons.rotate_cw} on.click={bench.turn(at, -1)}/>
+      <IconButton
+        class="turn"
+        label="Turn clockwise"
+        icon={icons.rotate_cw}
+        on.click={bench.turn(at, -1)}
+      />
       <button disabled={@sheet.mark == :folded} on.click={bench.cross_off_or_restore(at)}>
         if bench.is_crossed_off(at) { "Restore" } else { "Cross off" }
       </button>
@@ -154,8 +162,4 @@ view Letters(at: Size) {
       <span class="letter" role="img" aria-label={name_of(item)}><Letter at={item}/></span>
     }
   </tabs.Tabs>
-}
-
-view TurnButton(label: Str, icon: icons.Drawing, ...button) {
-  <button class="turn" aria-label={label} data-tip={label} ...><Icon name={icon}/></button>
 }

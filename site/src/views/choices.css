@@ -53,15 +53,9 @@
 
 .wrong .sheet { opacity: 0.4 }
 
-/* A miss keeps its colors and gets a red cross. This one turns gray, and is struck out in chalk. */
+/* A miss keeps its colors and gets a red cross. A pattern that's crossed off turns gray. */
 .crossed-off .sheet { opacity: 0.3; filter: grayscale(1) }
 .pattern.crossed-off .tag { border-style: dashed; color: #c9c6bf }
-
-s {
-  padding-inline: 0.1em;
-  background: linear-gradient(to top left, transparent 47%, currentColor 0 53%, transparent 0);
-  text-decoration: none;
-}
 
 .tag {
   display: flex;
@@ -80,27 +74,21 @@ s {
 .pattern.right .tag { color: var(--right) }
 .pattern.wrong .tag { color: var(--wrong) }
 
-.spare {
-  display: flex;
-  flex-direction: column;
-  align-items: center;
-  justify-content: center;
-  min-width: 0;
-  min-height: 0;
-  font-size: 0.9em;
-}
-
-.choices .spare { flex: 0 0 22%; border-right: 4px dashed #fffaf055 }
-.spare svg { width: 100%; min-height: 0 }
+.choices :global(.spare) { flex: 0 0 22%; border-right: 4px dashed #fffaf055 }
 
 @container (aspect-ratio < 1.3) {
   .choices { flex-direction: column; gap: 0.2rem }
   .patterns { grid: repeat(2, minmax(0, 1fr)) / repeat(2, minmax(0, 1fr)); gap: 1.2cqh 0 }
   .pattern-2:last-child { grid-column: span 2; width: 50%; justify-self: center }
-  .choices .spare { flex-basis: 27%; border-right: none; border-bottom: 3px dashed #fffaf055 }
+
+  .choices :global(.spare) {
+    flex-basis: 27%;
+    border-right: none;
+    border-bottom: 3px dashed #fffaf055;
+  }
 
   /* These words keep to the right of the spare, which is as wide as it's high. */
-  .choices .spare span {
+  .choices :global(.spare span) {
     position: absolute;
     right: 0.5rem;
     min-width: min-content;

@@ -1,5 +1,4 @@
 // The flat patterns on the asphalt.
-import icons { Icon }
 import vectors { vec2 }
 import ../rules/net { Net }
 import ../rules/pictures { Print }
@@ -8,18 +7,16 @@ import ../scene/model { Flat }
 import ../scene/tiles { project }
 import ../state/bench
 import ../state/game
-import ../state/tumbling
 import ../state/words
-import ./cardboard { Carton, Opened, Shadow }
-import ./turntable { Turntable }
-
-pub const frame: Flat = vec2(300.0, 390.0)
+import ./parts/cardboard { Opened, pattern_frame }
+import ./parts/letter { Letter, name_of, standing }
+import ./parts/spare { Spare }
 
 pub view Choices() {
-  live layouts = bench.sheets.map(sheet => lay_out(game.carton, sheet.cut().net, frame))
+  live layouts = bench.sheets.map(sheet => lay_out(game.carton, sheet.cut().net, pattern_frame))
 
   // The patterns all come from cartons of one size, so they share a zoom.
-  live zoom = @layouts.map(layout => layout.zoom_for(frame)).min() else 1.0
+  live zoom = @layouts.map(layout => layout.zoom_for(pattern_frame)).min() else 1.0
 
   <div class="choices">
     if game.attempt.may_see_carton() { <Spare/> }
@@ -38,28 +35,6 @@ pub view Choices() {
   </div>
 }
 
-// What a player knows of a pattern.
-table Standing | remark: Str {
-  unknown      | ""
-  crossed_off  | ", crossed off"
-  right        | ", right"
-  wrong        | ", wrong"
-}
-
-fn standing(at: Size) -> Standing {
-  if bench.is_crossed_off(at) { return :crossed_off }
-  if game.attempt.is_solved and at == game.puzzle.answer { return :right }
-  if game.attempt.misses.has(at) { :wrong } else { :unknown }
-}
-
-pub fn name_of(at: Size) -> Text { "Pattern {words.letter(at)}{standing(at).remark}" }
-
-pub view Letter(at: Size) {
-  if standing(at) == :crossed_off { <s>{words.letter(at)}</s> } else { {words.letter(at)} }
-  if standing(at) == :right { <Icon name={icons.check}/> }
-  if standing(at) == :wrong { <Icon name={icons.x}/> }
-}
-
 // The second half of a double click would fold a pattern that the first had only restored.
 view Choice(at: Size, foot: Flat, children: view()) {
   <button
@@ -74,8 +49,8 @@ view Choice(at: Size, foot: Flat, children: view()) {
     children()
     <span
       class="tag"
-      style.--frame-width={frame.x}
-      style.--frame-height={frame.y}
+      style.--frame-width={pattern_frame.x}
+      style.--frame-height={pattern_frame.y}
       style.--foot-x={foot.x}
       style.--foot-y={-foot.y}
     >
@@ -86,20 +61,13 @@ view Choice(at: Size, foot: Flat, children: view()) {
 
 view FlatPattern(net: Net, prints: [Print], layout: Layout, zoom: F64) {
   facets = fold(game.carton, net, 0.0).map(facet => facet.spun(layout.spin))
-  corner = vec2(layout.middle.x, -layout.middle.y) * zoom - frame / 2.0
+  corner = vec2(layout.middle.x, -layout.middle.y) * zoom - pattern_frame / 2.0
 
-  <svg class="sheet" viewBox="{corner.x} {corner.y} {frame.x} {frame.y}" aria-hidden="true">
+  <svg
+    class="sheet"
+    viewBox="{corner.x} {corner.y} {pattern_frame.x} {pattern_frame.y}"
+    aria-hidden="true"
+  >
     <Opened net={net} tiles={project(facets, prints, zoom)}/>
   </svg>
-}
-
-// The carton's twin, which was left in the lunch box.
-pub view Spare() {
-  <Turntable class="spare" on.turn={tumbling.turn(value)}>
-    <svg viewBox="-110 -110 220 220" role="img" aria-label="The spare carton">
-      <Shadow/>
-      <Carton carton={game.carton} prints={game.puzzle.prints} spin={tumbling.spin}/>
-    </svg>
-    <span>"Drag to turn"</span>
-  </Turntable>
 }

@@ -12,10 +12,9 @@ import ../state/game
 import ../state/motion { ease }
 import ../state/refolding
 import ../state/words
-import ./cardboard { Face, Opened, Shadow, carton_zoom }
-import ./choices { frame }
 import ./confetti { Confetti }
-import ./turntable { Turntable }
+import ./parts/cardboard { Face, Opened, Shadow, carton_view_box, carton_zoom, pattern_frame }
+import ./parts/turntable { Turntable }
 
 pub view Comparison(at: Size) {
   live choice = game.puzzle.choices[at]
@@ -71,7 +70,7 @@ view Controls() {
 view Original(choice: Choice, viewpoint: Spin) {
   shown = line_up(game.carton, game.puzzle, choice, refolding.spin.times(viewpoint), carton_zoom)
 
-  <svg viewBox="-110 -110 220 220" role="img" aria-label="The original carton">
+  <svg viewBox={carton_view_box} role="img" aria-label="The original carton">
     <Shadow/>
     for tile in shown.tiles { <Face tile={tile}/> }
     <Marks tiles={shown.tiles} corner={shown.corner} faces={shown.faults}/>
@@ -80,7 +79,7 @@ view Original(choice: Choice, viewpoint: Spin) {
 
 // The verdict is the choice's, and the net is its cardboard as the player has cut it.
 view Refolded(choice: Choice, net: Net, faults: [Pairing], viewpoint: Spin) {
-  live flat = lay_out(game.carton, net, frame).spin
+  live flat = lay_out(game.carton, net, pattern_frame).spin
 
   // It tips back as it folds, to show the flaps moving, and turns to the corner as they close.
   progress = refolding.percent / 100.0
@@ -91,7 +90,7 @@ view Refolded(choice: Choice, net: Net, faults: [Pairing], viewpoint: Spin) {
   reach = facets.flat_map(facet => facet.corners()).map(corner => corner.length()).max() else 1.0
   tiles = project(facets, choice.pattern.prints, carton_zoom * min(1.0, 1.12 / reach))
 
-  <svg viewBox="-110 -110 220 220" role="img" aria-label="The chosen pattern">
+  <svg viewBox={carton_view_box} role="img" aria-label="The chosen pattern">
     <g opacity={closed * closed}><Shadow/></g>
     <Opened
       net={net}

@@ -1,17 +1,12 @@
-import icons { Icon }
 import widgets/dialog
 import widgets/shortcuts
 import ../state/keys
-import ./stars { StarRow }
+import ./parts/dialog_header { DialogHeader }
+import ./parts/stars { StarRow }
 
 pub view Help(on.close) {
   <dialog.Dialog class="light" aria-label="How to play" on.close={on.close()}>
-    <header>
-      <h2>"How to play"</h2>
-      <button class="icon ghost" aria-label="Close" on.click={on.close()}>
-        <Icon name={icons.x}/>
-      </button>
-    </header>
+    <DialogHeader on.close={on.close()}><h2>"How to play"</h2></DialogHeader>
     <p>
       "Study the carton for as long as you like, and then flatten it. Exactly one of the patterns "
       "folds back into it, with every picture in its place and the right way round."

@@ -1,5 +1,4 @@
 // The week's lunches, with the stars that each has earned.
-import icons { Icon }
 import widgets/dialog
 import ../rules/dealer { deal }
 import ../rules/levels { Day, LevelNumber, helping, level_count }
@@ -8,14 +7,15 @@ import ../scene/tumble { push, tour }
 import ../state/game
 import ../state/scores
 import ../state/week_menu
-import ./cardboard { Carton }
-import ./stars { StarRow }
+import ./parts/cardboard { Carton, view_box_around_carton }
+import ./parts/dialog_header { DialogHeader }
+import ./parts/stars { StarRow }
 
 pub view Menu() {
   is_finished = scores.progress.first_unsolved() is none
 
   <dialog.Dialog class="light" aria-label="This week's lunches" on.close={week_menu.close()}>
-    <header>
+    <DialogHeader on.close={week_menu.close()}>
       <hgroup>
         <h2>
           if is_finished { "A whole week, flattened!" } else { "This week's lunches" }
@@ -24,10 +24,7 @@ pub view Menu() {
           "{scores.progress.total()} of {level_count * 3} stars. Pick any lunch for a fresh carton."
         </p>
       </hgroup>
-      <button class="icon ghost" aria-label="Close" on.click={week_menu.close()}>
-        <Icon name={icons.x}/>
-      </button>
-    </header>
+    </DialogHeader>
     <ol>
       for day in Day.all {
         <li>
@@ -48,7 +45,7 @@ view Sample(day: Day) {
   carton = Model(day.shape)
   prints = deal(:first, levels.level(day.levels()[0]), Int(day)).prints
 
-  <svg viewBox="-105 -105 210 210" aria-hidden="true">
+  <svg viewBox={view_box_around_carton(5.0)} aria-hidden="true">
     <Carton carton={carton} prints={prints} spin={push(0.25, 0.2).times(tour(carton)[0])}/>
   </svg>
 }

@@ -9,8 +9,8 @@ import ../state/game
 import ../state/refolding
 import ../state/tumbling
 import ../state/words
-import ./choices { name_of }
-import ./stars { StarRow }
+import ./parts/letter { name_of }
+import ./parts/stars { StarRow }
 
 pub view Sidewalk() {
   <footer class.by-bench={game.stage is :at_bench(_)}>

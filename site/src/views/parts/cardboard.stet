@@ -1,12 +1,25 @@
 // Draws faces that have been projected, whether they make a carton or a flat pattern.
-import ../rules/net { Net }
-import ../rules/panel { ends }
-import ../rules/pictures { Print }
-import ../scene/model { Model, Spin }
-import ../scene/tiles { Tile, points, project }
+import vectors { vec2 }
+import ../../rules/net { Net }
+import ../../rules/panel { ends }
+import ../../rules/pictures { Print }
+import ../../scene/model { Flat, Model, Spin }
+import ../../scene/tiles { Tile, points, project }
 
 // A carton stays within this distance of the origin, however it's turned.
 pub const carton_zoom = 100.0
+
+// A square that holds a carton at that zoom, with this much to spare on each side.
+pub fn view_box_around_carton(margin: F64) -> Text {
+  reach = carton_zoom + margin
+  [-reach, -reach, 2.0 * reach, 2.0 * reach].map(number => number.to_fixed(0)).join(" ")
+}
+
+pub const carton_view_box = view_box_around_carton(10.0)
+
+// A flat pattern on the road is turned and zoomed to fit this. The bench and the fold use it too,
+// so that they begin with the pattern at the same angle.
+pub const pattern_frame: Flat = vec2(300.0, 390.0)
 
 pub view Face(tile: Tile) {
   outline = points(tile.corners)

@@ -1,7 +1,7 @@
 // An area in which dragging turns a carton.
 import extra/gestures
-import ../scene/model { Spin }
-import ../scene/tumble { push }
+import ../../scene/model { Spin }
+import ../../scene/tumble { push }
 
 const radians_per_pixel = 0.011
 

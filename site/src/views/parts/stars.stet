@@ -1,5 +1,5 @@
 import icons { Icon }
-import ../rules/attempt { Stars }
+import ../../rules/attempt { Stars }
 
 pub view StarRow(earned: Stars) {
   <span class="stars" role="img" aria-label="{earned} of 3 stars">

@@ -1,8 +1,8 @@
 // The other page tests read the SVG's numbers. These check that the style sheets put each face on
 // the screen as those numbers say, since one line of CSS could mirror a pattern or hide a part.
 import test_tabs
-import ../testing/driving { open_still, press_all }
-import ../testing/measuring { expect_shown_as_drawn, expect_side_by_side }
+import ../../testing/driving { open_still, press_all }
+import ../../testing/measuring { expect_shown_as_drawn, expect_side_by_side }
 
 with test_tabs
 
