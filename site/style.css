@@ -1,5 +1,20 @@
 @import "stet/look";
 
+/* Which unit to use, in every style sheet:
+   - Off the road, use rem, so that text is as large as the player has asked for.
+   - On the road, use em for text and the room that it needs. The road's font size is --road-em,
+     which is 1rem except where large text wouldn't fit a short window (see app.css). There rem is
+     only for upper limits, small gaps, and layouts that have room to spare.
+   - Write var(--road-em) where em would mean something else: in a custom property, in an element
+     with a font size of its own, or in "Look closer", which is the sidewalk's but sits on the curb.
+
+   Three thresholds are shared between files. A query can't read a variable, so each is written out
+   under its name, and has to be changed everywhere at once.
+   - A narrow window is 46rem wide or less, and a short window is 30rem high or less. In those the
+     header (app.css) and the sidewalk (sidewalk.css) make room for the road together.
+   - A low road is under 22em high. Each stage then takes its compact layout, in choices.css,
+     bench.css and comparison.css. */
+
 @palette { color: #cf3526; gray: warm }
 
 :root {

@@ -1,7 +1,9 @@
 /* The page is a street: a verge, the road, and a sidewalk with the instructions on it. */
 .street {
   /* The road has to fit the window, with a strip to spare for a finger to scroll by. So on a short
-     screen, what's on it grows less than the rest when the text is large. */
+     screen, what's on it grows less than the rest when the text is large. In the shortest window,
+     260px, 8px + 3.1dvh is the usual 16px, so a road of 15 of them leaves a strip of about 20px.
+     It reaches 24px, the largest text that's fitted, in a window of about 520px. */
   --road-em: min(1rem, 8px + 3.1dvh);
   --road-height: calc(15 * var(--road-em));
 
@@ -43,6 +45,7 @@ header button {
 
 header button:hover { background: #fffaf022 }
 
+/* A narrow window has the title on two lines, to leave room for the buttons beside it. */
 @media (max-width: 46rem) {
   header { gap: 0.3rem; padding-inline: 0.6rem }
   h1 { font-size: clamp(0.8rem, 4vw, 1.3rem); white-space: nowrap }
@@ -59,6 +62,7 @@ header button:hover { background: #fffaf022 }
   header .icon { width: 2.2rem }
 }
 
+/* A short window has a thin header. */
 @media (max-height: 30rem) {
   header { padding-block: 0.2rem }
   h1 { font-size: min(1rem, 4vw) }

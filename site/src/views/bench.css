@@ -1,7 +1,12 @@
 /* A cutting mat, which covers the road from curb to curb. */
 .bench {
-  --tool: clamp(2 * var(--road-em), min(14cqh, 10.5cqw), 2.9rem);
-  --tools-width: calc(4.7 * var(--tool));
+  /* A button's height, which is at least enough for two lines of its words. */
+  --least-tool: calc(2 * var(--road-em));
+  --tool: clamp(var(--least-tool), min(14cqh, 10.5cqw), 2.9rem);
+
+  /* The column of tools is wide enough for four square letters and the gaps between them. */
+  --tools-across: 4.7;
+  --tools-width: calc(var(--tools-across) * var(--tool));
   --gap: clamp(0.2 * var(--road-em), 1cqmin, 0.5rem);
   --edge: clamp(0.3 * var(--road-em), 2cqmin, 1rem);
   --ring: var(--paint);
@@ -42,8 +47,10 @@
 
 .tools { grid-area: tools; display: flex; flex-wrap: wrap; align-content: center; gap: var(--gap) }
 
+/* Below the mat, two groups of buttons share a row if each gets nearly a column's width. None gets
+   less than the narrowest column's, since its words wouldn't fit. */
 .tools > *, .tools > .letters {
-  flex: 1 1 max(4.4 * var(--tool), 9.4 * var(--road-em));
+  flex: 1 1 max(4.4 * var(--tool), var(--tools-across) * var(--least-tool));
   display: flex;
   gap: var(--gap);
 }
@@ -70,12 +77,18 @@
 }
 
 .tools :global(button:enabled:hover) { border-color: var(--chalk) }
-.tools .scissors { gap: 0.3rem; padding-inline: calc(var(--tool) - 1.85 * var(--road-em)) }
+
+/* At the least size its long label needs all but a sliver of the width. It's padded as it grows. */
+.tools .scissors {
+  gap: 0.3rem;
+  padding-inline: calc(0.15 * var(--road-em) + var(--tool) - var(--least-tool));
+}
+
 .tools .turn { flex-grow: 0.5; font-size: calc(0.45 * var(--tool)) }
 .tools :global([role="tab"][aria-selected="true"]) { background: var(--chalk); color: var(--ink) }
 .letter { display: flex; align-items: center; font-size: calc(0.44 * var(--tool)); font-weight: 900 }
 
-/* Under the tools on a low screen, the spare needs all of the height that's left. */
+/* Under the tools on a low road, the spare needs all of the height that's left. */
 @container road (1.2 <= aspect-ratio <= 2) and (height < 22em) {
   .bench > :global(.spare) { flex-direction: row; text-align: left }
   .bench > :global(.spare svg) { flex: none; width: 65%; height: 100% }

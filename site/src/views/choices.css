@@ -97,7 +97,8 @@
   }
 }
 
-/* Where room is short, each letter hangs from its pattern's foot, below all of its faces. */
+/* On a low road, or with two rows of patterns, each letter hangs from its pattern's foot, below all
+   of its faces. */
 @container road (aspect-ratio < 1.3) or (height < 22em) {
   .choices { inset-block: 1.15em }
 

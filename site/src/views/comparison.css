@@ -7,6 +7,7 @@
 
 .pair { display: flex; align-items: center; justify-content: center; min-height: 0 }
 
+/* A carton is square, and leaves 9.5em of the height for the padding, its caption and the slider. */
 figure { margin: 0; width: min(45cqw, 100cqh - 9.5em); text-align: center }
 figure svg { display: block; width: 100%; overflow: visible }
 figcaption { margin: 0; color: var(--chalk); font-size: min(1.1em, 6cqw); font-weight: 800 }
@@ -56,6 +57,9 @@ figcaption { margin: 0; color: var(--chalk); font-size: min(1.1em, 6cqw); font-w
 @container (width < 36em) {
   figure { width: min(49cqw, 100cqh - 9.5em) }
 
+  /* From the middle of the pair it rises by 28cqw, which clears cartons that fill the width. On a
+     road that's not much above low, that would take it over the curb. So it rises by no more than
+     57cqh less 5.4 of the road's ems, which keeps its middle about 2.5 of them below the curb. */
   .sign {
     position: absolute;
     margin: 0;
@@ -64,13 +68,14 @@ figcaption { margin: 0; color: var(--chalk); font-size: min(1.1em, 6cqw); font-w
   }
 }
 
+/* A low road has no room above the cartons, so the sign stays between them. */
 @container (height < 22em) {
   .comparison { gap: 0; padding-block: 1.1em 1.3em }
   figure { width: min(42cqw, 100cqh - 6.5em) }
   .sign { position: static; margin: 0; translate: none; font-size: min(9cqw, 5rem) }
 }
 
-/* A road that's low and long has room for the captions beside the cartons. */
+/* A low road that's long has room for the captions beside the cartons. */
 @container (height < 22em) and (aspect-ratio > 3) {
   figure { position: relative; width: calc(100cqh - 4.5em) }
   figcaption { position: absolute; top: 42%; right: 100%; white-space: nowrap }

@@ -15,6 +15,7 @@ footer p { margin: 0; max-width: 44rem }
 .closer:has(+ .actions button) { margin-right: -0.9rem }
 .actions:not(:has(button)) { display: none }
 
+/* A narrow window has the buttons below the words. */
 @media (max-width: 46rem) {
   footer { flex-direction: column; align-items: stretch; min-height: 11.5rem }
   :global(.street:has(.spare)) footer { min-height: 0 }
@@ -23,13 +24,15 @@ footer p { margin: 0; max-width: 44rem }
   .actions > * { flex: 1 }
 }
 
+/* A short window keeps them side by side, if it's wide enough for both. */
 @media (max-height: 30rem) and (min-width: 35rem) {
   footer { flex-direction: row; align-items: center; min-height: 4.6rem; padding-block: 0.3rem }
   h2 { font-size: 1rem }
   footer p { font-size: 0.85rem; line-height: 1.25 }
 }
 
-/* On a small screen "Look closer" sits on the curb, where it takes no room from the patterns. */
+/* In a narrow window or a short window, "Look closer" sits on the curb, where it takes no room from
+   the patterns. */
 @media (max-width: 46rem), (max-height: 30rem) {
   footer .actions.closer { position: absolute; top: -1.8em; right: var(--margin); margin: 0 }
   .closer { font-size: var(--road-em) }
