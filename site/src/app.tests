@@ -1,9 +1,26 @@
 import test_tabs { BrowserTab, css, open_blank_tab, open_tab, role, wait }
 import ./testing/driving { choose_pattern, flatten }
 import ./testing/reading { are_near, attribute_of, faces_in, numbers, pictures_in }
+import ./testing/scoring { stars_shown }
 import ./testing/watching { pictures_seen_in, watch_and_flatten }
 
 with test_tabs
+
+test "the round in README.md plays as it's shown there" {
+  set_time_limit(120s)
+  tab = open_tab("/?lunch=3&deal=5")
+  tab.set_frame_rate(5)
+  flatten(tab)
+  expect tab.texts(css(".pattern")) == ["A", "B", "C", "D"]
+  choose_pattern(tab, "A")
+  expect tab.has_text(role(:status), "The cupcake should be where you see the ice cream.")
+  expect tab.is_enabled("Fold")
+  tab.click("Try again")
+  choose_pattern(tab, "D")
+  expect stars_shown(tab) == 1
+  tab.click("Next carton")
+  expect tab.is_visible("Tuesday 1")
+}
 
 test "the carton tumbles until it has shown all six sides, and can tumble again" {
   tab = open_tab("/")
